@@ -1,0 +1,63 @@
+// Finds the way out of a pool.
+import ./grid { Cell, Field, cell_count, is_edge, neighbor }
+
+// A full pool spills over a lip. Any other has to rise to the height of its rim's lowest point.
+pub type Outlet = lip(cell: Cell) | rim(height: i32)
+
+pub data Pool { cells: List<Cell>, outlet: Outlet }
+
+// Whether water on this cell has somewhere lower to go, or can leave the slope.
+pub fn has_way_down(surface: Field, cell: Cell) -> Bool {
+  claim result
+    == (is_edge(cell) or any side in 0..6 { surface[neighbor(cell, side)] < surface[cell] })
+
+  if is_edge(cell) { return true }
+  for side in 0..6 {
+    if surface[neighbor(cell, side)] < surface[cell] { return true }
+  }
+
+  false
+}
+
+// Whether everything that touches `cell` is either in `cells` or at least `height` high.
+pub spec fn is_walled(surface: Field, cells: [Cell], cell: Cell, height: i32) -> Bool {
+  not is_edge(cell) and every side in 0..6 {
+    cells.has(neighbor(cell, side)) or surface[neighbor(cell, side)] >= height
+  }
+}
+
+// Spreads from `start` over all that's level with it, and stops at the nearest lip if there is one.
+pub fn survey(surface: Field, start: Cell) -> Pool {
+  claim result.cells.has(start)
+  claim every cell in result.cells { surface[cell] == surface[start] }
+  claim every later in 0..result.cells.size {
+    every earlier in 0..later { result.cells[earlier] != result.cells[later] }
+  }
+
+  claim match result.outlet {
+    :lip(lip) => result.cells.has(lip) and has_way_down(surface, lip)
+    :rim(height) => height > surface[start]
+      and every cell in result.cells { is_walled(surface, result.cells, cell, height) }
+  }
+
+  var cells: List<Cell> = [start], is_found = List.filled(cell_count, false)
+  var done = 0, lowest = i32.max_value()
+  is_found[start] = true
+  while done < cells.size {
+    cell = cells[done]
+    if has_way_down(surface, cell) { return Pool { cells, outlet: :lip(cell) } }
+    for side in 0..6 {
+      next = neighbor(cell, side)
+      if surface[next] > surface[start] {
+        lowest = min(lowest, surface[next])
+      } else if not is_found[next] {
+        is_found[next] = true
+        cells.push(next)
+      }
+    }
+
+    done += 1
+  }
+
+  Pool { cells, outlet: :rim(lowest) }
+}

@@ -50,6 +50,10 @@ pub fn neighbor(cell: Cell, side: Side) -> Cell {
   cell + stride(side)
 }
 
+pub spec fn touches(a: Cell, b: Cell) -> Bool {
+  (a - b).abs() == 1 or (a - b).abs() == short_row or (a - b).abs() == long_row
+}
+
 // How far a row's first cell is from the left, in cells.
 pub fn indent(row: Int) -> F64 { F64(row % 2) / 2.0 }
 

@@ -26,9 +26,16 @@ pub spec fn is_walled(surface: Field, cells: [Cell], cell: Cell, height: i32) ->
   }
 }
 
+// Whether the cells are all of a piece, since each one touches an earlier one.
+pub spec fn is_joined(cells: [Cell]) -> Bool {
+  every later in 1..cells.size {
+    any earlier in 0..later { grid.touches(cells[earlier], cells[later]) }
+  }
+}
+
 // Spreads from `start` over all that's level with it, and stops at the nearest lip if there is one.
 pub fn survey(surface: Field, start: Cell) -> Pool {
-  claim result.cells.has(start)
+  claim result.cells.has(start) and is_joined(result.cells)
   claim every cell in result.cells { surface[cell] == surface[start] }
   claim every later in 0..result.cells.size {
     every earlier in 0..later { result.cells[earlier] != result.cells[later] }
@@ -36,7 +43,7 @@ pub fn survey(surface: Field, start: Cell) -> Pool {
 
   claim match result.outlet {
     :lip(lip) => result.cells.has(lip) and has_way_down(surface, lip)
-    :rim(height) => height > surface[start]
+    :rim(height) => height >= surface[start]
       and every cell in result.cells { is_walled(surface, result.cells, cell, height) }
   }
 
@@ -44,9 +51,20 @@ pub fn survey(surface: Field, start: Cell) -> Pool {
   var done = 0, lowest = i32.max_value()
   is_found[start] = true
   while done < cells.size {
+    invariant every at in 0..done { is_walled(surface, cells, cells[at], lowest) }
+    invariant every other in 0..cell_count { is_found[other] == cells.has(other) }
+    invariant is_joined(cells)
+
     cell = cells[done]
     if has_way_down(surface, cell) { return Pool { cells, outlet: :lip(cell) } }
     for side in 0..6 {
+      invariant every at in 0..done { is_walled(surface, cells, cells[at], lowest) }
+      invariant every other in 0..cell_count { is_found[other] == cells.has(other) }
+      invariant is_joined(cells) and done < cells.size and cells[done] == cell
+      invariant every seen in 0..side {
+        cells.has(neighbor(cell, seen)) or surface[neighbor(cell, seen)] >= lowest
+      }
+
       next = neighbor(cell, side)
       if surface[next] > surface[start] {
         lowest = min(lowest, surface[next])

@@ -1,0 +1,45 @@
+// How much stone running water leaves behind. The rates were tuned by eye, so that a bare slope
+// stays fairly smooth, while a twig becomes a dam about a meter high in three centuries.
+import ./noise { Roll }
+
+pub type Percent = Int where 0 <= it <= 100
+
+// What one week's water leaves on one cell at most, in units of height.
+const for_running = 8
+const for_speed = 90
+const for_thinness = 62
+
+// How the water is running over one cell.
+pub data Current {
+  speed: Percent,
+  // It's thinnest as it slides over a pool's lip, and gathers again on the way down.
+  thinness: Percent,
+  // How often it has come this way already this year. A busy channel is a deep one.
+  crowding: u8,
+  // Fresh from the spring, it's still too hot to let go of its minerals.
+  cooling: Percent,
+}
+
+// The speed of water that falls by `drop` from one cell to the next.
+pub fn speed(drop: i32) -> Percent { ((Int(drop) - 580) / 9).clamp(0, 100) }
+
+// `luck` settles the fraction of a unit, so that even the slowest growth adds up.
+pub fn stone(current: Current, luck: Roll) -> u8 {
+  hundredths = for_running * 100 + for_speed * current.speed + for_thinness * current.thinness
+  fine = hundredths * current.cooling / (5 * (Int(current.crowding) + 3))
+  u8((fine + luck) / 1024)
+}
+
+pub proof fn thin_quick_water_leaves_the_most(slow: Current, quick: Current, luck: Roll) {
+  require quick.speed >= slow.speed and quick.thinness >= slow.thinness
+  require quick.crowding == slow.crowding and quick.cooling == slow.cooling
+  claim stone(quick, luck) >= stone(slow, luck)
+}
+
+test "a lip grows many times faster than a plain slope or a busy channel" {
+  lip = Current { speed: 100, thinness: 100, crowding: 0, cooling: 100 }
+  expect stone(lip, 0) == 104
+  expect stone(Current { ..lip, speed: 0 }, 0) == 45
+  expect stone(Current { ..lip, speed: 0, thinness: 0 }, 0) == 5
+  expect stone(Current { ..lip, crowding: 27 }, 0) == 10
+}

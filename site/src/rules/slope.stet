@@ -1,0 +1,139 @@
+// A spring and the land below it. Each week's water is followed until all of it has come to rest
+// in a pool or has left the slope.
+import ./grid { Cell, Field, cell_count, is_edge, neighbor }
+import ./growth { Current, Percent }
+import ./land { Land, Trickle }
+import ./noise
+import ./pool { has_way_down }
+
+pub const weeks_a_year = 52
+pub const weekly_water = 10_000
+
+// Water has fully cooled at this many meters from the spring.
+const cooling_distance = 5.0
+
+pub type Slope {
+  pub readonly land: Land,
+  // How many times water has run over each cell this year.
+  pub readonly runs: Field,
+  // The units of water that have come from the spring, and those that have gone over an edge.
+  pub readonly entered: Int = 0,
+  pub readonly left: Int = 0,
+  spring: Cell,
+  week: Int = 0,
+}
+  claim @entered == @land.pooled() + @left
+
+pub fn Slope.new(ground: Field, spring: Cell) -> Slope {
+  claim result.land.ground == ground and result.entered == 0
+
+  Slope { land: Land(ground), runs: grid.zeros(), spring }
+}
+
+// The cells at which one week's water came into a pool.
+pub type Inlets = List<Cell>
+
+pub fn Slope.pass_year(edit self) -> ignorable List<Inlets> {
+  claim @entered == old @entered + weeks_a_year * weekly_water
+  claim every cell in 0..cell_count { @land.ground[cell] >= old @land.ground[cell] }
+  claim every cell in 0..cell_count {
+    @runs[cell] > 0 or @land.ground[cell] == old @land.ground[cell]
+  }
+
+  var weeks = List<Inlets>()
+  @runs = grid.zeros()
+  for week in 0..weeks_a_year {
+    invariant @entered == old @entered + week * weekly_water
+
+    weeks.push(@pass_week())
+  }
+
+  weeks
+}
+
+fn Slope.pass_week(edit self) -> Inlets {
+  claim @entered == old @entered + weekly_water
+  claim every cell in 0..cell_count { @has_grown_fairly(old self, cell) }
+
+  var trickle = Trickle { cell: @spring, units: weekly_water }
+  var thinness: Percent = 0, inlets = List<Cell>()
+  @entered += trickle.units
+  @week += 1
+  while trickle.units > 0 {
+    invariant @entered == @land.pooled() + @left + trickle.units
+
+    cell = trickle.cell
+    if not has_way_down(@land.surface, cell) {
+      inlets.push(cell)
+      trickle = @land.receive(trickle)
+    } else if is_edge(cell) {
+      @left += trickle.units
+      trickle.units = 0
+    } else {
+      trickle.cell = downhill(@land.surface, cell, @week)
+      thinness = max(thinness * 3 / 4, thinness_at_lip(@land, cell))
+      current = Current {
+        speed: growth.speed(@land.surface[cell] - @land.surface[steepest(@land.surface, cell)]),
+        thinness,
+        crowding: u8(min(@runs[cell], weeks_a_year)),
+        cooling: cooling(@spring, cell),
+      }
+
+      @land.grow(cell, growth.stone(current, noise.roll(@week, cell)))
+      @runs[cell] += 1
+    }
+  }
+
+  inlets
+}
+
+// Whether a cell has lost no stone since `before`, and has gained some only if water ran over it.
+spec fn Slope.has_grown_fairly(self, before: Slope, cell: Cell) -> Bool {
+  gain = @land.ground[cell] - before.land.ground[cell]
+  runs = @runs[cell] - before.runs[cell]
+  gain >= 0 and runs >= 0 and (gain == 0 or runs > 0)
+}
+
+// The lowest of an inner cell's neighbors.
+pub fn steepest(surface: Field, cell: Cell) -> Cell {
+  var lowest = neighbor(cell, 0)
+  for side in 1..6 {
+    if surface[neighbor(cell, side)] < surface[lowest] { lowest = neighbor(cell, side) }
+  }
+
+  lowest
+}
+
+// Where water goes next. It favors the steepest way, but wanders enough to spread into a fan.
+fn downhill(surface: Field, cell: Cell, week: Int) -> Cell {
+  proved require has_way_down(surface, cell) and not is_edge(cell)
+  claim surface[result] < surface[cell] and grid.touches(cell, result)
+
+  var best = cell, strongest = 0
+  for side in 0..6 {
+    next = neighbor(cell, side)
+    if surface[next] >= surface[cell] { continue }
+    pull = (Int(surface[cell]) - surface[next]) * (54 + noise.roll(next, week))
+    if pull > strongest { (best, strongest) = (next, pull) }
+  }
+
+  best
+}
+
+// A pool spreads the water out at its lip, once it's more than a puddle.
+fn thinness_at_lip(terrain: Land, cell: Cell) -> Percent {
+  var deepest = 0
+  for side in 0..6 {
+    next = neighbor(cell, side)
+    if terrain.surface[next] == terrain.surface[cell] {
+      deepest = max(deepest, terrain.surface[next] - terrain.ground[next])
+    }
+  }
+
+  min(deepest / 2, 100)
+}
+
+fn cooling(spring: Cell, cell: Cell) -> Percent {
+  share = grid.center(spring).distance_to(grid.center(cell)) / cooling_distance
+  (share * share * 100.0).to_int_clamped(0, 100)
+}

@@ -1,0 +1,84 @@
+// What someone has laid on a site.
+import ./grid { Field }
+import ./piece { Across, Angle, Down, Kind, Length, Piece }
+import ./point { Point }
+import ./sites { Site }
+
+pub type Plan { pub readonly site: Site, pub readonly pieces: List<Piece> = [] }
+  // Nobody can lay more than the site allows, even by a link that they've written by hand.
+  claim @pieces.count(laid => laid.kind == :twig) <= @site.twigs
+  claim @pieces.count(laid => laid.kind == :pebble) <= @site.pebbles
+
+// Lays as many of the pieces as the site allows.
+pub fn Plan.new(site: Site, pieces: [Piece] = []) -> Plan {
+  var plan = Plan { site }
+  for wanted in pieces { plan.lay(wanted) }
+  plan
+}
+
+pub fn Plan.spare(self, kind: Kind) -> Int {
+  match kind {
+    :twig => @site.twigs - @pieces.count(laid => laid.kind == :twig)
+    :pebble => @site.pebbles - @pieces.count(laid => laid.kind == :pebble)
+  }
+}
+
+pub fn Plan.lay(edit self, wanted: Piece) -> ignorable Bool {
+  claim result == (old @spare(wanted.kind) > 0)
+  claim @pieces == if result { old @pieces + [wanted] } else { old @pieces }
+
+  if @spare(wanted.kind) <= 0 { return false }
+  @pieces.push(wanted)
+  true
+}
+
+// Puts a piece where `moved` is. It stays the kind that it was.
+pub fn Plan.shift(edit self, index: Int, moved: Piece) {
+  @pieces[index] = Piece { ..moved, kind: @pieces[index].kind }
+}
+
+pub fn Plan.pick_up(edit self, index: Int) { @pieces.remove(index) }
+
+// The position of the piece that's nearest to `point`, if it's near enough to take hold of.
+pub fn Plan.piece_at(self, point: Point) -> Int? {
+  nearest = try @pieces.min_by(laid => laid.distance_to(point))
+  if nearest.distance_to(point) > 0.6 { return none }
+  try @pieces.find(nearest)
+}
+
+// The ground in year 0. Pieces that overlap don't stack.
+pub fn Plan.ground(self) -> Field {
+  var ground = sites.bedrock(@site)
+  for cell in 0..grid.cell_count {
+    ground[cell] += @pieces.map(laid => laid.lift(cell)).max() else 0
+  }
+
+  ground
+}
+
+// The pieces as a short text for a link, such as "twig-1200-950-0-300_pebble-900-400-0-300".
+pub fn Plan.code(self) -> Text {
+  @pieces.map(laid => "{laid.kind.name}-{laid.x}-{laid.y}-{laid.angle}-{laid.length}").join("_")
+}
+
+// Gives none unless every piece is well formed, and the site allows them all.
+pub fn from_code(site: Site, code: Str) -> Plan? {
+  var plan = Plan(site)
+  if code.is_empty() { return plan }
+  for word in code.split('_') {
+    if not plan.lay(try read_piece(word)) { return none }
+  }
+
+  plan
+}
+
+fn read_piece(word: Str) -> Piece? {
+  [kind, x, y, angle, length] = word.split('-').list() else return none
+  Piece {
+    kind: try Kind.from_name(kind),
+    x: try Across.of(try x.to_int()),
+    y: try Down.of(try y.to_int()),
+    angle: try Angle.of(try angle.to_int()),
+    length: try Length.of(try length.to_int()),
+  }
+}

@@ -1,0 +1,32 @@
+const spot = Point { x: 12.0, y: 9.0 }
+const twig = Piece(:twig, spot)
+
+test "twigs and pebbles are counted apart, and one that's picked up can be laid again" {
+  var plan = Plan(:first, [twig, twig, twig])
+  expect plan.pieces.size == 2 and plan.spare(:twig) == 0 and plan.spare(:pebble) == 1
+  plan.pick_up(0)
+  expect plan.lay(twig)
+}
+
+test "the nearest piece is the one that's taken hold of" {
+  plan = Plan(:open, [twig, Piece(:pebble, spot.moved(0.0, 0.7))])
+  expect plan.piece_at(spot.moved(0.0, 0.2)) == 0
+  expect plan.piece_at(spot.moved(0.0, 0.5)) == 1
+  expect plan.piece_at(spot.moved(0.0, 2.0)) is none
+}
+
+test "crossed twigs are no higher than one" {
+  cell = grid.cell_at(spot)
+  expect Plan(:open, [twig, twig.turned(90)]).ground()[cell] == sites.bedrock(:open)[cell] + 1400
+}
+
+test "a plan is read back from its code" (site: Site, pieces: List<Piece>) {
+  plan = Plan(site, pieces)
+  expect from_code(site, plan.code()) == plan
+}
+
+test "a damaged or greedy code is refused" {
+  greedy = "pebble-900-400-0-300_pebble-800-400-0-300"
+  code = each("twig-1200-950-0", "log-1200-950-0-300", "twig-1200-950-0-900", "_", greedy)
+  expect from_code(:first, code) is none
+}

@@ -1,0 +1,77 @@
+// The slopes that there are to seed, each with its spring, its marked spots and its allowance.
+import ./grid { Field }
+import ./noise
+import ./point { Point, ease }
+
+pub table Site | title: Str        | twigs: Size | pebbles: Size {
+  open         | "Open slope"      | 12          | 12
+  first        | "First bath"      | 2           | 1
+  stair        | "The stair"       | 3           | 2
+  flank        | "Dry flank"       | 3           | 3
+  ridge        | "Two valleys"     | 4           | 3
+  thrift       | "Five from three" | 3           | 2
+}
+
+pub table brief(site: Site) -> Str {
+  :open   => "There's no goal here. Lay twigs and pebbles wherever you like, and see what they become."
+  :first  => "Lay a twig across the stream, just below the ring. It will grow into the rim of a bath."
+  :stair  => "A pool spreads its overflow along its whole rim. Catch some of it again, twice."
+  :flank  => "The stream runs nowhere near this spot. A slanting twig will steer it."
+  :ridge  => "All the water takes the left valley. Steal some for the right, but not too much."
+  :thrift => "There are more spots than twigs. Let a pool cover two, or let one rim seed another."
+}
+
+// A spot where a bath is wanted.
+pub data Mark { key letter: Text, point: Point }
+
+pub fn marks(site: Site) -> List<Mark> {
+  places: List<(F64, F64)> = match site {
+    :open => []
+    :first => [(12.0, 8.6)]
+    :stair => [(12.0, 6.0), (10.2, 10.4), (13.2, 14.3)]
+    :flank => [(14.5, 12.1)]
+    :ridge => [(8.0, 12.1), (16.0, 12.1)]
+    :thrift => [(10.8, 6.0), (13.2, 6.0), (9.0, 10.4), (15.0, 10.4), (12.0, 13.0)]
+  }
+
+  List.filled_by(places.size, at => {
+    Mark { letter: "ABCDE"[at..=at], point: Point { x: places[at].0, y: places[at].1 } }
+  })
+}
+
+pub table spring(site: Site) -> Point {
+  :flank => Point { x: 8.0, y: 1.75 }
+  :ridge => Point { x: 10.5, y: 1.75 }
+  else   => Point { x: 12.0, y: 1.75 }
+}
+
+pub fn bedrock(site: Site) -> Field {
+  List.filled_by(grid.cell_count, cell => {
+    i32((height(site, grid.center(cell)) * grid.units_per_meter).to_int_clamped(0, 999_999))
+  })
+}
+
+// The bare slope's height in meters. It's an even fall from a bank behind the spring.
+fn height(site: Site, point: Point) -> F64 {
+  bank = max(1.75 - point.y, 0.0)
+  shift = F64(Int(site)) * 17.0
+  swells = 0.06 * noise.bumps(point.x / 3.5 + shift, point.y / 3.5)
+  ripples = 0.018 * noise.bumps(point.x / 1.25 + shift + 9.0, point.y / 1.25)
+  0.5
+    + 0.231 * (grid.length - point.y)
+    + 0.3 * bank * bank
+    + swells
+    + ripples
+    + profile(site, point)
+}
+
+// How the slope rises and falls from side to side.
+fn profile(site: Site, point: Point) -> F64 {
+  if site == :ridge {
+    aside = (point.x - 12.0).abs()
+    return 0.006 * aside * aside + 0.75 * ease(point.y, 1.0, 13.0) * ease(aside, 4.2, 0.0)
+  }
+
+  aside = point.x - spring(site).x
+  0.0026 * aside * aside
+}

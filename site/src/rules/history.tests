@@ -1,0 +1,37 @@
+import ./piece { Piece }
+
+// Every year of a plan, up to and including `year`.
+pub fn grow(laid: Plan, year: Int = last_year) -> List<Frozen<Snapshot>> {
+  var run = Run(laid)
+  var years: List<Frozen<Snapshot>> = [run.latest]
+  for _ in 0..year {
+    run.pass_year()
+    years.push(run.latest)
+  }
+
+  years
+}
+
+const dammed = Plan(:first, [Piece { kind: :twig, x: 1200, y: 950 }])
+
+test "in every year the water adds up, and stone is only added, where water was seen to run" {
+  set_time_limit(120s)
+  years = grow(dammed)
+  for year in 1..=last_year {
+    (before, now) = (years[year - 1], years[year])
+    expect now.year == year and now.pooled + now.left == year * 520_000
+    for cell in 0..cell_count {
+      gain = now.ground[cell] - before.ground[cell]
+      expect gain == 0 or (gain > 0 and now.flow[cell] > 0)
+    }
+  }
+}
+
+test "the same plan always has the same history" {
+  expect grow(dammed, year: 10) == grow(dammed, year: 10)
+}
+
+test "a dam across the stream is fed in most weeks, and a dry spot in none" {
+  expect grow(dammed, year: 60)[60].weeks_fed[0] > 26
+  expect grow(Plan(:flank), year: 3)[3].weeks_fed == [0]
+}

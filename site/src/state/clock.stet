@@ -1,0 +1,52 @@
+// The years that have been worked out, and the one that's showing.
+import ../rules/history { Run, Snapshot, Year, last_year }
+import ./garden
+
+const time_for_a_year = 70ms
+
+// After a jump, this many years are worked out between one look at the page and the next.
+const years_at_once = 5
+
+var run = Run(garden.plan)
+pub var years: List<Frozen<Snapshot>> = [@run.latest]
+pub var wanted_year: Year = 0
+pub var is_playing = false
+
+pub live year = min(@wanted_year, @years.size - 1)
+pub live now = @years[@year]
+pub live is_moving = @is_playing or @year < @wanted_year
+
+pub fn go_to(target: Year) {
+  @is_playing = false
+  @wanted_year = target
+}
+
+pub fn play_or_pause() {
+  if @is_playing { return go_to(@year) }
+  @wanted_year = if @year == last_year { 0 } else { @year }
+  @is_playing = true
+}
+
+task tick {
+  run while @is_playing
+
+  while @year < last_year {
+    await sleep(time_for_a_year)
+    @wanted_year = min(@year + 1, last_year)
+  }
+
+  @is_playing = false
+}
+
+task catch_up {
+  run while @year < @wanted_year
+
+  loop {
+    for _ in 0..min(years_at_once, @wanted_year - @year) {
+      @run.pass_year()
+      @years.push(@run.latest)
+    }
+
+    await sleep(5ms)
+  }
+}

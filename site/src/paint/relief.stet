@@ -20,8 +20,8 @@ const shallows = rgb(178.0, 236.0, 232.0)
 const turquoise = rgb(58.0, 196.0, 208.0)
 const deeps = rgb(16.0, 132.0, 178.0)
 const stale_water = rgb(104.0, 156.0, 118.0)
-const sunlight = rgb(262.0, 256.0, 246.0)
-const skylight = rgb(128.0, 140.0, 176.0)
+const sunlight = rgb(258.0, 257.0, 254.0)
+const skylight = rgb(134.0, 142.0, 170.0)
 
 // A patch is under water where `wetness` is over a half. Keeping both of its colors lets the
 // shoreline be drawn more sharply than the patches are.
@@ -36,7 +36,7 @@ pub fn Patch.toward(self, other: Patch, share: F64) -> Patch {
   }
 }
 
-pub fn Patch.color(self) -> Color { @land.toward(@water, ease(@wetness, 0.46, 0.56)) }
+pub fn Patch.color(self) -> Color { @land.toward(@water, ease(@wetness, 0.5, 0.6)) }
 
 // What never changes about a patch. `fluting` runs in streaks down the slope, from -1 to 1.
 type Footing { blend: Blend, turf: Color, fluting: F64 }
@@ -53,7 +53,9 @@ pub fn Sheet.new() -> Sheet {
 
 fn footing(x: F64, y: F64) -> Footing {
   // A wobble of less than half a cell hides the honeycomb's straight lines.
-  place = Point { x, y }.moved(0.1 * bumps(x * 1.6, y * 1.6), 0.1 * bumps(x * 1.9 + 40.0, y * 1.4))
+  wobble = 0.11 * ease(min(y, grid.length - y), 0.0, 1.0)
+  place =
+    Point { x, y }.moved(wobble * bumps(x * 1.6, y * 1.6), wobble * bumps(x * 1.9 + 40.0, y * 1.4))
   meadow =
     0.6 * bumps(x / 2.6, y / 2.0) + 0.3 * bumps(x * 1.3, y * 1.3) + 0.2 * bumps(x * 4.0, y * 4.0)
   turf = rgb(98.0, 116.0, 76.0).toward(rgb(160.0, 144.0, 96.0), ease(meadow, -0.8, 0.9))
@@ -84,7 +86,7 @@ pub fn Sheet.patches(self, seeded: Field, now: Snapshot) -> List<Patch> {
   heights = @spread(cell => grid.meters(now.surface[cell]))
   wetness = @spread(cell => wetness_of(now.depth(cell)))
   depths = @spread(cell => grid.meters(now.depth(cell)))
-  crusts = @spread(cell => min(grid.meters(now.ground[cell] - seeded[cell]) / 0.05, 1.0).sqrt())
+  crusts = @spread(cell => min(grid.meters(now.ground[cell] - seeded[cell]) / 0.14, 1.0).sqrt())
   flows = @spread(cell => (F64(now.flow[cell]) / 255.0).sqrt())
   ages = @spread(cell => ease(F64(now.idle_years[cell]), 6.0, 30.0))
 
@@ -111,7 +113,7 @@ pub fn Sheet.patches(self, seeded: Field, now: Snapshot) -> List<Patch> {
 
 // Any water at all is over a half, and deeper water pushes the shore out toward its rim.
 fn wetness_of(depth: i32) -> F64 {
-  if depth == 0 { 0.0 } else { 0.6 + 0.4 * ease(grid.meters(depth), 0.0, 0.05) }
+  if depth == 0 { 0.0 } else { 0.6 + 0.25 * ease(grid.meters(depth), 0.0, 0.03) }
 }
 
 // How many meters the surface rises for each meter to the right, and each meter downhill.
@@ -128,7 +130,7 @@ fn tilt_at(heights: [F64], at: Int) -> Tilt {
 fn Tilt.squared(self) -> F64 { @across * @across + @down * @down }
 
 fn light(tilt: Tilt, shade: F64) -> Color {
-  facing = (0.78 + 0.55 * tilt.across - 0.2 * tilt.down) / (1.0 + tilt.squared()).sqrt()
+  facing = (0.84 + 0.55 * tilt.across + 0.22 * max(tilt.down, -0.9)) / (1.0 + tilt.squared()).sqrt()
   skylight.toward(sunlight, (0.16 + facing).clamp(0.0, 1.0) * (1.0 - 0.4 * shade))
 }
 
@@ -138,9 +140,9 @@ type Cover { crust: F64, flow: F64, age: F64 }
 
 fn land_color(under: Footing, cover: Cover, tilt: Tilt) -> Color {
   steepness = ease(tilt.squared(), 0.1, 1.6)
-  stain = 0.6 * (1.0 - cover.crust) + (0.1 + 0.42 * steepness) * ease(under.fluting, -0.6, 0.8)
+  stain = 0.7 * (1.0 - cover.crust) + (0.08 + 0.4 * steepness) * ease(under.fluting, -0.6, 0.8)
   stone = fresh_stone.toward(old_stone, cover.age).toward(ochre, stain)
-  dry = under.turf.toward(stone, ease(cover.crust, 0.03, 0.5))
+  dry = under.turf.toward(stone, ease(cover.crust + 0.06 * under.fluting, 0.07, 0.2))
   dry.toward(stream, ease(cover.flow, 0.05 + 0.1 * cover.crust, 0.55 + 0.4 * cover.crust) * 0.85)
 }
 

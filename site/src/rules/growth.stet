@@ -16,28 +16,28 @@ pub data Current {
   thinness: Percent,
   // How often it has come this way already this year. A busy channel is a deep one.
   crowding: u8,
-  // Fresh from the spring, it's still too hot to let go of its minerals.
-  cooling: Percent,
+  // How ready it is to leave any stone at all.
+  minerals: Percent,
 }
 
 // The speed of water that falls by `drop` from one cell to the next.
-pub fn speed(drop: i32) -> Percent { ((Int(drop) - 580) / 9).clamp(0, 100) }
+pub fn speed(drop: i32) -> Percent { ((Int(drop) - 545) / 9).clamp(0, 100) }
 
 // `luck` settles the fraction of a unit, so that even the slowest growth adds up.
 pub fn stone(current: Current, luck: Roll) -> u8 {
   hundredths = for_running * 100 + for_speed * current.speed + for_thinness * current.thinness
-  fine = hundredths * current.cooling / (5 * (Int(current.crowding) + 3))
+  fine = hundredths * current.minerals / (5 * (Int(current.crowding) + 3))
   u8((fine + luck) / 1024)
 }
 
 pub proof fn thin_quick_water_leaves_the_most(slow: Current, quick: Current, luck: Roll) {
   require quick.speed >= slow.speed and quick.thinness >= slow.thinness
-  require quick.crowding == slow.crowding and quick.cooling == slow.cooling
+  require quick.crowding == slow.crowding and quick.minerals == slow.minerals
   claim stone(quick, luck) >= stone(slow, luck)
 }
 
 test "a lip grows many times faster than a plain slope or a busy channel" {
-  lip = Current { speed: 100, thinness: 100, crowding: 0, cooling: 100 }
+  lip = Current { speed: 100, thinness: 100, crowding: 0, minerals: 100 }
   expect stone(lip, 0) == 104
   expect stone(Current { ..lip, speed: 0 }, 0) == 45
   expect stone(Current { ..lip, speed: 0, thinness: 0 }, 0) == 5

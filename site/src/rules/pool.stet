@@ -47,19 +47,20 @@ pub fn survey(surface: Field, start: Cell) -> Pool {
       and every cell in result.cells { is_walled(surface, result.cells, cell, height) }
   }
 
-  var cells: List<Cell> = [start], is_found = List.filled(cell_count, false)
+  // In a browser, bytes are much quicker to make than Bools, and this runs many times a week.
+  var cells: List<Cell> = [start], found = List.filled(cell_count, u8(0))
   var done = 0, lowest = i32.max_value()
-  is_found[start] = true
+  found[start] = 1
   while done < cells.size {
     invariant every at in 0..done { is_walled(surface, cells, cells[at], lowest) }
-    invariant every other in 0..cell_count { is_found[other] == cells.has(other) }
+    invariant every other in 0..cell_count { (found[other] == 1) == cells.has(other) }
     invariant is_joined(cells)
 
     cell = cells[done]
     if has_way_down(surface, cell) { return Pool { cells, outlet: :lip(cell) } }
     for side in 0..6 {
       invariant every at in 0..done { is_walled(surface, cells, cells[at], lowest) }
-      invariant every other in 0..cell_count { is_found[other] == cells.has(other) }
+      invariant every other in 0..cell_count { (found[other] == 1) == cells.has(other) }
       invariant is_joined(cells) and done < cells.size and cells[done] == cell
       invariant every seen in 0..side {
         cells.has(neighbor(cell, seen)) or surface[neighbor(cell, seen)] >= lowest
@@ -68,8 +69,8 @@ pub fn survey(surface: Field, start: Cell) -> Pool {
       next = neighbor(cell, side)
       if surface[next] > surface[start] {
         lowest = min(lowest, surface[next])
-      } else if not is_found[next] {
-        is_found[next] = true
+      } else if found[next] != 1 {
+        found[next] = 1
         cells.push(next)
       }
     }

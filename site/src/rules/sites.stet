@@ -53,13 +53,13 @@ pub fn bedrock(site: Site) -> Field {
 
 // The bare slope's height in meters. It's an even fall from a bank behind the spring.
 fn height(site: Site, point: Point) -> F64 {
-  bank = max(1.75 - point.y, 0.0)
+  bank = max(1.7 + 0.35 * noise.bumps(point.x / 1.7, 3.0) - point.y, 0.0)
   shift = F64(Int(site)) * 17.0
   swells = 0.06 * noise.bumps(point.x / 3.5 + shift, point.y / 3.5)
   ripples = 0.018 * noise.bumps(point.x / 1.25 + shift + 9.0, point.y / 1.25)
   0.5
     + 0.231 * (grid.length - point.y)
-    + 0.3 * bank * bank
+    + 0.22 * bank * bank
     + swells
     + ripples
     + profile(site, point)

@@ -9,8 +9,9 @@ import ./pool { has_way_down }
 pub const weeks_a_year = 52
 pub const weekly_water = 10_000
 
-// Water has fully cooled at this many meters from the spring.
+// These are in meters, from the spring and from the slope's foot.
 const cooling_distance = 5.0
+const fading_distance = 4.5
 
 pub type Slope {
   pub readonly land: Land,
@@ -56,7 +57,8 @@ fn Slope.pass_week(edit self) -> Inlets {
   claim every cell in 0..cell_count { @has_grown_fairly(old self, cell) }
 
   var trickle = Trickle { cell: @spring, units: weekly_water }
-  var thinness: Percent = 0, inlets = List<Cell>()
+  var current = Current { speed: 0, thinness: 0, crowding: 0, minerals: 0 }
+  var inlets = List<Cell>()
   @entered += trickle.units
   @week += 1
   while trickle.units > 0 {
@@ -66,22 +68,22 @@ fn Slope.pass_week(edit self) -> Inlets {
     if not has_way_down(@land.surface, cell) {
       inlets.push(cell)
       trickle = @land.receive(trickle)
-    } else if is_edge(cell) {
+      continue
+    }
+
+    if is_edge(cell) {
       @left += trickle.units
       trickle.units = 0
     } else {
       trickle.cell = downhill(@land.surface, cell, @week)
-      thinness = max(thinness * 3 / 4, thinness_at_lip(@land, cell))
-      current = Current {
-        speed: growth.speed(@land.surface[cell] - @land.surface[steepest(@land.surface, cell)]),
-        thinness,
-        crowding: u8(min(@runs[cell], weeks_a_year)),
-        cooling: cooling(@spring, cell),
-      }
-
-      @land.grow(cell, growth.stone(current, noise.roll(@week, cell)))
-      @runs[cell] += 1
+      current.speed = growth.speed(steepest_drop(@land.surface, cell))
+      current.thinness = max(current.thinness * 3 / 4, thinness_at_lip(@land, cell))
     }
+
+    current.crowding = u8(min(@runs[cell], weeks_a_year))
+    current.minerals = minerals(@spring, cell)
+    @land.grow(cell, growth.stone(current, noise.roll(@week, cell)))
+    @runs[cell] += 1
   }
 
   inlets
@@ -102,6 +104,10 @@ pub fn steepest(surface: Field, cell: Cell) -> Cell {
   }
 
   lowest
+}
+
+pub fn steepest_drop(surface: Field, cell: Cell) -> i32 {
+  surface[cell] - surface[steepest(surface, cell)]
 }
 
 // Where water goes next. It favors the steepest way, but wanders enough to spread into a fan.
@@ -133,7 +139,10 @@ fn thinness_at_lip(terrain: Land, cell: Cell) -> Percent {
   min(deepest / 2, 100)
 }
 
-fn cooling(spring: Cell, cell: Cell) -> Percent {
-  share = grid.center(spring).distance_to(grid.center(cell)) / cooling_distance
-  (share * share * 100.0).to_int_clamped(0, 100)
+// Water only lets go of its minerals as it cools, and by the slope's foot it has few left.
+fn minerals(spring: Cell, cell: Cell) -> Percent {
+  place = grid.center(cell)
+  cooled = grid.center(spring).distance_to(place) / cooling_distance
+  remaining = 0.08 + (grid.length - place.y) / fading_distance
+  (min(cooled * cooled, remaining) * 100.0).to_int_clamped(0, 100)
 }

@@ -39,9 +39,8 @@ task tick {
 }
 
 task catch_up {
-  run while @year < @wanted_year
-
   loop {
+    await until @year < @wanted_year
     for _ in 0..min(years_at_once, @wanted_year - @year) {
       @run.pass_year()
       @years.push(@run.latest)

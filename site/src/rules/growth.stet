@@ -5,7 +5,7 @@ import ./noise { Roll }
 pub type Percent = Int where 0 <= it <= 100
 
 // What one week's water leaves on one cell at most, in units of height.
-const for_running = 8
+const for_running = 6
 const for_speed = 90
 const for_thinness = 62
 
@@ -21,7 +21,7 @@ pub data Current {
 }
 
 // The speed of water that falls by `drop` from one cell to the next.
-pub fn speed(drop: i32) -> Percent { ((Int(drop) - 545) / 9).clamp(0, 100) }
+pub fn speed(drop: i32) -> Percent { ((Int(drop) - 570) / 9).clamp(0, 100) }
 
 // `luck` settles the fraction of a unit, so that even the slowest growth adds up.
 pub fn stone(current: Current, luck: Roll) -> u8 {
@@ -38,8 +38,8 @@ pub proof fn thin_quick_water_leaves_the_most(slow: Current, quick: Current, luc
 
 test "a lip grows many times faster than a plain slope or a busy channel" {
   lip = Current { speed: 100, thinness: 100, crowding: 0, minerals: 100 }
-  expect stone(lip, 0) == 104
-  expect stone(Current { ..lip, speed: 0 }, 0) == 45
-  expect stone(Current { ..lip, speed: 0, thinness: 0 }, 0) == 5
+  expect stone(lip, 0) == 102
+  expect stone(Current { ..lip, speed: 0 }, 0) == 44
+  expect stone(Current { ..lip, speed: 0, thinness: 0 }, 0) == 3
   expect stone(Current { ..lip, crowding: 27 }, 0) == 10
 }

@@ -14,7 +14,7 @@ pub data Snapshot {
   surface: Field,
   // How often water has run over each cell lately, in eighths of a time a year.
   flow: List<u8>,
-  // The years since each cell's stone or water last rose.
+  // The years since the spring's water last ran over each cell, or came into its pool.
   idle_years: List<u8>,
   // For each marked spot, in how many of this year's weeks the spring's water reached its pool.
   weeks_fed: List<Int>,
@@ -30,9 +30,9 @@ pub fn Snapshot.depth(self, cell: Cell) -> i32 { @surface[cell] - @ground[cell] 
 
 pub fn Snapshot.depth_cm(self, cell: Cell) -> Int { Int(@depth(cell)) / grid.units_per_cm }
 
-// For each cell, whether it's under the same pool as `start`.
-pub fn Snapshot.pool_over(self, start: Cell) -> List<Bool> {
-  var is_in_pool = List.filled(cell_count, false), waiting: List<Cell> = [start]
+// For each cell, whether it's under the same pool as any of `starts`.
+pub fn Snapshot.pools_over(self, starts: [Cell]) -> List<Bool> {
+  var is_in_pool = List.filled(cell_count, false), waiting: List<Cell> = starts
   while waiting.pop() is some(cell) {
     if is_in_pool[cell] or @depth(cell) == 0 { continue }
     is_in_pool[cell] = true
@@ -74,17 +74,23 @@ pub fn Run.pass_year(edit self) {
     flow: List.filled_by(cell_count, cell => {
       u8((Int(@latest.flow[cell]) * 3 + eighths(@slope.runs[cell])) / 4)
     }),
-    idle_years: List.filled_by(cell_count, cell => {
-      has_risen = land.surface[cell] > @latest.surface[cell]
-      if has_risen { u8(0) } else { min(@latest.idle_years[cell], 254) + 1 }
-    }),
+    idle_years: [],
     weeks_fed: [],
     entered: @slope.entered,
     pooled: land.count_pooled(),
     left: @slope.left,
   }
 
-  next.weeks_fed = @marks.map(mark => count_fed(weeks, next.pool_over(mark)))
+  is_fed = next.pools_over(weeks.flat_map(inlets => inlets))
+  next.idle_years = List.filled_by(cell_count, cell => {
+    if is_fed[cell] or @slope.runs[cell] > 0 {
+      u8(0)
+    } else {
+      min(@latest.idle_years[cell], 254) + 1
+    }
+  })
+
+  next.weeks_fed = @marks.map(mark => count_fed(weeks, next.pools_over([mark])))
   @latest = Frozen.of(next)
 }
 

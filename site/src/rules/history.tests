@@ -35,3 +35,8 @@ test "a dam across the stream is fed in most weeks, and a dry spot in none" {
   expect grow(dammed, year: 60)[60].weeks_fed[0] > 26
   expect grow(Plan(:flank), year: 3)[3].weeks_fed == [0]
 }
+
+test "a pool that the spring feeds isn't idle, and ground that stays dry is" {
+  now = grow(dammed, year: 40)[40]
+  expect now.idle_years[grid.cell_in(42, 48)] == 0 and now.idle_years[grid.cell_in(42, 4)] == 40
+}

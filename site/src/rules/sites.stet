@@ -3,21 +3,22 @@ import ./grid { Field }
 import ./noise
 import ./point { Point, ease }
 
-pub table Site | title: Str        | twigs: Size | pebbles: Size {
-  open         | "Open slope"      | 12          | 12
-  first        | "First bath"      | 2           | 1
-  stair        | "The stair"       | 3           | 2
-  flank        | "Dry flank"       | 3           | 3
-  ridge        | "Two valleys"     | 4           | 3
-  thrift       | "Five from three" | 3           | 2
+// A pool counts as a bath once it's `bath_cm` deep at the marked spot.
+pub table Site | title: Str        | twigs: Size | pebbles: Size | bath_cm: Size {
+  open         | "Open slope"      | 12          | 12            | 50
+  first        | "First bath"      | 2           | 1             | 50
+  stair        | "The stair"       | 3           | 2             | 50
+  flank        | "Dry flank"       | 3           | 3             | 50
+  ridge        | "Two valleys"     | 4           | 3             | 80
+  thrift       | "Five from three" | 3           | 2             | 70
 }
 
 pub table brief(site: Site) -> Str {
   :open   => "There's no goal here. Lay twigs and pebbles wherever you like, and see what they become."
   :first  => "Lay a twig across the stream, just below the ring. It will grow into the rim of a bath."
   :stair  => "A pool spreads its overflow along its whole rim. Catch some of it again, twice."
-  :flank  => "The stream runs nowhere near this spot. A slanting twig will steer it."
-  :ridge  => "All the water takes the left valley. Steal some for the right, but not too much."
+  :flank  => "The stream runs nowhere near this spot. Dam it higher up, and a widening pool will spill this way."
+  :ridge  => "All the water takes the left valley. Raise a pool that spills over the ridge, and steal some for the right."
   :thrift => "There are more spots than twigs. Let a pool cover two, or let one rim seed another."
 }
 
@@ -28,10 +29,10 @@ pub fn marks(site: Site) -> List<Mark> {
   places: List<(F64, F64)> = match site {
     :open => []
     :first => [(12.0, 8.6)]
-    :stair => [(12.0, 6.0), (10.2, 10.4), (13.2, 14.3)]
-    :flank => [(14.5, 12.1)]
-    :ridge => [(8.0, 12.1), (16.0, 12.1)]
-    :thrift => [(10.8, 6.0), (13.2, 6.0), (9.0, 10.4), (15.0, 10.4), (12.0, 13.0)]
+    :stair => [(12.0, 6.0), (13.5, 10.0), (11.0, 14.3)]
+    :flank => [(15.0, 11.3)]
+    :ridge => [(7.0, 13.9), (16.5, 11.3)]
+    :thrift => [(10.8, 6.0), (13.2, 6.0), (9.0, 10.4), (15.0, 10.4), (12.0, 12.1)]
   }
 
   List.filled_by(places.size, at => {
@@ -40,8 +41,8 @@ pub fn marks(site: Site) -> List<Mark> {
 }
 
 pub table spring(site: Site) -> Point {
-  :flank => Point { x: 8.0, y: 1.75 }
-  :ridge => Point { x: 10.5, y: 1.75 }
+  :flank => Point { x: 7.25, y: 1.75 }
+  :ridge => Point { x: 8.0, y: 1.75 }
   else   => Point { x: 12.0, y: 1.75 }
 }
 
@@ -68,8 +69,9 @@ fn height(site: Site, point: Point) -> F64 {
 // How the slope rises and falls from side to side.
 fn profile(site: Site, point: Point) -> F64 {
   if site == :ridge {
-    aside = (point.x - 12.0).abs()
-    return 0.006 * aside * aside + 0.75 * ease(point.y, 1.0, 13.0) * ease(aside, 4.2, 0.0)
+    from_floor = (point.x - 12.0).abs() - 4.5
+    return 0.005 * from_floor * from_floor
+      + 0.45 * ease(point.y, 3.0, 14.0) * ease(from_floor, 0.0, -4.5)
   }
 
   aside = point.x - spring(site).x

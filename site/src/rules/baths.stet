@@ -1,0 +1,45 @@
+// How each marked spot is doing.
+import ./grid
+import ./history { Years }
+import ./point { Point }
+import ./sites { Site }
+import ./slope { weeks_a_year }
+
+pub data Bath {
+  key letter: Text,
+  point: Point,
+  depth_cm: Int,
+  is_deep_enough: Bool,
+  // How much of the spring's water has reached its pool in the last ten years.
+  percent_fed: Int,
+}
+
+// The marked spots as they are in the last of `years`.
+pub fn measure(site: Site, years: Years) -> List<Bath> {
+  now = years[years.size - 1].value
+  var found = List<Bath>()
+  for index, mark in sites.marks(site) {
+    depth_cm = now.depth_cm(grid.cell_at(mark.point))
+    found.push(Bath {
+      letter: mark.letter,
+      point: mark.point,
+      depth_cm,
+      is_deep_enough: depth_cm >= site.bath_cm,
+      percent_fed: percent_fed(years, index),
+    })
+  }
+
+  found
+}
+
+fn percent_fed(years: Years, mark: Int) -> Int {
+  decade = years[max(years.size - 10, 1)..]
+  if decade.is_empty() { return 0 }
+  (decade.sum(year => year.weeks_fed[mark]) * 100).ceil_div(decade.size * weeks_a_year)
+}
+
+// Whether the three centuries are over, and have left a bath at every marked spot.
+pub fn is_won(site: Site, years: Years) -> Bool {
+  found = measure(site, years)
+  years.size > history.last_year and not found.is_empty() and found.all(bath => bath.is_deep_enough)
+}

@@ -1,0 +1,35 @@
+import ./examples { example }
+import ./plan { Plan }
+
+test "each site is won by its example, and not by waiting" {
+  set_time_limit(120s)
+  site = each(Site.all.filter(other => other != :open))
+  years = history.grow(example(site))
+  expect is_won(site, years) and not is_won(site, years[..300])
+  expect not is_won(site, history.grow(Plan(site)))
+}
+
+// A history of the first site, in which its spot has these depths and is fed for this many weeks.
+pub fn staged(readings: [(i32, Int)]) -> List<Frozen<history.Snapshot>> {
+  var years = history.grow(Plan(:first), year: 0)
+  for (depth, weeks) in readings {
+    var next = history.Snapshot { ..years[0].value, year: years.size, weeks_fed: [weeks] }
+    next.ground[grid.cell_at(sites.marks(:first)[0].point)] -= depth
+    years.push(Frozen.of(next))
+  }
+
+  years
+}
+
+test "a bath has to be its full depth" {
+  shallow = measure(:first, staged([(4999, 0)]))[0]
+  expect shallow.depth_cm == 49 and not shallow.is_deep_enough
+  expect measure(:first, staged([(5000, 0)]))[0].is_deep_enough
+}
+
+test "a bath's share of the water covers just the last ten years" {
+  years = staged(List.filled(5, (i32(1), 52)) + List.filled(8, (i32(1), 13)))
+  expect measure(:first, years[..=0])[0].percent_fed == 0
+  expect measure(:first, years[..=5])[0].percent_fed == 100
+  expect measure(:first, years)[0].percent_fed == 40
+}

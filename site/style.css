@@ -8,14 +8,13 @@
 
 .app {
   display: grid;
-  grid-template: auto minmax(0, 1fr) / minmax(0, 1fr) clamp(22rem, 31vw, 30rem);
+  grid-template: auto minmax(0, 1fr) / minmax(0, 1fr);
   height: 100dvh;
   background: radial-gradient(ellipse 70% 65% at 34% 8%, #35535c, #17262d 60%, #10191e);
 }
 
 .app > header {
   display: flex;
-  grid-column: 1 / -1;
   flex-wrap: wrap;
   align-items: center;
   gap: 0.25rem 2rem;
@@ -28,6 +27,19 @@ h1 {
   font-weight: 500;
 }
 
+[role="tablist"] {
+  max-width: 100%;
+  border: 0;
+  box-shadow: none;
+}
+
+.site {
+  display: grid;
+  grid-template: minmax(0, 1fr) / minmax(0, 1fr) clamp(22rem, 31vw, 32rem);
+  margin: 0;
+  padding: 0;
+}
+
 /* The picture is as wide as it can be while the slider still fits below it. */
 main {
   display: grid;
@@ -37,7 +49,62 @@ main {
   padding: 0 1.25rem 0.5rem;
 }
 
+aside {
+  overflow-y: auto;
+  margin: 0 1rem 1rem 0;
+  border: 1px solid #ffffff14;
+  border-radius: 0.75rem;
+  background: #0c1418b0;
+}
+
+aside > section {
+  display: grid;
+  gap: 0.6rem;
+  padding: 0.9rem 1.1rem;
+}
+
+aside > section + section {
+  border-top: 1px solid #ffffff14;
+}
+
+aside :is(h2, p, ul, ol) {
+  margin: 0;
+}
+
+aside :is(ul, ol) {
+  display: grid;
+  gap: 0.45rem;
+  padding: 0;
+  list-style: none;
+}
+
+h2 {
+  font-size: 1.2rem;
+  font-weight: 500;
+}
+
 .backdrop {
+  display: block;
   width: 100%;
   aspect-ratio: 1000 / 720;
+}
+
+@media (max-width: 56rem) {
+  .app {
+    height: auto;
+    min-height: 100dvh;
+  }
+
+  .site {
+    display: block;
+  }
+
+  main {
+    width: 100%;
+    padding: 0 0.5rem 1rem;
+  }
+
+  aside {
+    margin: 0 0.5rem 1rem;
+  }
 }

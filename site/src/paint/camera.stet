@@ -18,6 +18,8 @@ const horizon = -868.0
 // A place in the picture.
 pub data Spot { x: F64, y: F64 }
 
+pub fn Spot.moved(self, across: F64, down: F64) -> Spot { Spot { x: @x + across, y: @y + down } }
+
 // How many of the picture's units there are to a meter, at `y` meters down the slope.
 pub fn scale(y: F64) -> F64 { focal_length / (distance + grid.length - y) }
 

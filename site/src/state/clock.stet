@@ -1,11 +1,12 @@
 // The years that have been worked out, and the one that's showing.
+import ../rules/baths
 import ../rules/history { Run, Snapshot, Year, last_year }
 import ./garden
 
 const time_for_a_year = 70ms
 
 // After a jump, this many years are worked out between one look at the page and the next.
-const years_at_once = 5
+const years_at_once = 4
 
 var run = Run(garden.plan)
 pub var years: List<Frozen<Snapshot>> = [@run.latest]
@@ -15,6 +16,15 @@ pub var is_playing = false
 pub live year = min(@wanted_year, @years.size - 1)
 pub live now = @years[@year]
 pub live is_moving = @is_playing or @year < @wanted_year
+pub live spots = baths.measure(garden.plan.site, @years[..=@year])
+pub live is_won = baths.is_won(garden.plan.site, @years[..=@year])
+
+// Forgets the years that have been worked out, since the plan has changed.
+pub fn start_over() {
+  go_to(0)
+  @run = Run(garden.plan)
+  @years = [@run.latest]
+}
 
 pub fn go_to(target: Year) {
   @is_playing = false

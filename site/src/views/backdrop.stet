@@ -3,13 +3,14 @@ import browser
 import worker
 import ../paint/landscape
 import ../state/clock
+import ../state/garden
 
 // These are widths in pixels. The rough picture is quick enough to keep up with the clock.
 const rough_width = 900
 const sharp_width = 1800
 
 // All that the picture depends on.
-live subject = (clock.year, clock.is_moving)
+live subject = (garden.plan, clock.year, clock.is_moving)
 
 pub view Backdrop() {
   <canvas class="backdrop" aria-hidden="true" on.mount={await keep_painted(element)}></canvas>

@@ -1,12 +1,12 @@
-import test_tabs { BrowserTab, css, open_tab, wait }
+import test_tabs { css, wait }
+import ../visitor { open_site, year }
 
 with test_tabs
 
-fn year(tab: BrowserTab) -> Text { tab.texts(css(".year")).join("") }
-
 test "the clock starts, pauses, stops at year 300, and can be watched again" {
   set_time_limit(120s)
-  tab = open_tab("/")
+  tab = open_site("First bath")
+  tab.click("Show me a way")
   tab.click("Start the clock")
   wait(730ms)
   tab.click("Pause")
@@ -25,7 +25,8 @@ test "the clock starts, pauses, stops at year 300, and can be watched again" {
 
 test "the water that's shown adds up, going forward or back" {
   set_time_limit(120s)
-  tab = open_tab("/")
+  tab = open_site("First bath")
+  tab.click("Show me a way")
   for target in [40, 7] {
     tab.type("Year", "{target}")
     wait(1s)

@@ -1,0 +1,75 @@
+// What's drawn over the slope to guide the person: the marked spots, and their twigs and pebbles.
+import browser
+import ../rules/baths { Bath }
+import ../rules/grid { Field }
+import ../rules/piece { Piece }
+import ../rules/point { ease }
+import ./camera { Spot, on_surface }
+import ./strokes { Pen, draw_badge, fill_oval, outline, stroke }
+
+const amber = "#ffb547"
+const mint = "#8ff0c0"
+
+pub fn draw_mark(pen: Pen, surface: Field, bath: Bath) {
+  middle = on_surface(surface, bath.point)
+  color = if bath.is_deep_enough { mint } else { amber }
+  fill_oval(pen, middle, 21.0, 11.0, "#ffffff22")
+  stroke(pen, "#14232a88", 5.0)
+  stroke(pen, color, 3.0)
+  draw_badge(pen, middle.moved(25.0, -15.0), bath.letter, color, 11.0)
+  if bath.is_deep_enough { draw_bather(pen, middle) }
+}
+
+// Someone up to the shoulders, with a folded towel on their head.
+fn draw_bather(pen: Pen, middle: Spot) {
+  fill_oval(pen, middle.moved(0.0, 2.0), 12.0, 4.5, "#ffffff66")
+  fill_oval(pen, middle, 8.5, 3.6, "#c98a62")
+  fill_oval(pen, middle.moved(0.0, -7.5), 5.2, 5.2, "#33241f")
+  fill_oval(pen, middle.moved(0.0, -5.6), 4.0, 4.2, "#dca078")
+  fill_oval(pen, middle.moved(0.5, -12.4), 4.8, 1.9, "#ffffff")
+}
+
+// A piece fades from sight as stone or water covers it. `seeded` is the ground in year 0.
+pub fn draw_laid(pen: Pen, seeded: Field, surface: Field, laid: Piece) {
+  cell = grid.cell_at(laid.middle())
+  pen.global_alpha = 1.0 - ease(grid.meters(surface[cell] - seeded[cell]), 0.0, 0.06)
+  draw_piece(pen, seeded, laid)
+  pen.global_alpha = 1.0
+}
+
+pub fn draw_piece(pen: Pen, ground: Field, laid: Piece) {
+  spots = spots_of(ground, laid)
+  zoom = camera.scale(laid.middle().y)
+  match laid.kind {
+    :twig => draw_twig(pen, spots)
+    :pebble => draw_pebble(pen, spots[0], piece.pebble_radius * zoom)
+  }
+}
+
+// A twig is stiff, so it's drawn at the ground's average height round each of its parts.
+fn spots_of(ground: Field, laid: Piece) -> List<Spot> {
+  spine = laid.spine()
+  heights = spine.map(part => grid.meters(ground[grid.cell_at(part)]))
+  List.filled_by(spine.size, at => {
+    nearby = heights[max(at - 6, 0)..min(at + 7, spine.size)]
+    camera.project(spine[at], nearby.sum() / F64(nearby.size))
+  })
+}
+
+fn draw_twig(pen: Pen, spots: [Spot]) {
+  for (at, across, down) in [(9, -9.0, -10.0), (22, 8.0, 9.0), (31, 10.0, -10.0)] {
+    outline(pen, [spots[at], spots[at].moved(across, down)])
+    stroke(pen, "#4a2e1c", 3.0)
+  }
+
+  outline(pen, spots)
+  stroke(pen, "#3a2315", 8.0)
+  outline(pen, spots.map(spot => spot.moved(-0.5, -1.2)))
+  stroke(pen, "#9a6a40", 3.5)
+}
+
+fn draw_pebble(pen: Pen, top: Spot, radius: F64) {
+  fill_oval(pen, top.moved(1.0, radius * 0.5), radius * 1.05, radius * 0.82, "#464b52")
+  fill_oval(pen, top.moved(-1.0, radius * 0.33), radius * 0.9, radius * 0.64, "#7d848c")
+  fill_oval(pen, top.moved(-4.0, radius * 0.14), radius * 0.48, radius * 0.3, "#a3aab0")
+}

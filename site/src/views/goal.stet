@@ -1,0 +1,81 @@
+// The choice of site, what's wanted there, and how it's going.
+import widgets/tabs
+import ../rules/baths { Bath }
+import ../rules/history { last_year }
+import ../rules/sites { Site }
+import ../state/clock
+import ../state/garden
+
+live site = garden.plan.site
+
+pub view SiteTabs() {
+  <tabs.Tabs
+    id="sites"
+    aria-label="Slopes"
+    items={Site.all}
+    selected={@site}
+    on.select={garden.visit(value)}
+  >
+    view label(choice) { {choice.title} }
+  </tabs.Tabs>
+}
+
+pub view Goal() {
+  <section>
+    <h2>
+      match clock.spots.size {
+        0 => "Three centuries from a few twigs"
+        1 => "Leave a bath {@site.bath_cm} cm deep at the ring"
+        else => "Leave a bath {@site.bath_cm} cm deep at each ring"
+      }
+    </h2>
+    <p class="muted">{sites.brief(@site)}</p>
+    if not clock.spots.is_empty() {
+      <ul>
+        for bath in clock.spots { <Gauge bath={bath}/> }
+      </ul>
+      <div role="status">
+        if clock.year == last_year { <Verdict/> }
+      </div>
+    }
+    <div class="row">
+      <NextStep/>
+      <button class="small" on.click={garden.lay_example()}>
+        if @site == :open { "Lay an example" } else { "Show me a way" }
+      </button>
+    </div>
+  </section>
+}
+
+view Gauge(bath: Bath) {
+  <li class="gauge" class.full={bath.is_deep_enough}>
+    <b>{bath.letter}</b>
+    <span class="bar">
+      <span style.width="{min(bath.depth_cm * 100 / @site.bath_cm, 100)}%"></span>
+    </span>
+    <span class="depth">"{bath.depth_cm} cm"</span>
+    <small class="muted">"gets {bath.percent_fed}% of the water"</small>
+  </li>
+}
+
+view Verdict() {
+  live missing = clock.spots.filter(bath => not bath.is_deep_enough)
+
+  <p class="verdict" class.won={clock.is_won}>
+    if clock.is_won {
+      "Three centuries on, every ring has its bath. Come on in."
+    } else {
+      {@missing.map(bath => "{bath.letter} is {@site.bath_cm - bath.depth_cm} cm short.").join(" ")}
+      " Slide back to see where the water went."
+    }
+  </p>
+}
+
+view NextStep() {
+  if @site == :open or clock.is_won {
+    next = Site.all.get(Int(@site) + 1) else :open
+    <button class="small" class.primary={clock.is_won} on.click={garden.visit(next)}>
+      if @site == :open { "Try the first challenge" } else { "Next: {next.title}" }
+    </button>
+  }
+}

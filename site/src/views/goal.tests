@@ -1,0 +1,37 @@
+import test_tabs { css }
+import ../paint/camera
+import ../rules/examples { example }
+import ../rules/grid
+import ../visitor { color_of, open_site, slide_to, year }
+
+with test_tabs
+
+test "the example wins the stair, and the gauges and the picture show each bath" {
+  set_time_limit(120s)
+  tab = open_site("The stair")
+  tab.click("Show me a way")
+  slide_to(tab, 299)
+  expect tab.count(css(".verdict")) == 0
+  slide_to(tab, 300)
+  expect tab.count(css(".verdict.won")) == 1 and tab.count(css(".gauge.full")) == 3
+
+  end = history.grow(example(:stair))[300]
+  for at, mark in sites.marks(:stair) {
+    cell = grid.cell_at(mark.point)
+    expect tab.texts(css(".depth"))[at] == "{(end.surface[cell] - end.ground[cell]) / 100} cm"
+    shown = color_of(tab, css(".backdrop"), camera.on_surface(end.surface, mark.point))
+    expect Int(shown.b) > Int(shown.r) + 100
+  }
+
+  tab.click("Next: Dry flank")
+  expect year(tab) == "Year 0" and tab.texts(css(".depth")) == ["0 cm"]
+}
+
+test "a bare slope leaves no bath, and the page says how short it fell" {
+  set_time_limit(120s)
+  tab = open_site("Dry flank")
+  slide_to(tab, 300)
+  expect tab.texts(css(".verdict")) == ["A is 50 cm short. Slide back to see where the water went."]
+  expect tab.texts(css(".gauge small")) == ["gets 0% of the water"]
+  expect not tab.is_visible("Next: Two valleys")
+}

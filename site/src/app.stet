@@ -1,8 +1,11 @@
 import site
 import widgets/tabs
+import widgets/toasts
+import widgets/tooltips
 import ./views/goal { Goal, SiteTabs }
 import ./views/stage { Stage }
 import ./views/timeline { Timeline }
+import ./views/tools { Tools }
 
 const config = site.Config { wasm: ["site/src/paint/landscape"] }
 
@@ -19,7 +22,10 @@ view Page() {
       </main>
       <aside>
         <Goal/>
+        <Tools/>
       </aside>
     </tabs.Panel>
+    <toasts.ToastList/>
+    <tooltips.Tooltips/>
   </div>
 }

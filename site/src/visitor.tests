@@ -1,6 +1,8 @@
 // Steps that the page tests share.
 import test_tabs { BrowserTab, TestColor, css, open_tab, wait }
 import ./paint/camera { Spot }
+import ./rules/point { Point }
+import ./rules/sites { Site }
 
 pub const slope = css("#slope")
 
@@ -27,4 +29,38 @@ fn on_screen(tab: BrowserTab, spot: Spot) -> Spot {
 pub fn color_of(tab: BrowserTab, canvas: Str, spot: Spot) -> TestColor {
   pixel = on_screen(tab, spot)
   tab.color_at(canvas, pixel.x, pixel.y)
+}
+
+// Where a point of a site's bare slope is in the picture.
+pub fn spot_of(site: Site, x: F64, y: F64) -> Spot {
+  camera.on_surface(sites.bedrock(site), Point { x, y })
+}
+
+pub fn point_to(tab: BrowserTab, spot: Spot) {
+  pixel = on_screen(tab, spot)
+  tab.point_at(slope, pixel.x, pixel.y)
+}
+
+// Presses at `from` and moves to `to`, without letting go.
+pub fn begin_drag(tab: BrowserTab, from: Spot, to: Spot) {
+  point_to(tab, from)
+  tab.pointer_down()
+  point_to(tab, to)
+}
+
+pub fn drag(tab: BrowserTab, from: Spot, to: Spot) {
+  begin_drag(tab, from, to)
+  tab.pointer_up()
+}
+
+pub fn click_at(tab: BrowserTab, spot: Spot) { drag(tab, spot, spot) }
+
+// How many twigs and pebbles are left, such as "×2 ×1".
+pub fn spares(tab: BrowserTab) -> Text { tab.texts(css(".segmented small")).join(" ") }
+
+// Whether a twig or a pebble is drawn just above this spot of the bare slope.
+pub fn shows_piece(tab: BrowserTab, spot: Spot) -> Bool {
+  wait(300ms)
+  shown = color_of(tab, slope, spot.moved(0.0, -6.0))
+  shown.a == 255 and shown.g < 180
 }

@@ -8,6 +8,7 @@ import ./camera { Spot, on_surface }
 import ./strokes { Pen, draw_badge, fill_oval, outline, stroke }
 
 const amber = "#ffb547"
+const glow = "#fff2bdb0"
 const mint = "#8ff0c0"
 
 pub fn draw_mark(pen: Pen, surface: Field, bath: Bath) {
@@ -37,7 +38,18 @@ pub fn draw_laid(pen: Pen, seeded: Field, surface: Field, laid: Piece) {
   pen.global_alpha = 1.0
 }
 
-pub fn draw_piece(pen: Pen, ground: Field, laid: Piece) {
+// The glow behind the piece that's selected.
+pub fn draw_halo(pen: Pen, ground: Field, laid: Piece) {
+  spots = spots_of(ground, laid)
+  if laid.kind == :pebble {
+    return fill_oval(pen, spots[0].moved(1.0, 8.0), 25.0, 21.0, glow)
+  }
+
+  outline(pen, spots)
+  stroke(pen, glow, 18.0)
+}
+
+fn draw_piece(pen: Pen, ground: Field, laid: Piece) {
   spots = spots_of(ground, laid)
   zoom = camera.scale(laid.middle().y)
   match laid.kind {

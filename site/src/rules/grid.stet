@@ -63,6 +63,8 @@ pub fn cell_in(row: Int, column: Int) -> Cell {
   line / 2 * row_pair + line % 2 * long_row + column.clamp(0, short_row - line % 2)
 }
 
+pub fn covers(point: Point) -> Bool { 0.0 <= point.x <= width and 0.0 <= point.y <= length }
+
 pub fn cell_at(point: Point) -> Cell {
   row = (point.y / row_spacing).round().to_int_clamped(0, row_count - 1)
   cell_in(row, (point.x / cell_spacing - indent(row)).round().to_int_clamped(0, short_row))

@@ -43,6 +43,9 @@ pub view Goal() {
       <button class="small" on.click={garden.lay_example()}>
         if @site == :open { "Lay an example" } else { "Show me a way" }
       </button>
+      <button class="small" disabled={garden.plan.pieces.is_empty()} on.click={garden.clear()}>
+        "Clear"
+      </button>
     </div>
   </section>
 }

@@ -7,5 +7,7 @@
   inset: 0;
   width: 100%;
   height: 100%;
+  cursor: crosshair;
+  touch-action: none;
   border-radius: 0.5rem;
 }

@@ -1,17 +1,32 @@
 // The slope, with a second canvas over it for all that moves or can be moved.
 import browser
-import ../paint/camera
+import ../paint/camera { Spot }
 import ../paint/markers
 import ../paint/strokes { Pen }
+import ../rules/point { Point }
 import ../state/clock
-import ../state/garden
+import ../state/hand
 import ./backdrop { Backdrop }
 
 pub view Stage() {
   <div class="stage">
     <Backdrop/>
-    <canvas id="slope" role="img" aria-label="The slope" on.mount={await animate(element)}></canvas>
+    <canvas
+      id="slope"
+      role="img"
+      aria-label="The slope"
+      on.mount={await animate(element)}
+      on.pointerdown={if event.button == 0 { hand.press(event.id, place_of(event)) }}
+      on.pointermove={hand.move(event.id, place_of(event))}
+      on.pointerup={hand.release(event.id)}
+      on.pointercancel={hand.let_go()}
+    ></canvas>
   </div>
+}
+
+fn place_of(event: PointerEvent) -> Point {
+  zoom = camera.width / event.width
+  camera.pick(clock.now.surface, Spot { x: event.x * zoom, y: event.y * zoom })
 }
 
 fn animate(canvas: HTMLCanvasElement) {
@@ -26,6 +41,7 @@ fn animate(canvas: HTMLCanvasElement) {
 fn draw(pen: Pen) {
   seeded = clock.years[0].ground
   surface = clock.now.surface
-  for laid in garden.plan.pieces { markers.draw_laid(pen, seeded, surface, laid) }
+  if hand.selected is some(laid) { markers.draw_halo(pen, seeded, laid) }
+  for laid in hand.preview.pieces { markers.draw_laid(pen, seeded, surface, laid) }
   for bath in clock.spots { markers.draw_mark(pen, surface, bath) }
 }

@@ -1,0 +1,128 @@
+// The tool in the person's hand, and what they're doing with it.
+import widgets/toasts
+import ../rules/grid
+import ../rules/piece { Kind, Piece }
+import ../rules/plan { Plan }
+import ../rules/point { Point }
+import ./clock
+import ./garden
+
+// A drag remembers the plan and the tool that it began with, and is void once either has changed.
+// `holding` is the position of the piece that it picked up.
+type Drag { pointer: Int, from: Point, to: Point, holding: Int?, plan: Plan, tool: Kind? }
+
+var chosen: Kind? = :twig
+var last_drag: Drag? = none
+var last_touched: Piece? = none
+
+// The kind of piece that a press lays. Pieces can only be laid before the clock starts.
+pub live tool: Kind? = if clock.wanted_year == 0 and not clock.is_playing { @chosen } else { none }
+pub live selected: Piece? = @selected_index.map(index => garden.plan.pieces[index])
+
+// The plan as it would be if the drag ended now.
+pub live preview: Plan = if @drag is some(held) { outcome(held) } else { garden.plan }
+
+live drag = valid_drag()
+live selected_index = find_selected()
+
+fn valid_drag() -> Drag? {
+  held = try @last_drag
+  if held.plan == garden.plan and held.tool == @tool { held } else { none }
+}
+
+fn find_selected() -> Int? {
+  if @tool is none or @drag is not none { return none }
+  try garden.plan.pieces.find(try @last_touched)
+}
+
+pub fn choose(kind: Kind) {
+  @chosen = kind
+  clock.go_to(0)
+}
+
+pub fn press(pointer: Int, place: Point) {
+  if @drag is some(held) and held.pointer != pointer { return }
+  @last_touched = none
+  if not grid.covers(place) { return }
+  holding = garden.plan.piece_at(place)
+  if holding is none and @tool is some(kind) and not check_spare(kind) { return }
+  @last_drag = Drag { pointer, from: place, to: place, holding, plan: garden.plan, tool: @tool }
+}
+
+pub fn move(pointer: Int, place: Point) {
+  if edit @last_drag is some(held) and held.pointer == pointer { held.to = place }
+}
+
+pub fn release(pointer: Int) {
+  if @last_drag?.pointer != pointer { return }
+  ended = valid_drag()
+  @last_drag = none
+  held = ended else return
+  @last_touched = dragged_piece(held)
+  garden.adopt(outcome(held))
+}
+
+pub fn let_go() {
+  @last_drag = none
+  @last_touched = none
+}
+
+// The piece that's being laid or moved. A hand that barely moves is taken to have clicked.
+fn dragged_piece(held: Drag) -> Piece? {
+  kind = try held.tool
+  distance = held.from.distance_to(held.to)
+  if held.holding is some(index) {
+    laid = held.plan.pieces[index]
+    if distance < 0.08 { return laid }
+    return laid.moved(held.to.x - held.from.x, held.to.y - held.from.y)
+  }
+
+  if kind == :twig and distance > 0.4 { return piece.twig_between(held.from, held.to) }
+  Piece(kind, held.to)
+}
+
+fn outcome(held: Drag) -> Plan {
+  var changed = held.plan
+  if dragged_piece(held) is some(placed) {
+    if held.holding is some(index) { changed.shift(index, placed) } else { changed.lay(placed) }
+  }
+
+  changed
+}
+
+fn check_spare(kind: Kind) -> Bool {
+  if garden.plan.spare(kind) > 0 { return true }
+  toasts.show("You have no {kind.name}s left. Drag one that you've laid, or remove it.")
+  false
+}
+
+// Lays a piece without a pointer, for the arrow keys to move.
+pub fn lay_in_middle() {
+  kind = @tool else return
+  if not check_spare(kind) { return }
+  placed = Piece(kind, Point { x: 12.0, y: 9.0 + 0.4 * F64(garden.plan.pieces.size) })
+  garden.adopt(Plan(garden.plan.site, garden.plan.pieces + [placed]))
+  @last_touched = placed
+}
+
+pub fn nudge(across: F64, down: F64) { change_selected(laid => laid.moved(across, down)) }
+
+pub fn turn(degrees: Int) {
+  if @selected?.kind == :twig { change_selected(laid => laid.turned(degrees)) }
+}
+
+fn change_selected(change: fn(Piece) -> Piece) {
+  index = @selected_index else return
+  var changed = copy garden.plan
+  changed.shift(index, change(changed.pieces[index]))
+  @last_touched = changed.pieces[index]
+  garden.adopt(changed)
+}
+
+pub fn remove_selected() {
+  index = @selected_index else return
+  var changed = copy garden.plan
+  changed.pick_up(index)
+  @last_touched = none
+  garden.adopt(changed)
+}

@@ -1,0 +1,58 @@
+// The buttons that choose a tool and work on the selected piece.
+import icons { Icon }
+import ../rules/piece { Kind }
+import ../state/garden
+import ../state/hand
+
+table advice(tool: Kind?) -> Str {
+  some(:twig)   => "Click to lay a twig, or drag to set its slant and length. Drag any piece to move it."
+  some(:pebble) => "Click to lay a pebble. It parts the stream, and may start a small dam of its own."
+  none          => "Choose a twig or a pebble to go back to year 0."
+}
+
+pub view Tools() {
+  live can_turn = hand.selected?.kind == :twig
+
+  <section>
+    <div class="tools">
+      <div class="segmented" role="group" aria-label="Tool">
+        for kind in Kind.all {
+          <button id={kind.name} aria-pressed={hand.tool == kind} on.click={hand.choose(kind)}>
+            if kind == :twig { "Twig " } else { "Pebble " }
+            <small>"×{garden.plan.spare(kind)}"</small>
+          </button>
+        }
+      </div>
+      <div>
+        <Action label="Turn left" is_on={@can_turn} on.press={hand.turn(-10)}>
+          <Icon name={icons.rotate_ccw}/>
+        </Action>
+        <Action label="Turn right" is_on={@can_turn} on.press={hand.turn(10)}>
+          <Icon name={icons.rotate_cw}/>
+        </Action>
+        <Action label="Remove" is_on={hand.selected is not none} on.press={hand.remove_selected()}>
+          <Icon name={icons.x}/>
+        </Action>
+        <Action label="Undo" is_on={garden.can_undo} on.press={garden.step_back()}>
+          <Icon name={icons.undo_2}/>
+        </Action>
+        <Action label="Redo" is_on={garden.can_redo} on.press={garden.step_forward()}>
+          <Icon name={icons.redo_2}/>
+        </Action>
+      </div>
+    </div>
+    <small class="muted">{advice(hand.tool)}</small>
+  </section>
+}
+
+view Action(label: Str, is_on: Bool, on.press, children: view()) {
+  <button
+    class="ghost icon small"
+    aria-label={label}
+    data-tip={label}
+    disabled={not is_on}
+    on.click={on.press()}
+  >
+    children()
+  </button>
+}

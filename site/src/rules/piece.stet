@@ -74,6 +74,8 @@ pub fn Piece.distance_to(self, point: Point) -> F64 {
   @spine().map(part => part.distance_to(point)).min() else panic("a spine is never empty")
 }
 
+pub fn Piece.is_near(self, point: Point) -> Bool { @distance_to(point) <= 0.6 }
+
 // How far the piece raises a cell, in units of height.
 pub fn Piece.lift(self, cell: Cell) -> i32 {
   point = grid.center(cell)

@@ -1,0 +1,102 @@
+// Finds the rims that a cut crosses, and reads how each one formed from its layers.
+import ./grid { Cell, units_per_cm }
+import ./history { Snapshot, Years }
+import ./piece { Kind, Piece }
+
+const most_rims = 4
+
+// Anything shallower is a puddle.
+const least_depth_cm = 5
+
+// A rim stands on a piece, or shares its pool with one, or owes nothing to any.
+pub type Origin = on(Kind) | beside(Kind) | wild
+
+pub data Rim {
+  // How many cells along the cut it is.
+  key step: Int,
+  cell: Cell,
+  origin: Origin,
+  stone_cm: Int,
+  // The pool's greatest depth along the cut, and the year since which that place has been wet.
+  depth_cm: Int,
+  wet_since: Int,
+  // The first year of the decade in which the rim grew most.
+  best_decade: Int,
+  last_grew: Int,
+}
+
+// A rim at `step`, and the deepest cell of the pool behind it.
+type Dam { step: Int, deepest: Cell }
+
+// The rims of the deepest pools along a cut, in order, as they are in the last of `years`.
+pub fn along(cells: [Cell], pieces: [Piece], years: Years) -> List<Rim> {
+  now = years[years.size - 1].value
+  var dams = List<Dam>()
+  for step in 0..cells.size {
+    if dam_at(cells, now, step) is some(dam) { dams.push(dam) }
+  }
+
+  dams.sort_by(dam => -now.depth(dam.deepest))
+  dams.truncate(min(dams.size, most_rims))
+  dams.sort_by(dam => dam.step)
+  dams.map(dam => read_layers(dam, cells[dam.step], pieces, years))
+}
+
+// A rim is dry, has a pool on one side, and on the other soon falls below that pool's level.
+fn dam_at(cells: [Cell], now: Snapshot, step: Int) -> Dam? {
+  if now.depth(cells[step]) > 0 { return none }
+  sides: List<List<Cell>> = [cells[..step].reversed(), cells[step + 1..]]
+  for at, behind in sides {
+    pool = behind[..behind.find_where(cell => now.depth(cell) == 0) else behind.size]
+    deepest = pool.max_by(cell => now.depth(cell)) else continue
+    fall = sides[1 - at].find_where(cell => now.surface[cell] < now.surface[deepest]) else continue
+    if fall < 3 and now.depth_cm(deepest) >= least_depth_cm { return Dam { step, deepest } }
+  }
+
+  none
+}
+
+fn read_layers(dam: Dam, cell: Cell, pieces: [Piece], years: Years) -> Rim {
+  last = years.size - 1
+  heights = years.map(year => Int(year.ground[cell]))
+  decades = List.filled_by(last / 10 + 1, decade => decade * 10)
+  Rim {
+    step: dam.step,
+    cell,
+    origin: origin(cell, years[last].value.pools_over([dam.deepest]), pieces),
+    stone_cm: (heights[last] - heights[0]) / units_per_cm,
+    depth_cm: years[last].value.depth_cm(dam.deepest),
+    wet_since: 1 + (years.find_last_where(year => year.value.depth(dam.deepest) == 0) else 0),
+    best_decade: decades.max_by(start => heights[min(start + 10, last)] - heights[start]) else 0,
+    last_grew: heights.partition_point(height => height < heights[last]),
+  }
+}
+
+fn origin(cell: Cell, is_in_pool: [Bool], pieces: [Piece]) -> Origin {
+  if pieces.first_where(laid => laid.is_near(grid.center(cell))) is some(seed) {
+    return :on(seed.kind)
+  }
+
+  // A piece on the rim is itself dry, so this looks just uphill of it.
+  for laid in pieces {
+    if laid.spine().any(part => is_in_pool[grid.cell_at(part.moved(0.0, -0.6))]) {
+      return :beside(laid.kind)
+    }
+  }
+
+  :wild
+}
+
+pub fn Rim.story(self, year: Int) -> Text {
+  start: Text = match @origin {
+    :on(kind) => "Grew on a {kind.name}."
+    :beside(kind) => "Grew where a {kind.name}'s pool spilled."
+    :wild => "Rose by itself in quick water."
+  }
+
+  pool = "It holds {@depth_cm} cm of water, which has stood since year {@wet_since}."
+  if @stone_cm == 0 { return "It has hardly any stone yet. {pool}" }
+  stone = "It has {@stone_cm} cm of stone, laid fastest in years {@best_decade}–{min(@best_decade + 10, year)}."
+  end: Text = if year - @last_grew > 10 { " It last grew in year {@last_grew}." } else { "" }
+  "{start} {stone} {pool}{end}"
+}

@@ -1,0 +1,44 @@
+import ./cut
+import ./examples { example }
+import ./plan { Plan }
+import ./point { Point }
+
+const line: List<Cell> = List.filled_by(7, step => grid.cell_in(40, 40 + step))
+
+// Fifty years of a bank, a hollow of two cells, a rim and a drop. The rim gains 1 cm a year until
+// year 20, then 2 cm a year until year 30, and then nothing. The hollow fills in year 4.
+fn staged() -> List<Frozen<Snapshot>> {
+  blank = history.grow(Plan(:open), year: 0)[0].value
+  List.filled_by(51, year => {
+    rim = 40 + min(year, 20) + 2 * (year - 20).clamp(0, 10)
+    var now = Snapshot { ..blank, year }
+    for step, centimeters in [200, 150, 35, 30, rim, 20, 10] {
+      now.ground[line[step]] = i32(centimeters * 100)
+      now.surface[line[step]] =
+        i32(100 * (if year >= 4 and 2 <= step <= 3 { rim } else { centimeters }))
+    }
+
+    Frozen.of(now)
+  })
+}
+
+test "a rim's story is read from its layers, and a bank isn't a rim" {
+  expect along(line, [], staged()).map(rim => rim.story(50)) == [
+    "Rose by itself in quick water. It has 40 cm of stone, laid fastest in years 20–30. "
+      + "It holds 50 cm of water, which has stood since year 4. It last grew in year 30.",
+  ]
+  expect along(line, [], staged()[..=3]).is_empty()
+}
+
+test "a rim is found from either end of a cut" {
+  expect along(line.reversed(), [], staged()).map(rim => (rim.step, rim.cell)) == [(2, line[4])]
+}
+
+test "a dam stands on its twig, and its wings spread from there" {
+  laid = example(:first)
+  years = history.grow(laid, year: 150)
+  downhill = cut.between(Point { x: 12.0, y: 8.0 }, Point { x: 12.0, y: 10.3 })
+  expect along(downhill.cells(), laid.pieces, years).map(rim => rim.origin) == [:on(:twig)]
+  across = cut.between(Point { x: 8.0, y: 7.0 }, Point { x: 16.0, y: 7.0 })
+  expect along(across.cells(), laid.pieces, years).count(rim => rim.origin == :beside(:twig)) == 2
+}

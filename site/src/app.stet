@@ -3,6 +3,7 @@ import widgets/tabs
 import widgets/toasts
 import widgets/tooltips
 import ./views/goal { Goal, SiteTabs }
+import ./views/layers { Layers }
 import ./views/stage { Stage }
 import ./views/timeline { Timeline }
 import ./views/tools { Tools }
@@ -23,6 +24,7 @@ view Page() {
       <aside>
         <Goal/>
         <Tools/>
+        <Layers/>
       </aside>
     </tabs.Panel>
     <toasts.ToastList/>

@@ -1,9 +1,11 @@
 // What's drawn over the slope to guide the person: the marked spots, and their twigs and pebbles.
 import browser
 import ../rules/baths { Bath }
+import ../rules/cut { Cut }
 import ../rules/grid { Field }
 import ../rules/piece { Piece }
 import ../rules/point { ease }
+import ../rules/rims { Rim }
 import ./camera { Spot, on_surface }
 import ./strokes { Pen, draw_badge, fill_oval, outline, stroke }
 
@@ -84,4 +86,19 @@ fn draw_pebble(pen: Pen, top: Spot, radius: F64) {
   fill_oval(pen, top.moved(1.0, radius * 0.5), radius * 1.05, radius * 0.82, "#464b52")
   fill_oval(pen, top.moved(-1.0, radius * 0.33), radius * 0.9, radius * 0.64, "#7d848c")
   fill_oval(pen, top.moved(-4.0, radius * 0.14), radius * 0.48, radius * 0.3, "#a3aab0")
+}
+
+// A dashed line that lies on the surface, with the number of each rim that it crosses. The dot is
+// at the end that's on the left in the drawing of the layers.
+pub fn draw_cut(pen: Pen, surface: Field, line: Cut, crossed: [Rim]) {
+  spots = List.filled_by(121, step => on_surface(surface, line.at(F64(step) / 120.0)))
+  outline(pen, spots)
+  pen.set_line_dash([5.0, 7.0])
+  stroke(pen, "#14232a99", 4.0)
+  stroke(pen, "#ffffff", 1.8)
+  pen.set_line_dash(List<F64>())
+  draw_badge(pen, spots[0], "", "#ffffff", 4.0)
+  for index, rim in crossed {
+    draw_badge(pen, on_surface(surface, grid.center(rim.cell)), "{index + 1}", "#ffffff", 9.0)
+  }
 }

@@ -1,26 +1,37 @@
 // The tool in the person's hand, and what they're doing with it.
 import widgets/toasts
+import ../rules/cut { Cut }
 import ../rules/grid
 import ../rules/piece { Kind, Piece }
 import ../rules/plan { Plan }
 import ../rules/point { Point }
+import ../rules/sites { Site }
 import ./clock
 import ./garden
 
+pub type Tool = lay(Kind) | knife
+
 // A drag remembers the plan and the tool that it began with, and is void once either has changed.
 // `holding` is the position of the piece that it picked up.
-type Drag { pointer: Int, from: Point, to: Point, holding: Int?, plan: Plan, tool: Kind? }
+type Drag { pointer: Int, from: Point, to: Point, holding: Int?, plan: Plan, tool: Tool }
 
-var chosen: Kind? = :twig
+var chosen: Tool = :lay(:twig)
 var last_drag: Drag? = none
 var last_touched: Piece? = none
+var cuts = Map<Site, Cut>()
 
-// The kind of piece that a press lays. Pieces can only be laid before the clock starts.
-pub live tool: Kind? = if clock.wanted_year == 0 and not clock.is_playing { @chosen } else { none }
+// Pieces can only be laid before the clock starts.
+pub live tool: Tool = if clock.wanted_year == 0 and not clock.is_playing { @chosen } else { :knife }
 pub live selected: Piece? = @selected_index.map(index => garden.plan.pieces[index])
 
 // The plan as it would be if the drag ended now.
 pub live preview: Plan = if @drag is some(held) { outcome(held) } else { garden.plan }
+
+pub live cut_line: Cut = if @drag is some(held) and held.tool == :knife {
+  cut.between(held.from, held.to)
+} else {
+  @cuts.get(garden.plan.site) else first_cut(garden.plan.site)
+}
 
 live drag = valid_drag()
 live selected_index = find_selected()
@@ -30,14 +41,19 @@ fn valid_drag() -> Drag? {
   if held.plan == garden.plan and held.tool == @tool { held } else { none }
 }
 
+fn first_cut(site: Site) -> Cut {
+  cut.through(sites.marks(site).first()?.point else Point { x: 11.5, y: 14.0 })
+}
+
 fn find_selected() -> Int? {
-  if @tool is none or @drag is not none { return none }
+  if @tool == :knife or @drag is not none { return none }
   try garden.plan.pieces.find(try @last_touched)
 }
 
-pub fn choose(kind: Kind) {
-  @chosen = kind
-  clock.go_to(0)
+pub fn choose(wanted: Tool) {
+  if wanted == @tool { return }
+  @chosen = wanted
+  if wanted != :knife { clock.go_to(0) }
 }
 
 pub fn press(pointer: Int, place: Point) {
@@ -45,7 +61,7 @@ pub fn press(pointer: Int, place: Point) {
   @last_touched = none
   if not grid.covers(place) { return }
   holding = garden.plan.piece_at(place)
-  if holding is none and @tool is some(kind) and not check_spare(kind) { return }
+  if holding is none and @tool is :lay(kind) and not check_spare(kind) { return }
   @last_drag = Drag { pointer, from: place, to: place, holding, plan: garden.plan, tool: @tool }
 }
 
@@ -58,6 +74,7 @@ pub fn release(pointer: Int) {
   ended = valid_drag()
   @last_drag = none
   held = ended else return
+  if held.tool == :knife { @cuts[held.plan.site] = cut.between(held.from, held.to) }
   @last_touched = dragged_piece(held)
   garden.adopt(outcome(held))
 }
@@ -69,7 +86,7 @@ pub fn let_go() {
 
 // The piece that's being laid or moved. A hand that barely moves is taken to have clicked.
 fn dragged_piece(held: Drag) -> Piece? {
-  kind = try held.tool
+  :lay(kind) = held.tool else return none
   distance = held.from.distance_to(held.to)
   if held.holding is some(index) {
     laid = held.plan.pieces[index]
@@ -98,14 +115,17 @@ fn check_spare(kind: Kind) -> Bool {
 
 // Lays a piece without a pointer, for the arrow keys to move.
 pub fn lay_in_middle() {
-  kind = @tool else return
+  :lay(kind) = @tool else return
   if not check_spare(kind) { return }
   placed = Piece(kind, Point { x: 12.0, y: 9.0 + 0.4 * F64(garden.plan.pieces.size) })
   garden.adopt(Plan(garden.plan.site, garden.plan.pieces + [placed]))
   @last_touched = placed
 }
 
-pub fn nudge(across: F64, down: F64) { change_selected(laid => laid.moved(across, down)) }
+pub fn nudge(across: F64, down: F64) {
+  if @tool == :knife { @cuts[garden.plan.site] = @cut_line.moved(across, down) }
+  change_selected(laid => laid.moved(across, down))
+}
 
 pub fn turn(degrees: Int) {
   if @selected?.kind == :twig { change_selected(laid => laid.turned(degrees)) }

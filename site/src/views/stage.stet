@@ -7,6 +7,7 @@ import ../rules/point { Point }
 import ../state/clock
 import ../state/hand
 import ./backdrop { Backdrop }
+import ./layers
 
 pub view Stage() {
   <div class="stage">
@@ -41,6 +42,7 @@ fn animate(canvas: HTMLCanvasElement) {
 fn draw(pen: Pen) {
   seeded = clock.years[0].ground
   surface = clock.now.surface
+  markers.draw_cut(pen, surface, hand.cut_line, layers.crossed)
   if hand.selected is some(laid) { markers.draw_halo(pen, seeded, laid) }
   for laid in hand.preview.pieces { markers.draw_laid(pen, seeded, surface, laid) }
   for bath in clock.spots { markers.draw_mark(pen, surface, bath) }

@@ -2,12 +2,12 @@
 import icons { Icon }
 import ../rules/piece { Kind }
 import ../state/garden
-import ../state/hand
+import ../state/hand { Tool }
 
-table advice(tool: Kind?) -> Str {
-  some(:twig)   => "Click to lay a twig, or drag to set its slant and length. Drag any piece to move it."
-  some(:pebble) => "Click to lay a pebble. It parts the stream, and may start a small dam of its own."
-  none          => "Choose a twig or a pebble to go back to year 0."
+table advice(tool: Tool) -> Str {
+  :lay(:twig)   => "Click to lay a twig, or drag to set its slant and length. Drag a piece to move it."
+  :lay(:pebble) => "Click to lay a pebble. It parts the stream, and may start a small dam."
+  :knife        => "Click or drag on the slope to cut through it. Twig or Pebble goes back to year 0."
 }
 
 pub view Tools() {
@@ -17,11 +17,16 @@ pub view Tools() {
     <div class="tools">
       <div class="segmented" role="group" aria-label="Tool">
         for kind in Kind.all {
-          <button id={kind.name} aria-pressed={hand.tool == kind} on.click={hand.choose(kind)}>
+          <button
+            id={kind.name}
+            aria-pressed={hand.tool == :lay(kind)}
+            on.click={hand.choose(:lay(kind))}
+          >
             if kind == :twig { "Twig " } else { "Pebble " }
             <small>"×{garden.plan.spare(kind)}"</small>
           </button>
         }
+        <button aria-pressed={hand.tool == :knife} on.click={hand.choose(:knife)}>"Cut"</button>
       </div>
       <div>
         <Action label="Turn left" is_on={@can_turn} on.press={hand.turn(-10)}>

@@ -1,0 +1,54 @@
+import test_tabs { BrowserTab, css }
+import ../paint/camera { Spot }
+import ../rules/cut
+import ../rules/examples { example }
+import ../rules/history
+import ../rules/point { Point }
+import ../visitor { click_at, drag, open_site, slide_to, spares, spot_of }
+
+with test_tabs
+
+fn color_in_cut(tab: BrowserTab, spot: Spot) -> List<Int> {
+  zoom = tab.bounding_box(css("#layers")).width / section.width
+  shown = tab.color_at(css("#layers"), spot.x * zoom, spot.y * zoom)
+  [Int(shown.r), Int(shown.g), Int(shown.b)]
+}
+
+test "the cut shows the twig, its stone and its pool, as they were in the slider's year" {
+  set_time_limit(120s)
+  tab = open_site("First bath")
+  tab.click("Show me a way")
+  years = history.grow(example(:first))
+  bare = sites.bedrock(:first)
+  line = cut.through(Point { x: 12.0, y: 8.6 }).cells()
+  twig =
+    line.find_where(cell => years[0].ground[cell] > bare[cell]) else panic("it misses the twig")
+  (rim, floor) = (line[twig], line[twig - 3])
+
+  for year in [300, 80] {
+    slide_to(tab, year)
+    frame = Frame(line, bare, years[year].value)
+    expect color_in_cut(tab, frame.spot(twig, bare[rim] + 500)) == [122, 52, 16]
+    level = years[year].surface[floor]
+    expect color_in_cut(tab, frame.spot(twig - 3, level - 500)) == [58, 196, 208]
+    expect color_in_cut(tab, frame.spot(twig - 3, level + 500)) == [0, 0, 0]
+    stone = color_in_cut(tab, frame.spot(twig, years[year - 40].ground[rim]))
+    expect stone[0] > 180 and (stone[2] > 190) == (year == 300)
+
+    stone_cm = (years[year].ground[rim] - years[0].ground[rim]) / 100
+    expect tab.has_text(css("ol"), "Grew on a twig. It has {stone_cm} cm of stone")
+  }
+}
+
+test "a click or a drag moves the cut, and lays nothing" {
+  set_time_limit(120s)
+  tab = open_site("First bath")
+  tab.click("Show me a way")
+  tab.click("Cut")
+  click_at(tab, spot_of(:first, 2.0, 5.0))
+  slide_to(tab, 40)
+  expect spares(tab) == "×1 ×1"
+  expect tab.is_visible("This cut crosses no pool's rim. Click on one to read its story.")
+  drag(tab, spot_of(:first, 12.2, 12.0), spot_of(:first, 11.8, 6.0))
+  expect tab.has_text(css("ol"), "Grew on a twig.")
+}

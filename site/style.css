@@ -79,8 +79,7 @@ aside :is(ul, ol) {
 }
 
 h2 {
-  font-size: 1.2rem;
-  font-weight: 500;
+  font: 500 1.25rem var(--font-heading);
 }
 
 .backdrop {

@@ -18,7 +18,7 @@ const ochre = rgb(226.0, 160.0, 88.0)
 const stream = rgb(150.0, 216.0, 232.0)
 const shallows = rgb(178.0, 236.0, 232.0)
 const turquoise = rgb(58.0, 196.0, 208.0)
-const deeps = rgb(16.0, 132.0, 178.0)
+const deeps = rgb(12.0, 122.0, 172.0)
 const stale_water = rgb(104.0, 156.0, 118.0)
 const sunlight = rgb(258.0, 257.0, 254.0)
 const skylight = rgb(134.0, 142.0, 170.0)
@@ -105,7 +105,7 @@ pub fn Sheet.patches(self, seeded: Field, now: Snapshot) -> List<Patch> {
     Patch {
       height: heights[at],
       wetness: wetness[at],
-      land: land_color(@footings[at], cover, tilt).under(light(tilt, shade)),
+      land: land_color(@footings[at], heights[at], cover, tilt).under(light(tilt, shade)),
       water: water_color(depths[at], ages[at]).scaled(1.0 - 0.14 * shade),
     }
   })
@@ -138,15 +138,20 @@ fn light(tilt: Tilt, shade: F64) -> Color {
 // runs from 0 to 1.
 type Cover { crust: F64, flow: F64, age: F64 }
 
-fn land_color(under: Footing, cover: Cover, tilt: Tilt) -> Color {
+fn land_color(under: Footing, height: F64, cover: Cover, tilt: Tilt) -> Color {
   steepness = ease(tilt.squared(), 0.1, 1.6)
-  stain = 0.7 * (1.0 - cover.crust) + (0.08 + 0.4 * steepness) * ease(under.fluting, -0.6, 0.8)
+  stain =
+    0.7 * (1.0 - cover.crust).powi(3) + (0.08 + 0.4 * steepness) * ease(under.fluting, -0.6, 0.8)
   stone = fresh_stone.toward(old_stone, cover.age).toward(ochre, stain)
-  dry = under.turf.toward(stone, ease(cover.crust + 0.06 * under.fluting, 0.07, 0.2))
+
+  // Faint contour lines on the turf show which way the bare slope leans.
+  turf =
+    under.turf.scaled(0.91 + 0.09 * ease(((height * 4.0).floor_mod(1.0) - 0.5).abs(), 0.0, 0.1))
+  dry = turf.toward(stone, ease(cover.crust + 0.06 * under.fluting, 0.07, 0.2))
   dry.toward(stream, ease(cover.flow, 0.05 + 0.1 * cover.crust, 0.55 + 0.4 * cover.crust) * 0.85)
 }
 
 fn water_color(depth: F64, age: F64) -> Color {
-  clear = shallows.toward(turquoise, ease(depth, -0.08, 0.3)).toward(deeps, ease(depth, 0.15, 1.1))
+  clear = shallows.toward(turquoise, ease(depth, -0.08, 0.3)).toward(deeps, ease(depth, 0.05, 1.7))
   clear.toward(stale_water, 0.8 * age)
 }

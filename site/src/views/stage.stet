@@ -2,12 +2,18 @@
 import browser
 import ../paint/camera { Spot }
 import ../paint/markers
+import ../paint/ripples
+import ../paint/scenery
 import ../paint/strokes { Pen }
 import ../rules/point { Point }
+import ../rules/sites
 import ../state/clock
+import ../state/garden
 import ../state/hand
 import ./backdrop { Backdrop }
 import ./layers
+
+live currents = ripples.find(clock.now.value)
 
 pub view Stage() {
   <div class="stage">
@@ -33,13 +39,23 @@ fn place_of(event: PointerEvent) -> Point {
 fn animate(canvas: HTMLCanvasElement) {
   pen = canvas.get_context("2d") else return
   loop {
-    _ = await Window.next_frame()
+    milliseconds = await Window.next_frame()
+    is_calm = Window.matches_media("(prefers-reduced-motion: reduce)")
     strokes.begin_picture(pen, camera.width)
-    draw(pen)
+    draw_scenery(pen, if is_calm { 0.0 } else { milliseconds / 1000.0 })
+    draw_markers(pen)
   }
 }
 
-fn draw(pen: Pen) {
+fn draw_scenery(pen: Pen, seconds: F64) {
+  now = clock.now
+  ripples.draw(pen, @currents, seconds)
+  scenery.draw_trees(pen, clock.years[0].value, now.value)
+  scenery.draw_spring(pen, camera.on_surface(now.surface, sites.spring(garden.plan.site)), seconds)
+  scenery.draw_pool_steam(pen, now.value, seconds)
+}
+
+fn draw_markers(pen: Pen) {
   seeded = clock.years[0].ground
   surface = clock.now.surface
   markers.draw_cut(pen, surface, hand.cut_line, layers.crossed)

@@ -1,0 +1,18 @@
+import test_tabs { BrowserTab, TestColor, wait }
+import ../visitor { color_of, open_site, slope, spot_of }
+
+with test_tabs
+
+// The colors along a short line across the first site.
+fn colors_near(tab: BrowserTab, x: F64) -> List<TestColor> {
+  wait(300ms)
+  middle = spot_of(:first, x, 3.6)
+  List.filled_by(16, step => color_of(tab, slope, middle.moved(F64(step) - 8.0, 0.0)))
+}
+
+test "the stream glints as it runs, and the dry turf doesn't" {
+  tab = open_site("First bath")
+  earlier = colors_near(tab, 12.0)
+  expect colors_near(tab, 12.0) != earlier
+  expect colors_near(tab, 7.0).all(shown => shown.a == 0)
+}

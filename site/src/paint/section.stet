@@ -9,7 +9,7 @@ import ./color { Color, rgb }
 import ./strokes { Pen, draw_badge, outline, stroke }
 
 pub const width = 400.0
-pub const height = 160.0
+pub const height = 190.0
 
 // Fits a cut into the picture. `bottom` and `top` are heights in meters.
 pub type Frame { cells: List<Cell>, bottom: F64, top: F64 }

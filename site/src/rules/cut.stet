@@ -3,7 +3,7 @@ import ./grid { Cell }
 import ./point { Point }
 
 // These are in meters.
-const usual_length = 8.0
+const usual_length = 6.5
 const least_length = 1.5
 
 // Both of its ends are on the slope.

@@ -74,7 +74,11 @@ pub fn Piece.distance_to(self, point: Point) -> F64 {
   @spine().map(part => part.distance_to(point)).min() else panic("a spine is never empty")
 }
 
-pub fn Piece.is_near(self, point: Point) -> Bool { @distance_to(point) <= 0.6 }
+// Whether a point is on the piece, give or take half a cell.
+pub fn Piece.is_under(self, point: Point) -> Bool {
+  radius = if @kind == :twig { twig_radius } else { pebble_radius }
+  @distance_to(point) <= radius + grid.cell_spacing / 2.0
+}
 
 // How far the piece raises a cell, in units of height.
 pub fn Piece.lift(self, cell: Cell) -> i32 {

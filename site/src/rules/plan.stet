@@ -42,7 +42,7 @@ pub fn Plan.pick_up(edit self, index: Int) { @pieces.remove(index) }
 // The position of the piece that's nearest to `point`, if it's near enough to take hold of.
 pub fn Plan.piece_at(self, point: Point) -> Int? {
   nearest = try @pieces.min_by(laid => laid.distance_to(point))
-  if not nearest.is_near(point) { return none }
+  if nearest.distance_to(point) > 0.6 { return none }
   try @pieces.find(nearest)
 }
 

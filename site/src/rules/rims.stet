@@ -8,8 +8,8 @@ const most_rims = 4
 // Anything shallower is a puddle.
 const least_depth_cm = 5
 
-// A rim stands on a piece, or shares its pool with one, or owes nothing to any.
-pub type Origin = on(Kind) | beside(Kind) | wild
+// A rim stands on a piece, shares its pool with one, lies just below another pool, or stands alone.
+pub type Origin = on(Kind) | beside(Kind) | in_overflow | wild
 
 pub data Rim {
   // How many cells along the cut it is.
@@ -63,7 +63,7 @@ fn read_layers(dam: Dam, cell: Cell, pieces: [Piece], years: Years) -> Rim {
   Rim {
     step: dam.step,
     cell,
-    origin: origin(cell, years[last].value.pools_over([dam.deepest]), pieces),
+    origin: origin(cell, dam.deepest, pieces, years[last].value),
     stone_cm: (heights[last] - heights[0]) / units_per_cm,
     depth_cm: years[last].value.depth_cm(dam.deepest),
     wet_since: 1 + (years.find_last_where(year => year.value.depth(dam.deepest) == 0) else 0),
@@ -72,31 +72,40 @@ fn read_layers(dam: Dam, cell: Cell, pieces: [Piece], years: Years) -> Rim {
   }
 }
 
-fn origin(cell: Cell, is_in_pool: [Bool], pieces: [Piece]) -> Origin {
-  if pieces.first_where(laid => laid.is_near(grid.center(cell))) is some(seed) {
+fn origin(cell: Cell, deepest: Cell, pieces: [Piece], now: Snapshot) -> Origin {
+  if pieces.first_where(laid => laid.is_under(grid.center(cell))) is some(seed) {
     return :on(seed.kind)
   }
 
   // A piece on the rim is itself dry, so this looks just uphill of it.
+  is_in_pool = now.pools_over([deepest])
   for laid in pieces {
     if laid.spine().any(part => is_in_pool[grid.cell_at(part.moved(0.0, -0.6))]) {
       return :beside(laid.kind)
     }
   }
 
-  :wild
+  uphill = List.filled_by(
+    8,
+    rows => grid.cell_at(grid.center(cell).moved(0.0, -F64(rows) * grid.row_spacing)),
+  )
+  is_below_pool = uphill.any(
+    above => now.depth_cm(above) >= least_depth_cm and now.surface[above] > now.surface[cell]
+  )
+  if is_below_pool { :in_overflow } else { :wild }
 }
 
 pub fn Rim.story(self, year: Int) -> Text {
   start: Text = match @origin {
     :on(kind) => "Grew on a {kind.name}."
     :beside(kind) => "Grew where a {kind.name}'s pool spilled."
+    :in_overflow => "Grew in the overflow of the pool above."
     :wild => "Rose by itself in quick water."
   }
 
   pool = "It holds {@depth_cm} cm of water, which has stood since year {@wet_since}."
   if @stone_cm == 0 { return "It has hardly any stone yet. {pool}" }
-  stone = "It has {@stone_cm} cm of stone, laid fastest in years {@best_decade}–{min(@best_decade + 10, year)}."
+  stone = "It has {@stone_cm} cm of stone, laid fastest in years {@best_decade} to {min(@best_decade + 10, year)}."
   end: Text = if year - @last_grew > 10 { " It last grew in year {@last_grew}." } else { "" }
   "{start} {stone} {pool}{end}"
 }

@@ -24,7 +24,7 @@ fn staged() -> List<Frozen<Snapshot>> {
 
 test "a rim's story is read from its layers, and a bank isn't a rim" {
   expect along(line, [], staged()).map(rim => rim.story(50)) == [
-    "Rose by itself in quick water. It has 40 cm of stone, laid fastest in years 20–30. "
+    "Rose by itself in quick water. It has 40 cm of stone, laid fastest in years 20 to 30. "
       + "It holds 50 cm of water, which has stood since year 4. It last grew in year 30.",
   ]
   expect along(line, [], staged()[..=3]).is_empty()
@@ -41,4 +41,12 @@ test "a dam stands on its twig, and its wings spread from there" {
   expect along(downhill.cells(), laid.pieces, years).map(rim => rim.origin) == [:on(:twig)]
   across = cut.between(Point { x: 8.0, y: 7.0 }, Point { x: 16.0, y: 7.0 })
   expect along(across.cells(), laid.pieces, years).count(rim => rim.origin == :beside(:twig)) == 2
+}
+
+test "a ledge on a dam's face isn't said to stand on the dam's twig" {
+  set_time_limit(120s)
+  laid = example(:open)
+  downhill = cut.between(Point { x: 11.5, y: 12.0 }, Point { x: 11.5, y: 15.0 })
+  found = along(downhill.cells(), laid.pieces, history.grow(laid))
+  expect found.map(rim => rim.origin) == [:on(:twig), :in_overflow]
 }

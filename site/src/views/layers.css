@@ -1,6 +1,6 @@
 canvas {
   width: 100%;
-  aspect-ratio: 400 / 160;
+  aspect-ratio: 400 / 190;
   border-radius: 0.5rem;
   background: #1b2d35;
   contain: size;
@@ -24,6 +24,7 @@ canvas {
   background: var(--swatch);
 }
 
+.twig { --swatch: #7a3410 }
 .first { --swatch: #d68e54 }
 .second { --swatch: #ecc88c }
 .third { --swatch: #fcf7ea }

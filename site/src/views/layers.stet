@@ -27,9 +27,10 @@ pub view Layers() {
     ></canvas>
     <p class="legend">
       <span>"A band is a decade:"</span>
-      <span class="first">"years 0–100"</span>
+      <span class="first">"0–100"</span>
       <span class="second">"100–200"</span>
       <span class="third">"200–300"</span>
+      <span class="twig">"twig"</span>
     </p>
     <ol>
       for index, rim in @crossed {

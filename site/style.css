@@ -42,6 +42,7 @@ h1 {
 
 /* The picture is as wide as it can be while the slider still fits below it. */
 main {
+  position: relative;
   display: grid;
   place-self: center;
   gap: 0.6rem;
@@ -100,7 +101,7 @@ h2 {
 
   main {
     width: 100%;
-    padding: 0 0.5rem 1rem;
+    padding: 0.75rem 0.5rem 1rem;
   }
 
   aside {

@@ -5,7 +5,7 @@ import widgets/tooltips
 import ./views/goal { Goal, SiteTabs }
 import ./views/layers { Layers }
 import ./views/stage { Stage }
-import ./views/timeline { Timeline }
+import ./views/timeline { Caption, Timeline }
 import ./views/tools { Tools }
 
 const config = site.Config { wasm: ["site/src/paint/landscape"] }
@@ -19,6 +19,7 @@ view Page() {
     <tabs.Panel id="sites" class="site">
       <main>
         <Stage/>
+        <Caption/>
         <Timeline/>
       </main>
       <aside>

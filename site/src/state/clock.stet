@@ -1,5 +1,6 @@
 // The years that have been worked out, and the one that's showing.
 import ../rules/baths
+import ../rules/chronicle { Chronicle }
 import ../rules/history { Run, Snapshot, Year, last_year }
 import ./garden
 
@@ -10,6 +11,7 @@ const years_at_once = 4
 
 var run = Run(garden.plan)
 pub var years: List<Frozen<Snapshot>> = [@run.latest]
+pub var news = Chronicle()
 pub var wanted_year: Year = 0
 pub var is_playing = false
 
@@ -24,6 +26,7 @@ pub fn start_over() {
   go_to(0)
   @run = Run(garden.plan)
   @years = [@run.latest]
+  @news = Chronicle()
 }
 
 pub fn go_to(target: Year) {
@@ -54,6 +57,7 @@ task catch_up {
     for _ in 0..min(years_at_once, @wanted_year - @year) {
       @run.pass_year()
       @years.push(@run.latest)
+      @news.note_year(garden.plan.site, @years)
     }
 
     await sleep(5ms)

@@ -4,14 +4,46 @@
   gap: 1rem;
 }
 
-.timeline button {
+.timeline > button {
   flex: none;
   width: 9.5rem;
 }
 
-.timeline input {
+.track {
+  position: relative;
+  display: grid;
   flex: 1;
+}
+
+.track input {
+  width: 100%;
   min-width: 0;
+}
+
+/* The inset is half the slider's thumb, so that a dot is under the thumb in its year. */
+.milestones {
+  position: absolute;
+  inset: calc(50% + 0.5rem) 0.5rem auto;
+}
+
+.milestones button {
+  position: absolute;
+  width: 0.9rem;
+  height: 0.9rem;
+  min-height: 0;
+  padding: 0;
+  background: radial-gradient(circle, #ecc88c 3px, transparent 4px);
+  translate: -50%;
+}
+
+.caption {
+  position: absolute;
+  inset: 0 1rem auto;
+  margin: 0;
+  color: #f1e3c6;
+  font: italic clamp(0.85rem, 1.4vw, 1.2rem) var(--font-heading);
+  text-align: center;
+  pointer-events: none;
 }
 
 .year {
@@ -34,4 +66,17 @@
 .ledger b {
   color: var(--foreground);
   font-weight: 500;
+}
+
+@media (max-width: 34rem) {
+  .timeline {
+    flex-wrap: wrap;
+    justify-content: space-between;
+    padding-inline: 0.5rem;
+  }
+
+  .track {
+    flex-basis: 100%;
+    order: -1;
+  }
 }

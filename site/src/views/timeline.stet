@@ -1,4 +1,4 @@
-// The clock's button and slider, and the count of the water.
+// The clock's button and slider, the turning points, and the count of the water.
 import icons { Icon }
 import ../rules/history { last_year }
 import ../state/clock
@@ -19,16 +19,56 @@ pub view Timeline() {
       <Icon name={if clock.is_playing { icons.pause } else { icons.play }}/>
       {@play_label}
     </button>
-    <input
-      type="range"
-      aria-label="Year"
-      min="0"
-      max={last_year}
-      value={clock.wanted_year}
-      on.input={clock.go_to(value)}
-    />
+    <div class="track">
+      <input
+        type="range"
+        aria-label="Year"
+        min="0"
+        max={last_year}
+        value={clock.wanted_year}
+        on.input={clock.go_to(value)}
+      />
+      <Milestones/>
+    </div>
     <p class="year">"Year {clock.year}"</p>
   </div>
+  <Ledger/>
+}
+
+// A dot under the slider for each turning point, which goes to its year.
+view Milestones() {
+  <div class="milestones">
+    for entry in clock.news.entries {
+      label = "Year {entry.year}: {entry.text}"
+      <button
+        class="plain"
+        aria-label={label}
+        data-tip={label}
+        style.left="{F64(entry.year) * 100.0 / F64(last_year)}%"
+        on.click={clock.go_to(entry.year)}
+      ></button>
+    }
+  </div>
+}
+
+// The latest turning point, as of the year that's showing.
+pub view Caption() {
+  <p class="caption">
+    if clock.news.entries.last_where(entry => entry.year <= clock.year) is some(latest) {
+      "Year {latest.year}: "
+      {
+        clock.news.entries
+          .filter(entry => entry.year == latest.year)
+          .map(entry => entry.text)
+          .join(" ")
+      }
+    } else if clock.year == 0 {
+      "Lay twigs in the spring's outflow, then start the clock."
+    }
+  </p>
+}
+
+view Ledger() {
   <p class="ledger">
     "Units of water: "
     <b>{clock.now.entered.with_commas()}</b>

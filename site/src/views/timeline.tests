@@ -1,5 +1,5 @@
 import test_tabs { css, wait }
-import ../visitor { open_site, year }
+import ../visitor { open_site, slide_to, year }
 
 with test_tabs
 
@@ -34,4 +34,19 @@ test "the water that's shown adds up, going forward or back" {
     expect figures[0] == target * 520_000 and figures[0] == figures[1] + figures[2]
     expect 0 < figures[1] < figures[2]
   }
+}
+
+test "a turning point's dot goes to the very year that it happened" {
+  set_time_limit(120s)
+  tab = open_site("First bath")
+  tab.click("Show me a way")
+  slide_to(tab, 100)
+  tab.click(css(`.milestones [aria-label$="for a bath."]`))
+  expect tab.texts(css(".caption")) == ["{year(tab)}: A is deep enough for a bath."]
+  expect tab.count(css(".gauge.full")) == 1
+  tab.press_in("Year", "left")
+  expect tab.count(css(".gauge.full")) == 0 and not tab.has_text(css(".caption"), "deep enough")
+
+  tab.click("Clear")
+  expect tab.count(css(".milestones button")) == 0
 }

@@ -2,6 +2,7 @@ import site
 import widgets/tabs
 import widgets/toasts
 import widgets/tooltips
+import ./state/links
 import ./views/goal { Goal, SiteTabs }
 import ./views/layers { Layers }
 import ./views/stage { Stage }
@@ -9,6 +10,8 @@ import ./views/timeline { Caption, Timeline }
 import ./views/tools { Tools }
 
 const config = site.Config { wasm: ["site/src/paint/landscape"] }
+
+task open_page { links.arrive() }
 
 view Page() {
   <div class="app dark">

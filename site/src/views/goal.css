@@ -38,6 +38,7 @@
   color: #ffb547;
 }
 
-.verdict.won {
+.verdict.won,
+.tick {
   color: #8ff0c0;
 }

@@ -5,6 +5,8 @@ import ../rules/history { last_year }
 import ../rules/sites { Site }
 import ../state/clock
 import ../state/garden
+import ../state/links
+import ../state/notebook
 
 live site = garden.plan.site
 
@@ -16,7 +18,10 @@ pub view SiteTabs() {
     selected={@site}
     on.select={garden.visit(value)}
   >
-    view label(choice) { {choice.title} }
+    view label(choice) {
+      {choice.title}
+      if notebook.has_won(choice) { <span class="tick" role="img" aria-label="won">"✓"</span> }
+    }
   </tabs.Tabs>
 }
 
@@ -46,6 +51,7 @@ pub view Goal() {
       <button class="small" disabled={garden.plan.pieces.is_empty()} on.click={garden.clear()}>
         "Clear"
       </button>
+      <button class="small" on.click={links.copy_link()}>"Share"</button>
     </div>
   </section>
 }
@@ -77,8 +83,8 @@ view Verdict() {
 view NextStep() {
   if @site == :open or clock.is_won {
     next = Site.all.get(Int(@site) + 1) else :open
-    <button class="small" class.primary={clock.is_won} on.click={garden.visit(next)}>
-      if @site == :open { "Try the first challenge" } else { "Next: {next.title}" }
+    <button class="small" class.primary={clock.year == last_year} on.click={garden.visit(next)}>
+      if @site == :open { "Try a challenge" } else { "Next: {next.title}" }
     </button>
   }
 }

@@ -15,7 +15,7 @@ pub live play_label: Text = if clock.is_playing {
 
 pub view Timeline() {
   <div class="timeline">
-    <button class="primary" on.click={clock.play_or_pause()}>
+    <button class.primary={clock.year < last_year} on.click={clock.play_or_pause()}>
       <Icon name={if clock.is_playing { icons.pause } else { icons.play }}/>
       {@play_label}
     </button>

@@ -1,0 +1,50 @@
+import test_tabs { css, open_tab, wait }
+import ../visitor { click_at, open_site, spares, spot_of, year }
+
+with test_tabs
+
+test "a first visit opens on finished terraces" {
+  set_time_limit(120s)
+  tab = open_tab("/")
+  tab.set_frame_rate(4)
+  wait(1s)
+  expect year(tab) == "Year 300" and tab.count(css(".story")) > 1
+  tab.click("Try a challenge")
+  expect year(tab) == "Year 0" and spares(tab) == "×2 ×1"
+}
+
+test "a link grows the same terraces in another browser, where the win is remembered" {
+  set_time_limit(120s)
+  tab = open_site("First bath")
+  tab.click("Show me a way")
+  tab.click("Share")
+  query = "?slope=first&pieces=twig-1200-950-0-300"
+  link = tab.copied() else ""
+  expect link.starts_with("http") and link.ends_with("/{query}")
+
+  friend = open_tab("/{query}", browser: "friend")
+  friend.set_frame_rate(4)
+  wait(1s)
+  pooled = history.grow(example(:first))[300].pooled
+  expect friend.texts(css(".ledger b"))[1] == pooled.with_commas()
+  friend.reload()
+  expect friend.count(css(".tick")) == 1 and tab.count(css(".tick")) == 0
+}
+
+test "each site's pieces outlast a reload, another site, and a friend's link" {
+  set_time_limit(120s)
+  tab = open_site("First bath")
+  click_at(tab, spot_of(:first, 5.0, 9.0))
+  tab.reload()
+  expect spares(tab) == "×1 ×1"
+  tab.visit("/?slope=first&pieces=pebble-900-400-0-300")
+  expect spares(tab) == "×2 ×0"
+  tab.click("The stair")
+  tab.click("First bath")
+  expect spares(tab) == "×1 ×1"
+}
+
+test "a damaged link says so" {
+  tab = open_tab("/?slope=first&pieces=twig-1200")
+  expect tab.is_visible("That link is damaged, so here is your own slope.")
+}

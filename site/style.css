@@ -27,6 +27,19 @@ h1 {
   font-weight: 500;
 }
 
+.help {
+  margin-inline-start: auto;
+}
+
+dialog.guide {
+  width: min(52rem, 100vw - 2rem);
+  max-width: none;
+}
+
+dialog.guide h2 {
+  outline: none;
+}
+
 [role="tablist"] {
   max-width: 100%;
   border: 0;
@@ -93,6 +106,20 @@ h2 {
   .app {
     height: auto;
     min-height: 100dvh;
+  }
+
+  .app > header {
+    column-gap: 0;
+    padding-inline: 0.75rem;
+  }
+
+  h1 {
+    font-size: 1.15rem;
+  }
+
+  [role="tablist"] {
+    flex-basis: 100%;
+    order: 1;
   }
 
   .site {

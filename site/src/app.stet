@@ -4,6 +4,7 @@ import widgets/toasts
 import widgets/tooltips
 import ./state/links
 import ./views/goal { Goal, SiteTabs }
+import ./views/help { Help }
 import ./views/layers { Layers }
 import ./views/stage { Stage }
 import ./views/timeline { Caption, Timeline }
@@ -14,10 +15,11 @@ const config = site.Config { wasm: ["site/src/paint/landscape"] }
 task open_page { links.arrive() }
 
 view Page() {
-  <div class="app dark">
+  <div class="app dark" on.keydown={help.hear_key(event)}>
     <header>
       <h1>"Seeding the Mineral Terraces"</h1>
       <SiteTabs/>
+      <Help/>
     </header>
     <tabs.Panel id="sites" class="site">
       <main>

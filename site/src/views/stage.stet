@@ -13,6 +13,9 @@ import ../state/hand
 import ./backdrop { Backdrop }
 import ./layers
 
+// How many meters an arrow key moves a piece or the cut.
+const key_step = 0.25
+
 live currents = ripples.find(clock.now.value)
 
 pub view Stage() {
@@ -20,13 +23,20 @@ pub view Stage() {
     <Backdrop/>
     <canvas
       id="slope"
-      role="img"
-      aria-label="The slope"
+      role="application"
+      tabindex="0"
+      aria-label="The slope. Enter lays a piece, and the arrows move it or the cut."
       on.mount={await animate(element)}
       on.pointerdown={if event.button == 0 { hand.press(event.id, place_of(event)) }}
       on.pointermove={hand.move(event.id, place_of(event))}
       on.pointerup={hand.release(event.id)}
       on.pointercancel={hand.let_go()}
+      on.keydown.enter={hand.lay_in_middle()}
+      on.keydown.delete={hand.remove_selected()}
+      on.keydown.left.prevent={hand.nudge(-key_step, 0.0)}
+      on.keydown.right.prevent={hand.nudge(key_step, 0.0)}
+      on.keydown.up.prevent={hand.nudge(0.0, -key_step)}
+      on.keydown.down.prevent={hand.nudge(0.0, key_step)}
     ></canvas>
   </div>
 }

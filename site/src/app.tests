@@ -1,0 +1,20 @@
+import test_tabs { css }
+import ./visitor { open_site, slide_to, slope, spares }
+
+with test_tabs
+
+test "on a phone the page fits, and a finger lays a twig" {
+  set_time_limit(120s)
+  tab = open_site("Five from three")
+  tab.resize(360, 740)
+  tab.finger_down(slope, 150.0, 100.0)
+  tab.finger_move(slope, 195.0, 100.0)
+  tab.finger_up()
+  slide_to(tab, 30)
+  expect spares(tab) == "×2 ×2" and not tab.overflows_horizontally(css("html"))
+}
+
+test "clicking about at random breaks nothing" {
+  set_time_limit(300s)
+  open_site("First bath").run_random_steps(40)
+}

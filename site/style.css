@@ -27,7 +27,7 @@ h1 {
   font-weight: 500;
 }
 
-.help {
+.extras {
   margin-inline-start: auto;
 }
 
@@ -74,11 +74,11 @@ aside {
 aside > section {
   display: grid;
   gap: 0.6rem;
-  padding: 0.9rem 1.1rem;
+  padding: 0.75rem 1.1rem;
 }
 
-aside > section + section {
-  border-top: 1px solid #ffffff14;
+aside > section:not(:last-child) {
+  border-bottom: 1px solid #ffffff14;
 }
 
 aside :is(h2, p, ul, ol) {
@@ -119,6 +119,8 @@ h2 {
 
   [role="tablist"] {
     flex-basis: 100%;
+    flex-wrap: wrap;
+    row-gap: 0;
     order: 1;
   }
 
@@ -132,6 +134,7 @@ h2 {
   }
 
   aside {
+    display: grid;
     margin: 0 0.5rem 1rem;
   }
 }

@@ -19,7 +19,10 @@ view Page() {
     <header>
       <h1>"Seeding the Mineral Terraces"</h1>
       <SiteTabs/>
-      <Help/>
+      <div class="extras">
+        <button class="ghost small" on.click={links.copy_link()}>"Share"</button>
+        <Help/>
+      </div>
     </header>
     <tabs.Panel id="sites" class="site">
       <main>

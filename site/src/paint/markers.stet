@@ -99,6 +99,7 @@ pub fn draw_cut(pen: Pen, surface: Field, line: Cut, crossed: [Rim]) {
   pen.set_line_dash(List<F64>())
   draw_badge(pen, spots[0], "", "#ffffff", 4.0)
   for index, rim in crossed {
-    draw_badge(pen, on_surface(surface, grid.center(rim.cell)), "{index + 1}", "#ffffff", 9.0)
+    crest = on_surface(surface, grid.center(rim.cell))
+    draw_badge(pen, crest.moved(0.0, 10.0), "{index + 1}", "#ffffff", 9.0)
   }
 }

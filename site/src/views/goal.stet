@@ -5,7 +5,6 @@ import ../rules/history { last_year }
 import ../rules/sites { Site }
 import ../state/clock
 import ../state/garden
-import ../state/links
 import ../state/notebook
 
 live site = garden.plan.site
@@ -51,7 +50,6 @@ pub view Goal() {
       <button class="small" disabled={garden.plan.pieces.is_empty()} on.click={garden.clear()}>
         "Clear"
       </button>
-      <button class="small" on.click={links.copy_link()}>"Share"</button>
     </div>
   </section>
 }
@@ -72,7 +70,7 @@ view Verdict() {
 
   <p class="verdict" class.won={clock.is_won}>
     if clock.is_won {
-      "Three centuries on, every ring has its bath. Come on in."
+      "Three centuries on, every ring has its bath."
     } else {
       {@missing.map(bath => "{bath.letter} is {@site.bath_cm - bath.depth_cm} cm short.").join(" ")}
       " Slide back to see where the water went."

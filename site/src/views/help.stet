@@ -18,7 +18,7 @@ const commands: List<Command<Order>> = [
   Command { id: :let_go, label: "Let go, or call off a drag", keys: "escape" },
   Command { id: :undo, label: "Undo", keys: "mod+z" },
   Command { id: :redo, label: "Redo", keys: "mod+shift+z" },
-  Command { id: :help, label: "How it works", keys: "?" },
+  Command { id: :help, label: "Help", keys: "?" },
 ]
 
 var listener = shortcuts.Listener()
@@ -42,7 +42,7 @@ pub fn hear_key(event: KeyEvent) {
 }
 
 pub view Help() {
-  <button class="ghost small help" on.click={@is_open = true}>"How it works"</button>
+  <button class="ghost small" on.click={@is_open = true}>"Help"</button>
   if @is_open {
     <dialog.Dialog class="guide" aria-label="How the terraces grow" on.close={@is_open = false}>
       <div class="columns">

@@ -9,9 +9,9 @@ canvas {
 .legend {
   display: flex;
   flex-wrap: wrap;
-  gap: 0 0.6rem;
+  gap: 0 0.45rem;
   color: var(--muted-foreground);
-  font-size: 0.75rem;
+  font-size: 0.7rem;
 }
 
 .legend span[class]::before {

@@ -26,7 +26,7 @@ pub view Layers() {
       on.mount={await keep_drawn(element)}
     ></canvas>
     <p class="legend">
-      <span>"A band is a decade:"</span>
+      <span>"Bands of 10 years:"</span>
       <span class="first">"0–100"</span>
       <span class="second">"100–200"</span>
       <span class="third">"200–300"</span>

@@ -18,3 +18,10 @@
 .segmented small {
   color: inherit;
 }
+
+/* On a phone, the tools come straight after the slope that they work on. */
+@media (max-width: 56rem) {
+  section {
+    order: -1;
+  }
+}

@@ -61,6 +61,15 @@ pub fn Land.receive(edit self, trickle: Trickle) -> Trickle {
   claim @pooled() + result.units == old @pooled() + trickle.units
   claim if result.cell != trickle.cell { @is_lowest_of_rim(result.cell, @surface[trickle.cell]) }
 
+  // A full pool can't hoard water, and no other can hide enough to raise it.
+  spec surveyed = pool.survey(old @surface, trickle.cell)
+  claim match surveyed.outlet {
+    :lip(lip) => result.cell == lip and result.units == trickle.units
+    :rim(_) => every cell in surveyed.cells {
+      @spare[cell] < (if cell == trickle.cell { surveyed.cells.size } else { 1 })
+    }
+  }
+
   found = pool.survey(@surface, trickle.cell)
   rim = match found.outlet {
     :lip(lip) => return Trickle { ..trickle, cell: lip }
@@ -93,6 +102,7 @@ pub spec fn Land.is_lowest_of_rim(self, lip: Cell, level: i32) -> Bool {
 fn collect(edit spare: Field, cells: [Cell]) -> Units {
   proved require every cell in 0..cell_count { spare[cell] >= 0 }
   claim every cell in 0..cell_count { spare[cell] >= 0 }
+  claim every cell in cells { spare[cell] == 0 }
   claim total(spare) + result == total(old spare)
 
   var units: Units = 0

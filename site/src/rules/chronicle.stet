@@ -46,6 +46,7 @@ fn landmarks(now: Snapshot) -> List<Text> {
   }
 
   if deepest >= 20 { news.push("A pool is 20 cm deep.") }
+  if deepest >= 100 { news.push("A pool is a meter deep.") }
   if tallest >= 50 { news.push("A waterfall is half a meter high.") }
   if tallest >= 100 { news.push("A waterfall is a meter high.") }
   news

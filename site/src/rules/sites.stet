@@ -14,7 +14,7 @@ pub table Site | title: Str        | twigs: Size | pebbles: Size | bath_cm: Size
 }
 
 pub table brief(site: Site) -> Str {
-  :open   => "Hot spring water leaves stone fastest where it runs thin and quick, so every twig grows into a dam. This slope has no goal, so lay what you like."
+  :open   => "Hot spring water leaves stone fastest where it runs thin and quick, so a twig in its way grows into a dam. This slope has no goal, so lay what you like."
   :first  => "Lay a twig across the stream, just below the ring. It will grow into the rim of a bath."
   :stair  => "A pool spreads its overflow along its whole rim. Catch some of it again, twice."
   :flank  => "The stream runs nowhere near this spot. Dam it higher up, and a widening pool will spill this way."

@@ -2,6 +2,7 @@
 import icons { Icon }
 import ../rules/history { last_year }
 import ../state/clock
+import ../state/garden
 
 pub live play_label: Text = if clock.is_playing {
   "Pause"
@@ -51,21 +52,23 @@ view Milestones() {
   </div>
 }
 
-// The latest turning point, as of the year that's showing.
-pub view Caption() {
-  <p class="caption">
-    if clock.news.entries.last_where(entry => entry.year <= clock.year) is some(latest) {
-      "Year {latest.year}: "
-      {
-        clock.news.entries
-          .filter(entry => entry.year == latest.year)
-          .map(entry => entry.text)
-          .join(" ")
-      }
-    } else if clock.year == 0 {
-      "Lay twigs in the spring's outflow, then start the clock."
-    }
-  </p>
+pub view Caption() { <p class="caption">{caption()}</p> }
+
+// Between the first year and the last, this tells of the latest turning point while it's fresh.
+fn caption() -> Text {
+  if clock.year == 0 {
+    return "Lay twigs in the spring's outflow, then start the clock."
+  }
+
+  if clock.year == last_year {
+    twigs = garden.plan.pieces.count(laid => laid.kind == :twig)
+    return "All this grew from {twigs.with_noun("twig", "twigs")}. Slide back to see how."
+  }
+
+  told = clock.news.entries.filter(entry => 0 <= clock.year - entry.year < 40)
+  latest = told.last() else return ""
+  news = told.filter(entry => entry.year == latest.year).map(entry => entry.text)
+  "Year {latest.year}: {news.join(" ")}"
 }
 
 view Ledger() {

@@ -1,4 +1,5 @@
 import ./piece { Piece }
+import ./noise
 
 // Every year of a plan, up to and including `year`.
 pub fn grow(laid: Plan, year: Int = last_year) -> List<Frozen<Snapshot>> {
@@ -39,4 +40,20 @@ test "a dam across the stream is fed in most weeks, and a dry spot in none" {
 test "a pool that the spring feeds isn't idle, and ground that stays dry is" {
   now = grow(dammed, year: 40)[40]
   expect now.idle_years[grid.cell_in(42, 48)] == 0 and now.idle_years[grid.cell_in(42, 4)] == 40
+}
+
+test "a heap of pieces round the spring still runs to the end, and no pool ever sinks" {
+  set_time_limit(120s)
+  (seed, scatter) = (each(1..=3), each(0.5, 4.0, 16.0))
+  pieces = List.filled_by(24, at => {
+    place = sites.spring(:open)
+      .moved(scatter * (noise.fraction(seed, at) - 0.5), scatter * noise.fraction(at, seed + 50))
+    Piece(piece.Kind.all[at % 2], place).turned(noise.roll(at, seed + 99))
+  })
+
+  years = grow(Plan(:open, pieces))
+  expect years[300].pooled + years[300].left == 156_000_000
+  for cell in 0..cell_count {
+    expect years[300].value.depth(cell) >= years[150].value.depth(cell)
+  }
 }

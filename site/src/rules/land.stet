@@ -107,8 +107,6 @@ fn collect(edit spare: Field, cells: [Cell]) -> Units {
 
   var units: Units = 0
   for cell in cells {
-    invariant total(spare) + units == total(old spare)
-
     units += spare[cell]
     spare[cell] = 0
   }
@@ -126,9 +124,5 @@ fn raise(edit surface: Field, cells: [Cell], rise: i32) {
     surface[cell] == old surface[cell] + (if cells.has(cell) { rise } else { 0 })
   }
 
-  for done, cell in cells {
-    invariant total(surface) == total(old surface) + rise * done
-
-    surface[cell] += rise
-  }
+  for cell in cells { surface[cell] += rise }
 }

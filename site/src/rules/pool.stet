@@ -52,16 +52,14 @@ pub fn survey(surface: Field, start: Cell) -> Pool {
   var done = 0, lowest = i32.max_value()
   found[start] = 1
   while done < cells.size {
+    // Nothing beside the cells that are done is lower than `lowest`, unless it's in the pool.
     invariant every at in 0..done { is_walled(surface, cells, cells[at], lowest) }
     invariant every other in 0..cell_count { (found[other] == 1) == cells.has(other) }
-    invariant is_joined(cells)
 
     cell = cells[done]
     if has_way_down(surface, cell) { return Pool { cells, outlet: :lip(cell) } }
     for side in 0..6 {
       invariant every at in 0..done { is_walled(surface, cells, cells[at], lowest) }
-      invariant every other in 0..cell_count { (found[other] == 1) == cells.has(other) }
-      invariant is_joined(cells) and done < cells.size and cells[done] == cell
       invariant every seen in 0..side {
         cells.has(neighbor(cell, seen)) or surface[neighbor(cell, seen)] >= lowest
       }

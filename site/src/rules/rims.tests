@@ -50,3 +50,12 @@ test "a ledge on a dam's face isn't said to stand on the dam's twig" {
   found = along(downhill.cells(), laid.pieces, history.grow(laid))
   expect found.map(rim => rim.origin) == [:on(:twig), :in_overflow]
 }
+
+test "a long cut tells of its four deepest pools, in order" {
+  set_time_limit(120s)
+  laid = example(:open)
+  whole = cut.between(Point { x: 11.5, y: 0.0 }, Point { x: 11.5, y: 20.0 })
+  found = along(whole.cells(), laid.pieces, history.grow(laid))
+  expect found.size == 4 and found.count(rim => rim.depth_cm > 100) == 3
+  expect found == found.sorted_by(rim => rim.step)
+}

@@ -36,6 +36,8 @@ test "each site's pieces outlast a reload, another site, and a friend's link" {
   set_time_limit(120s)
   tab = open_site("First bath")
   click_at(tab, spot_of(:first, 5.0, 9.0))
+  click_at(tab, spot_of(:first, 15.0, 9.0))
+  tab.click("Undo")
   tab.reload()
   expect spares(tab) == "×1 ×1"
   tab.visit("/?slope=first&pieces=pebble-900-400-0-300")

@@ -35,3 +35,17 @@ test "a bare slope leaves no bath, and the page says how short it fell" {
   expect tab.texts(css(".gauge small")) == ["gets 0% of the water"]
   expect not tab.is_visible("Next: Two valleys")
 }
+
+test "partway through, a gauge shows how full its bath is and how much water it gets" {
+  set_time_limit(120s)
+  tab = open_site("The stair")
+  tab.click("Show me a way")
+  slide_to(tab, 40)
+
+  years = history.grow(example(:stair), year: 40)
+  depth = years[40].value.depth_cm(grid.cell_at(sites.marks(:stair)[1].point))
+  weeks = years[31..].sum(past => past.weeks_fed[1])
+  expect 0 < depth < 50 and 0 < weeks < 520
+  expect tab.attribute(css(".gauge:nth-child(2) .bar span"), "style") == "width: {depth * 2}%;"
+  expect tab.texts(css(".gauge small"))[1] == "gets {(weeks * 100).ceil_div(520)}% of the water"
+}

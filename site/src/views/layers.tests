@@ -52,3 +52,20 @@ test "a click or a drag moves the cut, and lays nothing" {
   drag(tab, spot_of(:first, 12.2, 12.0), spot_of(:first, 11.8, 6.0))
   expect tab.has_text(css("ol"), "Grew on a twig.")
 }
+
+test "the arrow keys move the cut off a twig, and the drawing follows" {
+  tab = open_site("First bath")
+  tab.click("Show me a way")
+  tab.click("Cut")
+  start = history.grow(example(:first), year: 0)[0].value
+  bare = sites.bedrock(:first)
+  line = cut.through(Point { x: 12.0, y: 8.6 }).cells()
+  twig = line.find_where(cell => start.ground[cell] > bare[cell]) else panic("it misses the twig")
+  wood = Frame(line, bare, start).spot(twig, bare[line[twig]] + 500)
+  expect color_in_cut(tab, wood) == [122, 52, 16]
+
+  for _ in 0..8 { tab.press_in(visitor.slope, "right") }
+  expect color_in_cut(tab, wood) != [122, 52, 16]
+  test_tabs.wait(300ms)
+  expect visitor.color_of(tab, visitor.slope, spot_of(:first, 14.0, 5.35)).r == 255
+}

@@ -1,4 +1,4 @@
-import test_tabs { BrowserTab, TestColor, wait }
+import test_tabs { BrowserTab, TestColor, css, wait }
 import ../visitor { color_of, open_site, slope, spot_of }
 
 with test_tabs
@@ -15,4 +15,14 @@ test "the stream glints as it runs, and the dry turf doesn't" {
   earlier = colors_near(tab, 12.0)
   expect colors_near(tab, 12.0) != earlier
   expect colors_near(tab, 7.0).all(shown => shown.a == 0)
+}
+
+test "a slanting twig is seen to steer the stream before the clock starts" {
+  tab = open_site("Two valleys")
+  aside = spot_of(:ridge, 9.7, 6.6)
+  wait(300ms)
+  expect color_of(tab, css(".backdrop"), aside).b < 120
+  tab.click("Show me a way")
+  wait(300ms)
+  expect color_of(tab, css(".backdrop"), aside).b > 160
 }

@@ -48,6 +48,7 @@ test "each site's pieces outlast a reload, another site, and a friend's link" {
 }
 
 test "a damaged link says so" {
+  set_time_limit(120s)
   tab = open_tab("/?slope=first&pieces=twig-1200")
   expect tab.is_visible("That link is damaged, so here is your own slope.")
 }

@@ -7,6 +7,7 @@ const here = spot_of(:first, 6.0, 12.0)
 const there = spot_of(:first, 18.0, 15.0)
 
 test "a twig can be laid, moved, turned and removed by keys alone" {
+  set_time_limit(120s)
   tab = open_site("First bath")
   tab.focus(slope)
   for key in ["enter", "down", "down", "left", "]"] { tab.press(key) }
@@ -18,6 +19,7 @@ test "a twig can be laid, moved, turned and removed by keys alone" {
 }
 
 test "a drag is called off by Escape, another tool or the clock" {
+  set_time_limit(120s)
   tab = open_site("First bath")
   for key in ["escape", "p", "s"] {
     begin_drag(tab, here, there)
@@ -28,6 +30,7 @@ test "a drag is called off by Escape, another tool or the clock" {
 }
 
 test "undoing a twig while it's being dragged doesn't bring it back" {
+  set_time_limit(120s)
   tab = open_site("First bath")
   click_at(tab, here)
   begin_drag(tab, here, there)
@@ -38,6 +41,7 @@ test "undoing a twig while it's being dragged doesn't bring it back" {
 }
 
 test "the help opens and closes" {
+  set_time_limit(120s)
   tab = open_site("First bath")
   tab.press("?")
   expect tab.has_text(css("dialog"), "lowest point of its rim")

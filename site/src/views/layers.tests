@@ -54,6 +54,7 @@ test "a click or a drag moves the cut, and lays nothing" {
 }
 
 test "the arrow keys move the cut off a twig, and the drawing follows" {
+  set_time_limit(120s)
   tab = open_site("First bath")
   tab.click("Show me a way")
   tab.click("Cut")

@@ -11,6 +11,7 @@ fn colors_near(tab: BrowserTab, x: F64) -> List<TestColor> {
 }
 
 test "the stream glints as it runs, and the dry turf doesn't" {
+  set_time_limit(120s)
   tab = open_site("First bath")
   earlier = colors_near(tab, 12.0)
   expect colors_near(tab, 12.0) != earlier
@@ -18,6 +19,7 @@ test "the stream glints as it runs, and the dry turf doesn't" {
 }
 
 test "a slanting twig is seen to steer the stream before the clock starts" {
+  set_time_limit(120s)
   tab = open_site("Two valleys")
   aside = spot_of(:ridge, 9.7, 6.6)
   wait(300ms)

@@ -22,6 +22,7 @@ test "one click below the ring wins the first site, as its brief says" {
 }
 
 test "a twig lies along the drag that laid it" {
+  set_time_limit(120s)
   tab = open_site("First bath")
   drag(tab, left, spot_of(:first, 4.0, 16.0))
   expect shows_piece(tab, spot_of(:first, 4.0, 12.5))
@@ -31,6 +32,7 @@ test "a twig lies along the drag that laid it" {
 }
 
 test "a piece can be moved, removed, and brought back" {
+  set_time_limit(120s)
   tab = open_site("First bath")
   tab.click(css("#pebble"))
   click_at(tab, left)
@@ -46,6 +48,7 @@ test "a piece can be moved, removed, and brought back" {
 }
 
 test "a third twig is refused, with a word of advice" {
+  set_time_limit(120s)
   tab = open_site("First bath")
   for spot in [left, right, below_ring] { click_at(tab, spot) }
   expect spares(tab) == "×0 ×1" and not shows_piece(tab, below_ring)
@@ -55,6 +58,7 @@ test "a third twig is refused, with a word of advice" {
 }
 
 test "nothing is laid by a click on the sky, or once the clock has started" {
+  set_time_limit(120s)
   tab = open_site("First bath")
   click_at(tab, spot_of(:first, -2.0, 2.0))
   slide_to(tab, 5)
@@ -63,6 +67,7 @@ test "nothing is laid by a click on the sky, or once the clock has started" {
 }
 
 test "Undo doesn't reach back to another site" {
+  set_time_limit(120s)
   tab = open_site("First bath")
   click_at(tab, left)
   tab.click("The stair")

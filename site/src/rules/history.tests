@@ -1,3 +1,4 @@
+import ./examples
 import ./piece { Piece }
 import ./noise
 
@@ -56,4 +57,29 @@ test "a heap of pieces round the spring still runs to the end, and no pool ever 
   for cell in 0..cell_count {
     expect years[300].value.depth(cell) >= years[150].value.depth(cell)
   }
+}
+
+// One number that changes if any cell's stone or water does.
+fn fingerprint(now: Snapshot) -> u32 {
+  var hash = u32(0)
+  for height in now.ground + now.surface { hash = hash *% 31 +% u32.wrap(height) }
+  hash
+}
+
+table known_end(site: sites.Site) -> (Int, u32) {
+  :open   => (22_914_067, 941_957_805)
+  :first  => (8_054_828, 2_346_916_566)
+  :stair  => (6_156_467, 540_242_121)
+  :flank  => (8_060_999, 3_183_910_813)
+  :ridge  => (11_432_342, 312_637_168)
+  :thrift => (10_022_163, 1_291_836_437)
+}
+
+// A link holds only the pieces. So whatever changes these figures also changes the terraces that
+// people have already shared, and has to be meant.
+test "each example grows the terraces that it always has" {
+  set_time_limit(120s)
+  site = each(sites.Site.all)
+  end = grow(examples.example(site))[last_year].value
+  expect (end.pooled, fingerprint(end)) == known_end(site)
 }

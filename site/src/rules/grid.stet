@@ -28,8 +28,21 @@ pub fn zeros() -> Field { List.filled(cell_count, i32(0)) }
 
 pub fn meters(height: i32) -> F64 { F64(height) / units_per_meter }
 
+// A cell's row, and how many half cells it is from the left.
+spec fn row_of(cell: Cell) -> Int { 2 * cell / row_pair }
+spec fn halves_across(cell: Cell) -> Int { 2 * cell % row_pair }
+
+// Whether two cells are side by side in one row, or half a cell apart in adjoining rows.
+pub spec fn touches(a: Cell, b: Cell) -> Bool {
+  apart = ((row_of(a) - row_of(b)).abs(), (halves_across(a) - halves_across(b)).abs())
+  apart == (0, 2) or apart == (1, 1)
+}
+
 // Water that reaches an edge has left the slope. Every other cell has six neighbors.
 pub fn is_edge(cell: Cell) -> Bool {
+  claim result
+    == not (0 < row_of(cell) < row_count - 1 and 1 < halves_across(cell) < 2 * short_row - 1)
+
   place = cell % row_pair
   is_row_end = place == 0 or place == short_row or place == long_row or place == row_pair - 1
   is_row_end or cell < long_row or cell >= cell_count - long_row
@@ -50,8 +63,10 @@ pub fn neighbor(cell: Cell, side: Side) -> Cell {
   cell + stride(side)
 }
 
-pub spec fn touches(a: Cell, b: Cell) -> Bool {
-  (a - b).abs() == 1 or (a - b).abs() == short_row or (a - b).abs() == long_row
+// So a search of an inner cell's six sides misses nothing beside it, and never wraps round a row.
+pub proof fn neighbors_are_all_that_touch(cell: Cell, other: Cell) {
+  require not is_edge(cell)
+  claim touches(cell, other) == any side in 0..6 { neighbor(cell, side) == other }
 }
 
 // How far a row's first cell is from the left, in cells.

@@ -15,3 +15,11 @@ test "an inner cell's six neighbors are all one step away, so no row wraps round
 test "a point that's off the slope belongs to the edge" {
   expect is_edge(cell_at(Point { x: each(-3.0, 99.0), y: each(-1.0, 7.0, 7.2, 99.0) }))
 }
+
+test "the edges are the cells at the picture's border, and no others" {
+  for cell in 0..cell_count {
+    place = center(cell)
+    from_border = min(min(place.x, width - place.x), min(place.y, length - place.y))
+    expect is_edge(cell) == (from_border < 0.2)
+  }
+}

@@ -20,19 +20,35 @@ pub type Land {
       not is_edge(cell) and every side in 0..6 { @surface[neighbor(cell, side)] >= @surface[cell] }
     }
   }
+  // Spare water is only ever where it can't run off, so none is lost in the middle of a stream.
+  claim every cell in 0..cell_count { @spare[cell] == 0 or not has_way_down(@surface, cell) }
+  // No method takes away stone, or water that has come to stand.
+  claim every method {
+    every cell in 0..cell_count {
+      @ground[cell] >= old @ground[cell] and @depth(cell) >= (old self).depth(cell)
+    }
+  }
 
 pub fn Land.new(ground: Field) -> Land {
-  claim result.ground == ground and result.pooled() == 0
+  claim result.ground == ground and result.surface == ground and result.pooled() == 0
 
   Land { ground, surface: ground, spare: grid.zeros() }
 }
 
 pub fn Land.is_wet(self, cell: Cell) -> Bool { @surface[cell] > @ground[cell] }
 
+pub spec fn Land.depth(self, cell: Cell) -> Int { @surface[cell] - @ground[cell] }
+
 spec fn total(field: [i32]) -> Int { field.sum(units => Int(units)) }
 
 // All the water that stands on the slope, measured cell by cell.
 pub spec fn Land.pooled(self) -> Int { total(@surface) - total(@ground) + total(@spare) }
+
+pub spec fn Land.spare_water(self) -> Int {
+  claim result >= 0
+
+  total(@spare)
+}
 
 pub fn Land.count_pooled(self) -> Int {
   claim result == @pooled()
@@ -43,12 +59,24 @@ pub fn Land.count_pooled(self) -> Int {
 // Adds stone to a cell that water can run off, which is never one under a pool.
 pub fn Land.grow(edit self, cell: Cell, stone: Units) {
   proved require has_way_down(@surface, cell)
-  claim not (old self).is_wet(cell) and @pooled() == old @pooled()
-  claim @ground[cell] == old @ground[cell] + stone
-  claim every other in 0..cell_count { other == cell or @ground[other] == old @ground[other] }
+  claim @has_grown(old self, cell) and @ground[cell] == old @ground[cell] + stone
+  claim @spare_water() == old @spare_water()
 
   @ground[cell] += stone
   @surface[cell] += stone
+}
+
+// Whether all that has changed since `before` is that this dry cell may have gained some stone.
+pub spec fn Land.has_grown(self, before: Land, cell: Cell) -> Bool {
+  not before.is_wet(cell)
+    and not @is_wet(cell)
+    and @ground[cell] >= before.ground[cell]
+    and @spare == before.spare
+    and @pooled() == before.pooled()
+    and every other in 0..cell_count {
+      other == cell
+        or (@ground[other] == before.ground[other] and @surface[other] == before.surface[other])
+    }
 }
 
 // Some water on the move.
@@ -57,18 +85,14 @@ pub data Trickle { cell: Cell, units: Units }
 // Lets a trickle into the pool or the hollow where it is, and returns what's left of it. A full
 // pool passes it all on to its lip. Any other rises, as far as the lowest point of its rim.
 pub fn Land.receive(edit self, trickle: Trickle) -> Trickle {
-  claim @ground == old @ground
-  claim @pooled() + result.units == old @pooled() + trickle.units
-  claim if result.cell != trickle.cell { @is_lowest_of_rim(result.cell, @surface[trickle.cell]) }
+  claim terminates
+  claim @has_received(old self, trickle, result)
 
-  // A full pool can't hoard water, and no other can hide enough to raise it.
-  spec surveyed = pool.survey(old @surface, trickle.cell)
-  claim match surveyed.outlet {
-    :lip(lip) => result.cell == lip and result.units == trickle.units
-    :rim(_) => every cell in surveyed.cells {
-      @spare[cell] < (if cell == trickle.cell { surveyed.cells.size } else { 1 })
-    }
-  }
+  // A pool that rises and still has water to pass on has used some up, so that can't go on for
+  // ever.
+  claim result.units == 0
+    or (has_way_down(@surface, result.cell) and identical(self, old self))
+    or @spare_water() + result.units < old @spare_water() + trickle.units
 
   found = pool.survey(@surface, trickle.cell)
   rim = match found.outlet {
@@ -87,6 +111,35 @@ pub fn Land.receive(edit self, trickle: Trickle) -> Trickle {
   Trickle { ..trickle, units: 0 }
 }
 
+// Whether this is the land `before`, once its pool has been `given` some water and passed on
+// `rest`.
+pub spec fn Land.has_received(self, before: Land, given: Trickle, rest: Trickle) -> Bool {
+  if @ground != before.ground { return false }
+  if @pooled() + rest.units != before.pooled() + given.units { return false }
+
+  found = pool.survey(before.surface, given.cell)
+  level = @surface[given.cell]
+  match found.outlet {
+    // A full pool can't hoard water. All of it goes on from the lowest point of the rim.
+    :lip(lip) => identical(self, before)
+      and rest.cell == lip
+      and rest.units == given.units
+      and @is_lowest_of_rim(lip, level)
+    // Any other keeps it until it's up to that point, and can't hide enough to raise it further.
+    :rim(height) => rest.cell == given.cell
+      and before.surface[given.cell] <= level <= height
+      and (rest.units == 0 or level == height)
+      and every cell in 0..cell_count {
+        if found.cells.has(cell) {
+          @surface[cell] == level
+            and @spare[cell] < (if cell == given.cell { found.cells.size } else { 1 })
+        } else {
+          @surface[cell] == before.surface[cell] and @spare[cell] == before.spare[cell]
+        }
+      }
+  }
+}
+
 // Whether `lip` is bare ground at exactly `level`, and no pool at that level has a lower bank.
 pub spec fn Land.is_lowest_of_rim(self, lip: Cell, level: i32) -> Bool {
   not @is_wet(lip) and @ground[lip] == level and every cell in 0..cell_count {
@@ -101,8 +154,10 @@ pub spec fn Land.is_lowest_of_rim(self, lip: Cell, level: i32) -> Bool {
 // Takes all the spare water from these cells.
 fn collect(edit spare: Field, cells: [Cell]) -> Units {
   proved require every cell in 0..cell_count { spare[cell] >= 0 }
-  claim every cell in 0..cell_count { spare[cell] >= 0 }
-  claim every cell in cells { spare[cell] == 0 }
+  claim every cell in 0..cell_count {
+    spare[cell] == (if cells.has(cell) { 0 } else { old spare[cell] })
+  }
+
   claim total(spare) + result == total(old spare)
 
   var units: Units = 0
@@ -115,10 +170,7 @@ fn collect(edit spare: Field, cells: [Cell]) -> Units {
 }
 
 fn raise(edit surface: Field, cells: [Cell], rise: i32) {
-  proved require every later in 0..cells.size {
-    every earlier in 0..later { cells[earlier] != cells[later] }
-  }
-
+  proved require pool.are_distinct(cells)
   claim total(surface) == total(old surface) + rise * cells.size
   claim every cell in 0..cell_count {
     surface[cell] == old surface[cell] + (if cells.has(cell) { rise } else { 0 })

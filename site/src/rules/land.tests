@@ -30,3 +30,21 @@ test "a pool overflows its lower bank, until stone makes that the higher one" {
   expect land.receive(later) == Trickle { cell: left_bank, units: 40 }
   expect land.count_pooled() == 150
 }
+
+test "of two banks that are equally low, the water takes the nearer" {
+  var ground = trough().ground
+  ground[left_bank] = 40
+  var land = Land(ground)
+  expect land.receive(Trickle { cell: middle, units: 90 }).units == 0
+  expect land.receive(Trickle { cell: middle - 1, units: 7 })
+    == Trickle { cell: left_bank, units: 7 }
+  expect land.receive(Trickle { cell: middle + 1, units: 7 })
+    == Trickle { cell: right_bank, units: 7 }
+}
+
+test "the odd units go on with the rest when a pool fills" {
+  var land = trough()
+  expect land.receive(Trickle { cell: middle, units: 89 }).units == 0
+  expect land.receive(Trickle { cell: middle + 1, units: 5 }).units == 4
+  expect land.surface[left_bank..=right_bank] == [60, 40, 40, 40, 40] and land.count_pooled() == 90
+}

@@ -35,6 +35,7 @@ pub fn Slope.new(ground: Field, spring: Cell) -> Slope {
 pub type Inlets = List<Cell>
 
 pub fn Slope.pass_year(edit self) -> ignorable List<Inlets> {
+  claim terminates
   claim @entered == old @entered + weeks_a_year * weekly_water
   claim every cell in 0..cell_count { @land.ground[cell] >= old @land.ground[cell] }
   claim every cell in 0..cell_count {
@@ -53,6 +54,7 @@ pub fn Slope.pass_year(edit self) -> ignorable List<Inlets> {
 }
 
 fn Slope.pass_week(edit self) -> Inlets {
+  claim terminates
   claim @entered == old @entered + weekly_water
   claim every cell in 0..cell_count { @has_grown_fairly(old self, cell) }
 
@@ -64,7 +66,15 @@ fn Slope.pass_week(edit self) -> Inlets {
   while trickle.units > 0 {
     invariant @entered == @land.pooled() + @left + trickle.units
 
+    // Each turn uses up some water, or else takes it lower, or else takes it to a pool's lip.
+    decreases (
+      if trickle.units == 0 { 0 } else { @land.spare_water() + trickle.units },
+      @land.surface[trickle.cell] - i32.min_value(),
+      if has_way_down(@land.surface, trickle.cell) { 0 } else { 1 },
+    )
+
     cell = trickle.cell
+    spec level = @land.surface[cell]
     if not has_way_down(@land.surface, cell) {
       inlets.push(cell)
       trickle = @land.receive(trickle)
@@ -84,6 +94,7 @@ fn Slope.pass_week(edit self) -> Inlets {
     current.minerals = minerals(@spring, cell)
     @land.grow(cell, growth.stone(current, noise.roll(@week, cell)))
     @runs[cell] += 1
+    prove trickle.units == 0 or @land.surface[trickle.cell] < level
   }
 
   inlets

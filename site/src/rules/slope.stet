@@ -1,5 +1,6 @@
 // A spring and the land below it. Each week's water is followed until all of it has come to rest
 // in a pool or has left the slope.
+import ./course { Scene, is_course }
 import ./grid { Cell, Field, cell_count, is_edge, neighbor }
 import ./growth { Current, Percent }
 import ./land { Land, Trickle }
@@ -20,15 +21,34 @@ pub type Slope {
   // The units of water that have come from the spring, and those that have gone over an edge.
   pub readonly entered: Int = 0,
   pub readonly left: Int = 0,
-  spring: Cell,
+  pub readonly spring: Cell,
   week: Int = 0,
+  // For the proofs, every step that this year's water has taken.
+  pub readonly scenes: ProofOnly<List<Scene>>,
 }
   claim @entered == @land.pooled() + @left
+  // Those steps lead to the slope as it is now, with all its water at rest.
+  claim is_course(@scenes, @spring) and @rests_in(@scenes[@scenes.size - 1], @runs)
+  // And they began from the slope as it was before, so no method can change it in any other way.
+  claim every pub method {
+    (old self).rests_in(@scenes[0], grid.zeros()) and @spring == old @spring
+  }
+
+// Whether a scene shows this slope with these runs, and no water on the move.
+pub spec fn Slope.rests_in(self, scene: Scene, runs: Field) -> Bool {
+  identical(scene.land, @land)
+    and scene.runs == runs
+    and scene.left == @left
+    and scene.trickle.units == 0
+}
 
 pub fn Slope.new(ground: Field, spring: Cell) -> Slope {
-  claim result.land.ground == ground and result.entered == 0
+  claim result.land.ground == ground and result.land.surface == ground and result.spring == spring
+  claim result.entered == 0 and result.left == 0
 
-  Slope { land: Land(ground), runs: grid.zeros(), spring }
+  (bare, runs) = (Land(ground), grid.zeros())
+  spec first = Scene { land: bare, runs, left: 0, trickle: Trickle { cell: spring, units: 0 } }
+  Slope { land: bare, runs, spring, scenes: proof_only([first]) }
 }
 
 // The cells at which one week's water came into a pool.
@@ -44,8 +64,10 @@ pub fn Slope.pass_year(edit self) -> ignorable List<Inlets> {
 
   var weeks = List<Inlets>()
   @runs = grid.zeros()
+  @scenes = proof_only([Scene { ..@scenes[@scenes.size - 1], runs: @runs }])
   for week in 0..weeks_a_year {
     invariant @entered == old @entered + week * weekly_water
+    invariant (old self).rests_in(@scenes[0], grid.zeros())
 
     weeks.push(@pass_week())
   }
@@ -55,7 +77,8 @@ pub fn Slope.pass_year(edit self) -> ignorable List<Inlets> {
 
 fn Slope.pass_week(edit self) -> Inlets {
   claim terminates
-  claim @entered == old @entered + weekly_water
+  claim @entered == old @entered + weekly_water and @spring == old @spring
+  claim identical(@scenes[0], old @scenes[0])
   claim every cell in 0..cell_count { @has_grown_fairly(old self, cell) }
 
   var trickle = Trickle { cell: @spring, units: weekly_water }
@@ -63,8 +86,13 @@ fn Slope.pass_week(edit self) -> Inlets {
   var inlets = List<Cell>()
   @entered += trickle.units
   @week += 1
+  spec var now = Scene { land: @land, runs: @runs, left: @left, trickle }
+  @scenes = proof_only(course.extended(@scenes, now, @spring))
   while trickle.units > 0 {
     invariant @entered == @land.pooled() + @left + trickle.units
+    invariant is_course(@scenes, @spring) and identical(@scenes[0], old @scenes[0])
+    invariant identical(now, Scene { land: @land, runs: @runs, left: @left, trickle })
+    invariant identical(@scenes[@scenes.size - 1], now)
 
     // Each turn uses up some water, or else takes it lower, or else takes it to a pool's lip.
     decreases (
@@ -78,6 +106,8 @@ fn Slope.pass_week(edit self) -> Inlets {
     if not has_way_down(@land.surface, cell) {
       inlets.push(cell)
       trickle = @land.receive(trickle)
+      spec now = Scene { land: @land, runs: @runs, left: @left, trickle }
+      @scenes = proof_only(course.extended(@scenes, now, @spring))
       continue
     }
 
@@ -95,6 +125,8 @@ fn Slope.pass_week(edit self) -> Inlets {
     @land.grow(cell, growth.stone(current, noise.roll(@week, cell)))
     @runs[cell] += 1
     prove trickle.units == 0 or @land.surface[trickle.cell] < level
+    spec now = Scene { land: @land, runs: @runs, left: @left, trickle }
+    @scenes = proof_only(course.extended(@scenes, now, @spring))
   }
 
   inlets

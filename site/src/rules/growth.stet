@@ -20,20 +20,44 @@ pub data Current {
   minerals: Percent,
 }
 
+pub const still = Current { speed: 0, thinness: 0, crowding: 0, minerals: 0 }
+
 // The speed of water that falls by `drop` from one cell to the next.
 pub fn speed(drop: i32) -> Percent { ((Int(drop) - 570) / 9).clamp(0, 100) }
 
+// A steeper drop is never slower. From 5.7 cm to 14.7 cm, each millimeter more is quicker.
+pub proof fn a_steeper_drop_is_quicker(gentle: i32, steep: i32) {
+  require steep >= gentle
+  claim speed(steep) >= speed(gentle)
+  claim if 570 <= gentle and gentle + 10 <= steep <= 1470 { speed(steep) > speed(gentle) }
+}
+
 // `luck` settles the fraction of a unit, so that even the slowest growth adds up.
-pub fn stone(current: Current, luck: Roll) -> u8 {
+pub fn stone(current: Current, luck: Roll) -> u8 { u8((fine_stone(current) + luck) / 1024) }
+
+// In 1024ths of a unit.
+fn fine_stone(current: Current) -> Int {
   hundredths = for_running * 100 + for_speed * current.speed + for_thinness * current.thinness
-  fine = hundredths * current.minerals / (5 * (Int(current.crowding) + 3))
-  u8((fine + luck) / 1024)
+  hundredths * current.minerals / (5 * (Int(current.crowding) + 3))
 }
 
 pub proof fn thin_quick_water_leaves_the_most(slow: Current, quick: Current, luck: Roll) {
   require quick.speed >= slow.speed and quick.thinness >= slow.thinness
   require quick.crowding == slow.crowding and quick.minerals == slow.minerals
   claim stone(quick, luck) >= stone(slow, luck)
+}
+
+// With the claim above, this says that it leaves more in the long run. Water that has hardly any
+// minerals is left out, since its gain can be lost in rounding.
+pub proof fn thinner_or_quicker_water_leaves_more(slow: Current, quick: Current) {
+  require quick.speed >= slow.speed and quick.thinness >= slow.thinness and quick != slow
+  require quick.crowding == slow.crowding <= 52 and quick.minerals == slow.minerals >= 5
+  claim any luck: Roll { stone(quick, luck) > stone(slow, luck) }
+
+  prove fine_stone(quick) > fine_stone(slow)
+
+  tipping = 1023 - fine_stone(slow) % 1024
+  prove stone(quick, tipping) > stone(slow, tipping)
 }
 
 test "a lip grows many times faster than a plain slope or a busy channel" {

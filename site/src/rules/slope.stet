@@ -47,7 +47,8 @@ pub fn Slope.new(ground: Field, spring: Cell) -> Slope {
   claim result.entered == 0 and result.left == 0
 
   (bare, runs) = (Land(ground), grid.zeros())
-  spec first = Scene { land: bare, runs, left: 0, trickle: Trickle { cell: spring, units: 0 } }
+  spec trickle = Trickle { cell: spring, units: 0 }
+  spec first = Scene { land: bare, runs, left: 0, trickle, current: growth.still }
   Slope { land: bare, runs, spring, scenes: proof_only([first]) }
 }
 
@@ -82,16 +83,16 @@ fn Slope.pass_week(edit self) -> Inlets {
   claim every cell in 0..cell_count { @has_grown_fairly(old self, cell) }
 
   var trickle = Trickle { cell: @spring, units: weekly_water }
-  var current = Current { speed: 0, thinness: 0, crowding: 0, minerals: 0 }
+  var current = growth.still
   var inlets = List<Cell>()
   @entered += trickle.units
   @week += 1
-  spec var now = Scene { land: @land, runs: @runs, left: @left, trickle }
+  spec var now = Scene { land: @land, runs: @runs, left: @left, trickle, current }
   @scenes = proof_only(course.extended(@scenes, now, @spring))
   while trickle.units > 0 {
     invariant @entered == @land.pooled() + @left + trickle.units
     invariant is_course(@scenes, @spring) and identical(@scenes[0], old @scenes[0])
-    invariant identical(now, Scene { land: @land, runs: @runs, left: @left, trickle })
+    invariant identical(now, Scene { land: @land, runs: @runs, left: @left, trickle, current })
     invariant identical(@scenes[@scenes.size - 1], now)
 
     // Each turn uses up some water, or else takes it lower, or else takes it to a pool's lip.
@@ -106,7 +107,7 @@ fn Slope.pass_week(edit self) -> Inlets {
     if not has_way_down(@land.surface, cell) {
       inlets.push(cell)
       trickle = @land.receive(trickle)
-      spec now = Scene { land: @land, runs: @runs, left: @left, trickle }
+      spec now = Scene { land: @land, runs: @runs, left: @left, trickle, current }
       @scenes = proof_only(course.extended(@scenes, now, @spring))
       continue
     }
@@ -116,8 +117,7 @@ fn Slope.pass_week(edit self) -> Inlets {
       trickle.units = 0
     } else {
       trickle.cell = downhill(@land.surface, cell, @week)
-      current.speed = growth.speed(steepest_drop(@land.surface, cell))
-      current.thinness = max(current.thinness * 3 / 4, thinness_at_lip(@land, cell))
+      shape_current(edit current, @land, cell)
     }
 
     current.crowding = u8(min(@runs[cell], weeks_a_year))
@@ -125,7 +125,7 @@ fn Slope.pass_week(edit self) -> Inlets {
     @land.grow(cell, growth.stone(current, noise.roll(@week, cell)))
     @runs[cell] += 1
     prove trickle.units == 0 or @land.surface[trickle.cell] < level
-    spec now = Scene { land: @land, runs: @runs, left: @left, trickle }
+    spec now = Scene { land: @land, runs: @runs, left: @left, trickle, current }
     @scenes = proof_only(course.extended(@scenes, now, @spring))
   }
 
@@ -141,6 +141,9 @@ spec fn Slope.has_grown_fairly(self, before: Slope, cell: Cell) -> Bool {
 
 // The lowest of an inner cell's neighbors.
 pub fn steepest(surface: Field, cell: Cell) -> Cell {
+  claim any side in 0..6 { result == neighbor(cell, side) }
+  claim every side in 0..6 { surface[result] <= surface[neighbor(cell, side)] }
+
   var lowest = neighbor(cell, 0)
   for side in 1..6 {
     if surface[neighbor(cell, side)] < surface[lowest] { lowest = neighbor(cell, side) }
@@ -169,8 +172,22 @@ fn downhill(surface: Field, cell: Cell, week: Int) -> Cell {
   best
 }
 
+// Sets how quick and how thin the water is as it runs off an inner cell.
+fn shape_current(edit current: Current, terrain: Land, cell: Cell) {
+  proved require has_way_down(terrain.surface, cell) and not is_edge(cell)
+  claim course.is_as_quick_as_its_drop(terrain.surface, cell, current.speed)
+  claim course.is_thinnest_at_a_lip(terrain, cell, old current.thinness, current.thinness)
+
+  current.speed = growth.speed(steepest_drop(terrain.surface, cell))
+  current.thinness = max(current.thinness * 3 / 4, thinness_at_lip(terrain, cell))
+}
+
 // A pool spreads the water out at its lip, once it's more than a puddle.
 fn thinness_at_lip(terrain: Land, cell: Cell) -> Percent {
+  proved require not is_edge(cell)
+  claim if course.is_lip(terrain, cell, 2 * grid.units_per_cm) { result == 100 }
+  claim if not course.is_lip(terrain, cell, 1) { result == 0 }
+
   var deepest = 0
   for side in 0..6 {
     next = neighbor(cell, side)
@@ -183,7 +200,7 @@ fn thinness_at_lip(terrain: Land, cell: Cell) -> Percent {
 }
 
 // Water only lets go of its minerals as it cools, and by the slope's foot it has few left.
-fn minerals(spring: Cell, cell: Cell) -> Percent {
+pub fn minerals(spring: Cell, cell: Cell) -> Percent {
   place = grid.center(cell)
   cooled = grid.center(spring).distance_to(place) / cooling_distance
   remaining = 0.08 + (grid.length - place.y) / fading_distance

@@ -55,3 +55,18 @@ test "a little dam builds its own rim higher, while the floor behind it stays as
   expect slope.land.ground[rim] - ground[rim] > 1500
   expect slope.land.ground[floor] - ground[floor] < 100 and slope.land.is_wet(floor)
 }
+
+test "water gives up its minerals once it has cooled, and has few left at the foot" {
+  expect [6, 18, 30, 70, 95].map(row => minerals(spring, cell_in(row, 48))) == [0, 26, 100, 100, 8]
+}
+
+test "a slope that's twice as steep gains several times the stone" {
+  gentle = hillside(0, 0)
+  [on_gentle, on_steep] = [gentle, gentle.map(height => height * 2)].map(ground => {
+    var slope = Slope(ground, spring)
+    slope.pass_year()
+    slope.land.ground.sum(height => Int(height)) - ground.sum(height => Int(height))
+  }) else panic("there are two slopes")
+
+  expect on_gentle > 0 and on_steep > 5 * on_gentle
+}

@@ -32,7 +32,11 @@ pub spec fn is_step(before: Scene, after: Scene, spring: Cell) -> Bool {
   if before.trickle.units == 0 { return pours(before, after, spring) }
   if not has_way_down(before.land.surface, before.trickle.cell) { return pools(before, after) }
   runs_over(before, after, spring)
-    and if is_edge(before.trickle.cell) { leaves(before, after) } else { runs_downhill(before, after) }
+    and if is_edge(before.trickle.cell) {
+      leaves(before, after)
+    } else {
+      runs_downhill(before, after)
+    }
 }
 
 // New water comes only from the spring.

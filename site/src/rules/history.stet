@@ -1,19 +1,23 @@
 // Runs a plan through its three centuries, and takes a snapshot of each year.
-import ./grid { Cell, Field, cell_count, neighbor }
+import ./course { Scene }
+import ./grid { Cell, Field, cell_count, is_edge, neighbor }
 import ./plan { Plan }
 import ./sites
-import ./slope { Inlets, Slope }
+import ./slope { Inlets, Slope, weekly_water, weeks_a_year }
 
 pub const last_year = 300
 
 pub type Year = Int where 0 <= it <= last_year
+
+// A small number for each cell.
+pub type Tally = List<u8> where it.size == cell_count
 
 pub data Snapshot {
   year: Int,
   ground: Field,
   surface: Field,
   // How often water has run over each cell lately, in eighths of a time a year.
-  flow: List<u8>,
+  flow: Tally,
   // The years since the spring's water last ran over each cell, or came into its pool.
   idle_years: List<u8>,
   // For each marked spot, in how many of this year's weeks the spring's water reached its pool.
@@ -32,8 +36,12 @@ pub fn Snapshot.depth_cm(self, cell: Cell) -> Int { Int(@depth(cell)) / grid.uni
 
 // For each cell, whether it's under the same pool as any of `starts`.
 pub fn Snapshot.pools_over(self, starts: [Cell]) -> List<Bool> {
+  claim terminates
+
   var is_in_pool = List.filled(cell_count, false), waiting: List<Cell> = starts
   while waiting.pop() is some(cell) {
+    decreases (is_in_pool.count(is_in => not is_in), waiting.size)
+
     if is_in_pool[cell] or @depth(cell) == 0 { continue }
     is_in_pool[cell] = true
     for side in 0..6 { waiting.push(neighbor(cell, side)) }
@@ -42,9 +50,91 @@ pub fn Snapshot.pools_over(self, starts: [Cell]) -> List<Bool> {
   is_in_pool
 }
 
-pub type Run { slope: Slope, marks: List<Cell>, pub readonly latest: Frozen<Snapshot> }
+// The page shows `years`, and only the methods here can add to those.
+pub type Run {
+  pub readonly plan: Plan,
+  pub readonly years: List<Frozen<Snapshot>>,
+  slope: Slope,
+  marks: List<Cell>,
+}
+  claim @years.size > 0 and @years[@years.size - 1].value.shows(@slope)
+  // The three rules hold of every year that the slider can reach.
+  claim every year, now in @years {
+    now.year == year and now.value.adds_up() and now.value.has_level_pools()
+  }
+  claim every year in 1..@years.size { @years[year].value.has_grown_from(@years[year - 1].value) }
+  // The past never changes, and the new year comes from the last by the steps that water may take.
+  claim every method {
+    identical(@years, old @years + [@years[@years.size - 1]])
+      and @plan == old @plan
+      and @slope.spring == old @slope.spring
+      and @years[@years.size - 1].value.comes_from(
+        @years[@years.size - 2].value,
+        @slope.scenes,
+        @slope.spring,
+      )
+  }
+
+spec fn Snapshot.shows(self, real: Slope) -> Bool {
+  @ground == real.land.ground
+    and @surface == real.land.surface
+    and @entered == real.entered
+    and @pooled == real.land.pooled()
+    and @left == real.left
+}
+
+spec fn Snapshot.adds_up(self) -> Bool {
+  @entered == @year * weeks_a_year * weekly_water and @entered == @pooled + @left
+}
+
+// No water stands on an edge, or higher than anything beside it.
+spec fn Snapshot.has_level_pools(self) -> Bool {
+  opaque
+
+  every cell in 0..cell_count {
+    @surface[cell] == @ground[cell]
+      or (@surface[cell] > @ground[cell]
+        and not is_edge(cell)
+        and every side in 0..6 { @surface[neighbor(cell, side)] >= @surface[cell] })
+  }
+}
+
+// No cell has lost stone, and one that has gained some is shown with water running over it.
+spec fn Snapshot.has_grown_from(self, before: Snapshot) -> Bool {
+  opaque
+
+  every cell in 0..cell_count {
+    @ground[cell] == before.ground[cell]
+      or (@ground[cell] > before.ground[cell] and @flow[cell] > 0)
+  }
+}
+
+// Whether these steps lead from `before` to this year, whose flow fades wherever they didn't go.
+spec fn Snapshot.comes_from(self, before: Snapshot, scenes: [Scene], spring: Cell) -> Bool {
+  if not course.is_course(scenes, spring) { return false }
+  (first, last) = (scenes[0], scenes[scenes.size - 1])
+  before.rests_in(first)
+    and @rests_in(last)
+    and first.runs == grid.zeros()
+    and every cell in 0..cell_count {
+      if last.runs[cell] > 0 { @flow[cell] > 0 } else { @flow[cell] <= before.flow[cell] * 3 / 4 }
+    }
+}
+
+spec fn Snapshot.rests_in(self, scene: Scene) -> Bool {
+  @ground == scene.land.ground
+    and @surface == scene.land.surface
+    and @pooled == scene.land.pooled()
+    and @left == scene.left
+    and scene.trickle.units == 0
+}
 
 pub fn Run.new(laid: Plan) -> Run {
+  claim terminates
+  claim result.plan == laid and result.years.size == 1
+  claim result.years[0].ground == laid.ground() and result.years[0].surface == laid.ground()
+  claim result.slope.spring == grid.cell_at(sites.spring(laid.site))
+
   ground = laid.ground()
   start = Slope(ground, grid.cell_at(sites.spring(laid.site)))
   marks = sites.marks(laid.site).map(mark => grid.cell_at(mark.point))
@@ -61,18 +151,21 @@ pub fn Run.new(laid: Plan) -> Run {
     weeks_fed: marks.map(_ => 0),
   }
 
-  Run { slope: start, marks, latest: Frozen.of(first) }
+  Run { plan: laid, years: [Frozen.of(first)], slope: start, marks }
 }
 
 pub fn Run.pass_year(edit self) {
+  claim terminates
+
+  latest = @years[@years.size - 1]
   weeks = @slope.pass_year()
   land = @slope.land
   var next = Snapshot {
-    year: @latest.year + 1,
+    year: latest.year + 1,
     ground: land.ground,
     surface: land.surface,
     flow: List.filled_by(cell_count, cell => {
-      u8((Int(@latest.flow[cell]) * 3 + eighths(@slope.runs[cell])) / 4)
+      u8((Int(latest.flow[cell]) * 3 + eighths(@slope.runs[cell])) / 4)
     }),
     idle_years: [],
     weeks_fed: [],
@@ -86,12 +179,12 @@ pub fn Run.pass_year(edit self) {
     if is_fed[cell] or @slope.runs[cell] > 0 {
       u8(0)
     } else {
-      min(@latest.idle_years[cell], 254) + 1
+      min(latest.idle_years[cell], 254) + 1
     }
   })
 
   next.weeks_fed = @marks.map(mark => count_fed(weeks, next.pools_over([mark])))
-  @latest = Frozen.of(next)
+  @years.push(Frozen.of(next))
 }
 
 fn eighths(runs: i32) -> u8 { u8(min(Int(runs) * 8, 255)) }

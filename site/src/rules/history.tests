@@ -5,13 +5,8 @@ import ./noise
 // Every year of a plan, up to and including `year`.
 pub fn grow(laid: Plan, year: Int = last_year) -> List<Frozen<Snapshot>> {
   var run = Run(laid)
-  var years: List<Frozen<Snapshot>> = [run.latest]
-  for _ in 0..year {
-    run.pass_year()
-    years.push(run.latest)
-  }
-
-  years
+  for _ in 0..year { run.pass_year() }
+  run.years
 }
 
 const dammed = Plan(:first, [Piece { kind: :twig, x: 1200, y: 950 }])
@@ -22,6 +17,10 @@ test "in every year the water adds up, and stone is only added, where water was 
   for year in 1..=last_year {
     (before, now) = (years[year - 1], years[year])
     expect now.year == year and now.pooled + now.left == year * 520_000
+
+    // All but the odd units of what's called pooled can be seen on the slope.
+    seen = now.surface.sum(top => Int(top)) - now.ground.sum(bed => Int(bed))
+    expect 0 <= now.pooled - seen < cell_count
     for cell in 0..cell_count {
       gain = now.ground[cell] - before.ground[cell]
       expect gain == 0 or (gain > 0 and now.flow[cell] > 0)

@@ -70,3 +70,15 @@ test "a slope that's twice as steep gains several times the stone" {
 
   expect on_gentle > 0 and on_steep > 5 * on_gentle
 }
+
+// Steps of 4 cm make many ties, level shelves, and pools that join.
+test "on a slope full of ties, with the spring anywhere, each week ends and the water adds up" {
+  ground = hillside(7, each(0, 1500, 90_000)).map(height => height / 400 * 400)
+  source = each(spring, 0, cell_in(1, 1), cell_in(50, 95), cell_in(94, 48))
+  var slope = Slope(ground, source)
+  for _ in 0..3 { slope.pass_year() }
+  expect slope.land.count_pooled() + slope.left == 1_560_000
+
+  levels = spill_levels(slope.land.ground)
+  for cell in 0..cell_count { expect slope.land.surface[cell] <= levels[cell] }
+}

@@ -1,7 +1,7 @@
 // The years that have been worked out, and the one that's showing.
 import ../rules/baths
 import ../rules/chronicle { Chronicle }
-import ../rules/history { Run, Snapshot, Year, last_year }
+import ../rules/history { Run, Year, last_year }
 import ./garden
 
 const time_for_a_year = 70ms
@@ -10,22 +10,24 @@ const time_for_a_year = 70ms
 const years_at_once = 4
 
 var run = Run(garden.plan)
-pub var years: List<Frozen<Snapshot>> = [@run.latest]
 pub var news = Chronicle()
 pub var wanted_year: Year = 0
 pub var is_playing = false
 
+pub live years = @run.years
 pub live year = min(@wanted_year, @years.size - 1)
 pub live now = @years[@year]
 pub live is_moving = @is_playing or @year < @wanted_year
 pub live spots = baths.measure(garden.plan.site, @years[..=@year])
 pub live is_won = baths.is_won(garden.plan.site, @years[..=@year])
 
+// The years on show never belong to a plan that has since changed, or go past the last.
+tested claim @run.plan == garden.plan and @run.years.size <= last_year + 1
+
 // Forgets the years that have been worked out, since the plan has changed.
 pub fn start_over() {
   go_to(0)
   @run = Run(garden.plan)
-  @years = [@run.latest]
   @news = Chronicle()
 }
 
@@ -56,8 +58,7 @@ task catch_up {
     await until @year < @wanted_year
     for _ in 0..min(years_at_once, @wanted_year - @year) {
       @run.pass_year()
-      @years.push(@run.latest)
-      @news.note_year(garden.plan.site, @years)
+      @news.note_year(garden.plan.site, @run.years)
     }
 
     await sleep(5ms)

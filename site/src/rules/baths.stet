@@ -1,8 +1,8 @@
 // How each marked spot is doing.
 import ./grid
-import ./history { Years }
+import ./history { Snapshot, Years }
 import ./point { Point }
-import ./sites { Site }
+import ./sites { Mark, Site }
 import ./slope { weeks_a_year }
 
 pub data Bath {
@@ -14,8 +14,23 @@ pub data Bath {
   percent_fed: Int,
 }
 
+// How many units of water stand at a marked spot.
+spec fn depth_at(mark: Mark, now: Snapshot) -> Int {
+  cell = grid.cell_at(mark.point)
+  now.surface[cell] - now.ground[cell]
+}
+
 // The marked spots as they are in the last of `years`.
 pub fn measure(site: Site, years: Years) -> List<Bath> {
+  require years.size > 0
+  claim result.size == sites.marks(site).size
+  claim every index, mark in sites.marks(site) {
+    depth = depth_at(mark, years[years.size - 1].value)
+    result[index].letter == mark.letter
+      and result[index].depth_cm == depth / grid.units_per_cm
+      and result[index].is_deep_enough == (depth >= site.bath_cm * grid.units_per_cm)
+  }
+
   now = years[years.size - 1].value
   var found = List<Bath>()
   for index, mark in sites.marks(site) {
@@ -40,6 +55,12 @@ fn percent_fed(years: Years, mark: Int) -> Int {
 
 // Whether the three centuries are over, and have left a bath at every marked spot.
 pub fn is_won(site: Site, years: Years) -> Bool {
+  require years.size > 0
+  claim result
+    == (site != :open and years.size > history.last_year and every mark in sites.marks(site) {
+      depth_at(mark, years[years.size - 1].value) >= site.bath_cm * grid.units_per_cm
+    })
+
   found = measure(site, years)
   years.size > history.last_year and not found.is_empty() and found.all(bath => bath.is_deep_enough)
 }

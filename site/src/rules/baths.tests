@@ -33,3 +33,15 @@ test "a bath's share of the water covers just the last ten years" {
   expect measure(:first, years[..=5])[0].percent_fed == 100
   expect measure(:first, years)[0].percent_fed == 40
 }
+
+test "one dry ring loses a challenge, and the open slope can't be won" {
+  var years = history.grow(Plan(:stair), year: 0)
+  var end = copy years[0].value
+  for mark in sites.marks(:stair) {
+    expect not is_won(:stair, List.filled(301, Frozen.of(end)))
+    end.ground[grid.cell_at(mark.point)] -= 5000
+  }
+
+  years = List.filled(301, Frozen.of(end))
+  expect is_won(:stair, years) and not is_won(:open, years)
+}

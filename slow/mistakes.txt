@@ -109,3 +109,75 @@ the slope isn't painted again when a piece is laid
 views/backdrop.stet caught by views/stage.tests
 - (garden.plan, clock.year,
 + (garden.plan.site, clock.year,
+
+# Mistakes in what is worked out from the water and the stone, and in the pieces.
+
+a week counts as feeding a bath if it fed any pool
+rules/history.stet caught by rules/history.tests
+- inlets.any(cell => is_in_pool[cell])
++ is_in_pool.has(true) and not inlets.is_empty()
+
+a pool's search misses one side
+rules/history.stet caught by rules/history.tests
+- for side in 0..6 { waiting.push
++ for side in 0..5 { waiting.push
+
+idle years start again after 255
+rules/history.stet caught by rules/history.tests
+- min(latest.idle_years[cell], 254) + 1
++ latest.idle_years[cell] +% 1
+
+a stream bed counts as idle
+rules/history.stet caught by rules/history.tests
+- is_fed[cell] or @slope.runs[cell] > 0
++ is_fed[cell]
+
+a pool is called a meter deep too soon
+rules/chronicle.stet caught by rules/chronicle.tests
+- deepest >= 100
++ deepest >= 90
+
+a waterfall is called a meter high too soon
+rules/chronicle.stet caught by rules/chronicle.tests
+- tallest >= 100
++ tallest >= 90
+
+the loss of a trickle is news
+rules/chronicle.stet caught by rules/chronicle.tests
+- best_percent >= least_percent
++ best_percent >= least_percent / 10
+
+a puddle has a rim
+rules/rims.stet caught by rules/rims.tests
+- fall < 3 and now.depth_cm(deepest) >= least_depth_cm
++ fall < 3
+
+a rim on a pebble is said to be on a twig
+rules/rims.stet caught by rules/rims.tests
+- :on(seed.kind)
++ :on(if seed.x > 0 { :twig } else { seed.kind })
+
+a pebble is too low
+rules/piece.stet caught by rules/piece.tests
+- :pebble => pebble_height *
++ :pebble => 0.1 * pebble_height *
+
+moving a piece moves another
+rules/plan.stet caught by prove
+- @pieces[index] = Piece { ..moved, kind: @pieces[index].kind }
++ @pieces[min(index, 0)] = Piece { ..moved, kind: @pieces[0].kind }
+
+removing a piece removes another
+rules/plan.stet caught by prove
+- @pieces.remove(index)
++ @pieces.remove(min(index, 0))
+
+moving a twig forgets its length
+rules/piece.stet caught by rules/piece.tests
+- angle: @angle, length: @length }
++ angle: @angle }
+
+a cut can be moved off the slope
+rules/cut.stet caught by rules/cut.stet
+- grid.covers(shifted.from) and grid.covers(shifted.to)
++ grid.covers(shifted.from)

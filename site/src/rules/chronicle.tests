@@ -30,3 +30,25 @@ test "two spots behind one long twig come to share a pool" {
   told = chronicle_of(:thrift, history.grow(examples.example(:thrift), year: 80)).join(" ")
   expect told.contains("A and B share one pool.") and not told.contains("A and C")
 }
+
+test "a pool or a waterfall isn't called a meter until it is one" {
+  readings: List<(i32, Int)> = [(9999, 52), (10_000, 52)]
+  expect chronicle_of(:first, baths.staged(readings)).last() == "2: A pool is a meter deep."
+
+  var now = copy baths.staged([])[0].value
+  cliff = grid.cell_in(40, 5)
+  now.flow[cliff] = 1
+  now.surface[cliff] = now.surface[slope.steepest(now.surface, cliff)] + 9999
+  now.ground[cliff] = now.surface[cliff]
+  expect landmarks(now) == ["A waterfall is half a meter high."]
+  now.surface[cliff] += 1
+  now.ground[cliff] += 1
+  expect landmarks(now).last() == "A waterfall is a meter high."
+}
+
+test "the loss of a trickle isn't news" {
+  weeks = each(9, 10)
+  readings: List<(i32, Int)> = [(100, weeks), (100, 0), (100, 0)]
+  told = chronicle_of(:first, baths.staged(readings)).join(" ")
+  expect told.contains("stolen") == (weeks == 10)
+}

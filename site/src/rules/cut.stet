@@ -57,3 +57,9 @@ test "a cut across the slope follows one row, in the direction that it was drawn
   drawn = between(Point { x: 3.0, y: 0.0 }, Point { x: 1.5, y: 0.0 })
   expect drawn.cells() == [12, 11, 10, 9, 8, 7, 6]
 }
+
+test "a cut stays where it is if either end would go off the slope" {
+  drawn = between(Point { x: 2.0, y: 2.0 }, Point { x: 20.0, y: 19.0 })
+  expect drawn.moved(0.0, each(-3.0, 3.0)) == drawn
+  expect drawn.moved(1.0, -1.0) == between(Point { x: 3.0, y: 1.0 }, Point { x: 21.0, y: 18.0 })
+}

@@ -82,3 +82,26 @@ test "each example grows the terraces that it always has" {
   end = grow(examples.example(site))[last_year].value
   expect (end.pooled, fingerprint(end)) == known_end(site)
 }
+
+test "a pool reaches to every side, but not over dry ground" {
+  var now = copy grow(Plan(:open), year: 0)[0].value
+  middle = grid.cell_in(40, 40)
+  pair = [middle, neighbor(middle, each(0..6))]
+  for cell in [pair[0], pair[1], middle + 3] { now.ground[cell] -= 1 }
+  is_in_pool = now.pools_over([middle])
+  expect is_in_pool.count(is_in => is_in) == 2 and pair.all(cell => is_in_pool[cell])
+  expect not now.pools_over([middle + 9]).has(true)
+}
+
+test "a week feeds a pool once, and only if its water came into that very pool" {
+  weeks: List<Inlets> = [[0, 1, 1], [0], [], [2, 0], [3]]
+  expect count_fed(weeks, [false, true, true, false]) == 2
+}
+
+test "a stream's bed isn't idle, and dry ground stays idle to the end" {
+  set_time_limit(120s)
+  years = grow(dammed)
+  source = grid.cell_at(sites.spring(:first))
+  expect years[1].value.depth(source) == 0 and years[1].idle_years[source] == 0
+  expect years[last_year].idle_years[grid.cell_in(2, 2)] == 255
+}

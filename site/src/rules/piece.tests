@@ -21,3 +21,14 @@ test "a twig is cupped toward the spring" {
   twig = Piece(:twig, start).turned(each(-20, 0, 20))
   expect twig.along(0.0).y + twig.along(1.0).y < 19.5
 }
+
+test "a twig that's moved keeps its slant and its length" {
+  twig = Piece { kind: :twig, x: 1000, y: 1000, angle: 35, length: 170 }
+  expect twig.moved(0.5, -1.25) == Piece { ..twig, x: 1050, y: 875 }
+}
+
+test "a pebble is a dome that's 32 cm high and a meter wide" {
+  middle = grid.cell_in(40, 40)
+  pebble = Piece(:pebble, grid.center(middle))
+  expect [0, 1, 2, 3].map(step => pebble.lift(middle + step)) == [3200, 2771, 0, 0]
+}

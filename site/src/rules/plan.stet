@@ -34,10 +34,19 @@ pub fn Plan.lay(edit self, wanted: Piece) -> ignorable Bool {
 
 // Puts a piece where `moved` is. It stays the kind that it was.
 pub fn Plan.shift(edit self, index: Int, moved: Piece) {
+  require 0 <= index < @pieces.size
+  claim @pieces
+    == (old @pieces).with_item_at(index, Piece { ..moved, kind: old @pieces[index].kind })
+
   @pieces[index] = Piece { ..moved, kind: @pieces[index].kind }
 }
 
-pub fn Plan.pick_up(edit self, index: Int) { @pieces.remove(index) }
+pub fn Plan.pick_up(edit self, index: Int) {
+  require 0 <= index < @pieces.size
+  claim @pieces == (old @pieces).without(index)
+
+  @pieces.remove(index)
+}
 
 // The position of the piece that's nearest to `point`, if it's near enough to take hold of.
 pub fn Plan.piece_at(self, point: Point) -> Int? {

@@ -59,3 +59,16 @@ test "a long cut tells of its four deepest pools, in order" {
   expect found.size == 4 and found.count(rim => rim.depth_cm > 100) == 3
   expect found == found.sorted_by(rim => rim.step)
 }
+
+test "a puddle has no rim" {
+  var now = copy staged()[50].value
+  depth: i32 = each(499, 500)
+  for step in 2..=3 { now.ground[line[step]] = now.surface[line[step]] - depth }
+  expect along(line, [], [Frozen.of(now)]).size == (if depth == 500 { 1 } else { 0 })
+}
+
+test "a rim's story names the kind of piece that it grew on" {
+  kind = each(Kind.all)
+  [rim] = along(line, [Piece(kind, grid.center(line[4]))], staged()) else panic("there's one rim")
+  expect rim.story(50).starts_with("Grew on a {kind.name}. ")
+}

@@ -181,3 +181,100 @@ a cut can be moved off the slope
 rules/cut.stet caught by rules/cut.stet
 - grid.covers(shifted.from) and grid.covers(shifted.to)
 + grid.covers(shifted.from)
+
+# Mistakes in the page.
+
+a redo isn't saved
+state/garden.stet caught by state/links.tests
+- if @steps.redo(edit @plan) { save_and_restart() }
++ if @steps.redo(edit @plan) { clock.start_over() }
+
+a link's plan gets the years of the person's own
+state/garden.stet caught by state/links.tests
+- @steps.change(edit @plan, it => it = linked)
++ @steps.change(edit @plan, it => it = linked); if not linked.pieces.is_empty() { return }
+
+a link overwrites the person's own plan
+state/garden.stet caught by state/links.tests
+- @steps.change(edit @plan, it => it = linked)
++ adopt(linked)
+
+a lost challenge is remembered as won
+state/garden.stet caught by views/goal.tests
+- run while clock.is_won
++ run while clock.year == 300
+
+every site gets a tick for one win
+state/notebook.stet caught by state/links.tests
+- @notes.value.won.has(site.name)
++ site.name != "" and not @notes.value.won.is_empty()
+
+the gauges show the latest year, and not the slider's
+state/clock.stet caught by views/timeline.tests
+- baths.measure(garden.plan.site, @years[..=@year])
++ baths.measure(garden.plan.site, @years)
+
+the rims' stories are of the latest year, and not the slider's
+views/layers.stet caught by views/layers.tests
+- @cells, garden.plan.pieces, clock.years[..=clock.year])
++ @cells, garden.plan.pieces, clock.years)
+
+the cut draws stone that hasn't grown yet
+views/layers.stet caught by views/layers.tests
+- @bedrock, garden.plan.pieces, clock.years[..=clock.year])
++ @bedrock, garden.plan.pieces, clock.years)
+
+the cut leaves out this decade's stone
+paint/section.stet caught by views/layers.tests
+- last.ceil_div(10)
++ last / 10
+
+the slope is painted as it is in the latest year
+views/backdrop.stet caught by views/stage.tests
+- clock.now.value)
++ clock.years[clock.years.size - 1].value)
+
+the slope is painted with a flow that it doesn't have
+paint/relief.stet caught by paint/landscape.tests
+- F64(now.flow[cell]) / 255.0
++ F64(now.idle_years[cell]) / 255.0
+
+a pool that the water has left never turns green
+paint/relief.stet caught by paint/landscape.tests
+- 0.8 * age
++ 0.0 * age
+
+glints stay where the water ran in year 0
+views/stage.stet caught by views/stage.tests
+- find(clock.now.value)
++ find(clock.years[0].value)
+
+the ledger shows what left as pooled
+views/timeline.stet caught by views/timeline.tests
+- clock.now.pooled.with_commas()
++ clock.now.left.with_commas()
+
+a turning point's dot is in the wrong place
+views/timeline.stet caught by views/timeline.tests
+- F64(entry.year) * 100.0 / F64(last_year)
++ F64(entry.year) * 90.0 / F64(last_year)
+
+old news stays in the caption
+views/timeline.stet caught by views/timeline.tests
+- entry.year < 40
++ entry.year < 400
+
+the verdict gives the wrong shortfall
+views/goal.stet caught by views/goal.tests
+- @site.bath_cm - bath.depth_cm
++ @site.bath_cm + bath.depth_cm
+
+year 0 shows no stream
+rules/history.stet caught by views/stage.tests
+- trial.runs.map(eighths)
++ start.runs.map(eighths)
+
+a second finger takes over a drag
+state/hand.stet caught by app.tests
+- if @drag is some(held) and held.pointer != pointer { return }
++ if @drag is some(held) and held.pointer < 0 { return }

@@ -22,9 +22,13 @@ def read_mistakes():
             yield title, SOURCE / file, right[2:], wrong[2:], check
 
 
-def is_caught(check, folder):
+def run(check, folder):
     command = ["prove"] if check == "prove" else ["test", str(SOURCE / check)]
-    ran = subprocess.run(["stet", *command], cwd=folder, capture_output=True, text=True)
+    return subprocess.run(["stet", *command], cwd=folder, capture_output=True, text=True)
+
+
+def is_caught(check, folder):
+    ran = run(check, folder)
     report = ran.stdout + ran.stderr
     # Other exit codes, such as for code that doesn't compile, show nothing about the check.
     if check == "prove":
@@ -51,6 +55,12 @@ def plant(mistake):
 
 words = sys.argv[1:]
 chosen = [found for found in read_mistakes() if not words or any(word in found[0] for word in words)]
+
+# A check that already fails would seem to catch everything.
+for check in sorted({found[-1] for found in chosen}):
+    if run(check, ".").returncode != 0:
+        sys.exit(f"{check} fails with no mistake planted.")
+
 failures = 0
 with ThreadPoolExecutor(3) as pool:
     for outcome in pool.map(plant, chosen):

@@ -14,6 +14,18 @@ test "on a phone the page fits, and a finger lays a twig" {
   expect spares(tab) == "×2 ×2" and not tab.overflows_horizontally(css("html"))
 }
 
+test "a second finger doesn't take over the first one's drag" {
+  set_time_limit(120s)
+  tab = open_site("First bath")
+  tab.resize(360, 740)
+  tab.finger_down(slope, 150.0, 100.0)
+  tab.finger_down(slope, 200.0, 150.0, finger: 2)
+  tab.finger_up(finger: 2)
+  expect spares(tab) == "×2 ×1"
+  tab.finger_up()
+  expect spares(tab) == "×1 ×1"
+}
+
 test "clicking about at random breaks nothing" {
   set_time_limit(300s)
   open_site("First bath").run_random_steps(40)

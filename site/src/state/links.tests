@@ -47,6 +47,16 @@ test "each site's pieces outlast a reload, another site, and a friend's link" {
   expect spares(tab) == "×1 ×1"
 }
 
+test "a redo outlasts a reload" {
+  set_time_limit(120s)
+  tab = open_site("First bath")
+  click_at(tab, spot_of(:first, 5.0, 9.0))
+  tab.click("Undo")
+  tab.click("Redo")
+  tab.reload()
+  expect spares(tab) == "×1 ×1"
+}
+
 test "a damaged link says so" {
   set_time_limit(120s)
   tab = open_tab("/?slope=first&pieces=twig-1200")

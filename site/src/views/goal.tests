@@ -33,7 +33,15 @@ test "a bare slope leaves no bath, and the page says how short it fell" {
   slide_to(tab, 300)
   expect tab.texts(css(".verdict")) == ["A is 50 cm short. Slide back to see where the water went."]
   expect tab.texts(css(".gauge small")) == ["gets 0% of the water"]
-  expect not tab.is_visible("Next: Two valleys")
+  expect not tab.is_visible("Next: Two valleys") and tab.count(css(".tick")) == 0
+}
+
+test "a pool that's too shallow counts toward its ring's depth" {
+  set_time_limit(120s)
+  tab = open_site("Five from three")
+  slide_to(tab, 300)
+  expect tab.texts(css(".depth")) == ["0 cm", "2 cm", "0 cm", "15 cm", "0 cm"]
+  expect tab.has_text(css(".verdict"), "B is 68 cm short. C is 70 cm short. D is 55 cm short.")
 }
 
 test "partway through, a gauge shows how full its bath is and how much water it gets" {

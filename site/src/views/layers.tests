@@ -70,3 +70,17 @@ test "the arrow keys move the cut off a twig, and the drawing follows" {
   test_tabs.wait(300ms)
   expect visitor.color_of(tab, visitor.slope, spot_of(:first, 14.0, 5.35)).r == 255
 }
+
+test "the cut has the stone of a decade that isn't over yet" {
+  set_time_limit(120s)
+  tab = open_site("First bath")
+  tab.click("Show me a way")
+  slide_to(tab, 19)
+  years = history.grow(example(:first), year: 19)
+  line = cut.through(Point { x: 12.0, y: 8.6 }).cells()
+  rim = line.max_by(cell => years[19].ground[cell] - years[10].ground[cell])
+    else panic("it's empty")
+  frame = Frame(line, sites.bedrock(:first), years[19].value)
+  newest = frame.spot(line.find(rim) else panic("it's on the cut"), years[13].ground[rim])
+  expect color_in_cut(tab, newest) == [214, 142, 84]
+}

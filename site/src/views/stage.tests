@@ -1,5 +1,5 @@
 import test_tabs { BrowserTab, TestColor, css, wait }
-import ../visitor { color_of, open_site, slope, spot_of }
+import ../visitor { click_at, color_of, open_site, slide_to, slope, spot_of }
 
 with test_tabs
 
@@ -27,4 +27,24 @@ test "a slanting twig is seen to steer the stream before the clock starts" {
   tab.click("Show me a way")
   wait(300ms)
   expect color_of(tab, css(".backdrop"), aside).b > 160
+}
+
+test "the picture and its glints follow the slider, forward and back" {
+  set_time_limit(120s)
+  tab = open_site("First bath")
+  tab.click("Show me a way")
+  tab.click("Cut")
+  click_at(tab, spot_of(:first, 2.0, 5.0))
+
+  // In year 100 the pool covers both of these. In year 0 one is turf, and the other is the stream.
+  (turf, stream) = (spot_of(:first, 9.5, 5.6), spot_of(:first, 12.0, 5.6))
+  for year in [100, 0] {
+    slide_to(tab, year)
+    shown = color_of(tab, css(".backdrop"), turf)
+    expect (Int(shown.b) > Int(shown.r) + 80) == (year == 100)
+
+    // Glints are thin and far apart, so this looks over a patch.
+    patch = List.filled_by(150, at => stream.moved(F64(at % 30) - 15.0, F64(at / 30) * 3.0 - 6.0))
+    expect patch.any(spot => color_of(tab, slope, spot).a > 120) == (year == 0)
+  }
 }

@@ -50,3 +50,15 @@ test "a turning point's dot goes to the very year that it happened" {
   tab.click("Clear")
   expect tab.count(css(".milestones button")) == 0
 }
+
+test "a dot sits at its year along the slider, and its news lasts forty years" {
+  set_time_limit(120s)
+  tab = open_site("First bath")
+  tab.click("Show me a way")
+  slide_to(tab, 125)
+  dot = css(`.milestones [aria-label="Year 45: A is deep enough for a bath."]`)
+  expect tab.attribute(dot, "style") == "left: 15%;"
+  expect tab.texts(css(".caption")) == ["Year 86: A pool is a meter deep."]
+  slide_to(tab, 126)
+  expect tab.texts(css(".caption")).join("") == ""
+}

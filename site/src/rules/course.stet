@@ -147,10 +147,7 @@ pub proof fn water_leaves_only_at_an_edge(scenes: [Scene], spring: Cell) {
 
   decreases scenes.size
 
-  if scenes.size > 1 {
-    water_leaves_only_at_an_edge(scenes[..last], spring)
-    unfold is_step(scenes[last - 1], scenes[last], spring)
-  }
+  if scenes.size > 1 { water_leaves_only_at_an_edge(scenes[..last], spring) }
 }
 
 // No run is counted and no stone grows on a cell, unless the spring's water was running there.
@@ -166,6 +163,5 @@ pub proof fn stone_grows_only_where_water_runs(scenes: [Scene], spring: Cell, ce
 
   if scenes.size > 1 {
     stone_grows_only_where_water_runs(scenes[..last], spring, cell)
-    unfold is_step(scenes[last - 1], scenes[last], spring)
   }
 }

@@ -48,14 +48,14 @@ pub proof fn thin_quick_water_leaves_the_most(slow: Current, quick: Current, luc
 }
 
 // With the claim above, this says that it leaves more in the long run. Water that has hardly any
-// minerals is left out, since its gain can be lost in rounding.
+// minerals is left out, since its gain can be lost in rounding. Crowding stops at a year's 52
+// weeks.
 pub proof fn thinner_or_quicker_water_leaves_more(slow: Current, quick: Current) {
   require quick.speed >= slow.speed and quick.thinness >= slow.thinness and quick != slow
   require quick.crowding == slow.crowding <= 52 and quick.minerals == slow.minerals >= 5
   claim any luck: Roll { stone(quick, luck) > stone(slow, luck) }
 
-  prove fine_stone(quick) > fine_stone(slow)
-
+  // With this luck, the slow water falls just short of another unit.
   tipping = 1023 - fine_stone(slow) % 1024
   prove stone(quick, tipping) > stone(slow, tipping)
 }

@@ -103,7 +103,6 @@ fn Slope.pass_week(edit self) -> Inlets {
     )
 
     cell = trickle.cell
-    spec level = @land.surface[cell]
     if not has_way_down(@land.surface, cell) {
       inlets.push(cell)
       trickle = @land.receive(trickle)
@@ -124,7 +123,6 @@ fn Slope.pass_week(edit self) -> Inlets {
     current.minerals = minerals(@spring, cell)
     @land.grow(cell, growth.stone(current, noise.roll(@week, cell)))
     @runs[cell] += 1
-    prove trickle.units == 0 or @land.surface[trickle.cell] < level
     spec now = Scene { land: @land, runs: @runs, left: @left, trickle, current }
     @scenes = proof_only(course.extended(@scenes, now, @spring))
   }

@@ -20,19 +20,35 @@ It's a web page written in Stet, and Stet's pages are experimental. It has only 
 
 The slope is a honeycomb of 9,264 cells. Each week the spring gives 10,000 units of water, which are followed downhill until they've come to rest or gone over an edge. The rates of growth were tuned by eye, so this is a toy and not geology.
 
-These are proved for any ground, in [site/src/rules](site/src/rules). The proofs cover calls that return. That every week's water does come to rest, without a number overflowing, is only tested.
+[course.stet](site/src/rules/course.stet) says all that water may do in one step. It's proved, for any ground, that the slope changes only by those steps. It's also proved that each year on the slider comes from the one before by them, and never changes afterward.
 
-| Rule | What's proved | Where |
+| Rule | What's proved | Where, in site/src/rules |
 |-|-|-|
-| A pool overflows at the lowest point of its rim. | Standing water is never higher than anything beside it. Water leaves a pool only by a dry lip that's joined to that pool and exactly at its level, so no point of the rim is lower. A full pool passes on all that it's given. | land.stet, pool.stet |
-| Stone grows only where water is running, and is never removed. | In a year no cell gets lower, and a cell gets higher only if water is counted as having run over it. Stone is only added to a cell that water can run off, and never under a pool. | land.stet, slope.stet |
-| All the water that enters is pooled or has left. | The whole units that came in equal those that stand on the slope, measured cell by cell, plus those counted as having left. | slope.stet |
-| Stone grows fastest in thin, quick water. | Other things being equal, thinner or quicker water never leaves less. That it leaves more, and that a dam therefore builds its rim, is only tested. | growth.stet |
-| Each site allows only so many pieces. | No plan has more, even one that comes from a link. | plan.stet |
+| A pool overflows at the lowest point of its rim. | Standing water is never higher than anything beside it. A pool keeps what it's given until it's up to the lowest point of its rim. Then it passes all of it to a dry lip that's joined to that pool and exactly at its level, and the water goes on from there. | pool, land, course |
+| Stone grows only where water is running, and is never removed. | Water starts at the spring, and moves only to a lower cell that touches its own, or across a pool to its lip. A cell gets higher only as that water runs off it, so never under a pool. No cell gets lower. | course, slope |
+| All the water that enters is pooled or has left. | The whole units that came in equal those that stand on the slope, measured cell by cell, plus those that have left. Water counts as having left only at the slope's border, and as pooled only where it can't run off. | slope, course, land, grid |
+| Each week's water comes to rest. | Working out a year always ends. | slope, history |
+| Stone grows fastest in thin, quick water. | A steeper drop is never slower, and from 5.7 to 14.7 cm each millimeter more is quicker. Water is as thin as it can be at a lip that has 2 cm of water beside it, and away from any lip it thickens at each cell. A cell gains the stone that its water's speed and thinness call for. Other things being equal, thinner or quicker water never leaves less, and on average leaves more if it has at least 5% of its minerals. | growth, course |
+| The slider's years keep the rules. | In each one the water adds up, no pool is above its rim, and no stone has gone. A cell that has gained stone is marked as having water over it, and that mark fades where none ran. | history |
+| A challenge is won by a bath at every ring. | It's won just when 300 years have passed and every ring is under the site's depth. Each gauge's depth is the one at its ring. | baths |
+| Each site allows only so many pieces. | No plan has more, even one that comes from a link. Laying, moving or removing one leaves the others alone. | plan |
 
-Water that's too little to raise every cell of a pool by one unit counts as pooled, and goes toward that pool's next rise. If several points of a rim are equally low, the water takes the nearest.
+The brief leaves these open:
 
-Everything else is only tested. That includes the honeycomb's geometry, the yearly snapshots, the baths and turning points, the rims' stories, saving and links, and all that the page draws. The tests compare pools with a plain model of where they should spill, win each challenge with its example, and check that none is won by just waiting. The page tests read back figures and pixels, and interrupt drags.
+- Water that's too little to raise every cell of a pool by one unit counts as pooled, and goes toward that pool's next rise.
+- If several points of a rim are equally low, the water takes the nearest. That it's the nearest is only tested.
+- A cell on the border has no drop to measure. So water goes over it as quick and as thin as it came, even if it's a pool's lip.
+
+### Where the proofs stop
+
+- **They don't rule out a number overflowing,** which would stop the clock with an error, and they don't say how long a year takes. The tests run crowded plans for all 300 years, and rough ground for a few.
+- **They take the ground in year 0 as given.** The bare slopes, the shapes of the pieces, and which cell a point falls in are only tested.
+- **They don't say how fast stone grows.** The rates, the water's minerals, which of the lower cells it picks, and that a dam does build its rim are only tested. Each example's terraces are pinned, so that a change can't alter a shared link's unnoticed.
+- **They end at the figures, and don't cover what's drawn.** That the page shows the slider's year is only tested. That its years are those of the plan on show is a `tested claim`, checked after each event of the page tests.
+
+The stream that's shown in year 0, each bath's share of the water, the turning points, the rims' stories, saving and links are only tested too. The tests compare pools with a plain model of where they should spill, win each challenge with its example, and check that none is won by just waiting. The page tests read back figures and pixels, and interrupt drags.
+
+[slow/mistakes.txt](slow/mistakes.txt) lists mistakes, each with the proofs or tests that catch it. `slow/plant_mistakes.py` plants them one at a time in a copy of the project, which takes about a quarter of an hour.
 
 ## The code
 

@@ -28,7 +28,7 @@ The slope is a honeycomb of 9,264 cells. Each week the spring gives 10,000 units
 | Stone grows only where water is running, and is never removed. | Water starts at the spring, and moves only to a lower cell that touches its own, or across a pool to its lip. A cell gets higher only as that water runs off it, so never under a pool. No cell gets lower. | course, slope |
 | All the water that enters is pooled or has left. | The whole units that came in equal those that stand on the slope, measured cell by cell, plus those that have left. Water counts as having left only at the slope's border, and as pooled only where it can't run off. | slope, course, land, grid |
 | Each week's water comes to rest. | Working out a year always ends. | slope, history |
-| Stone grows fastest in thin, quick water. | A steeper drop is never slower, and from 5.7 to 14.7 cm each millimeter more is quicker. Water is as thin as it can be at a lip that has 2 cm of water beside it, and away from any lip it thickens at each cell. A cell gains the stone that its water's speed and thinness call for. Other things being equal, thinner or quicker water never leaves less, and on average leaves more if it has at least 5% of its minerals. | growth, course |
+| Stone grows fastest in thin, quick water. | A steeper drop is never slower, and from 5.7 to 14.7 cm each millimeter more is quicker. Water is as thin as it can be at a lip that has 2 cm of water beside it, and away from any lip it loses a quarter of that thinness at each cell. A cell gains the stone that its water's speed and thinness call for. Other things being equal, thinner or quicker water never leaves less, and on average leaves more if it has at least 5% of its minerals. | growth, course |
 | The slider's years keep the rules. | In each one the water adds up, no pool is above its rim, and no stone has gone. A cell that has gained stone is marked as having water over it, and that mark fades where none ran. | history |
 | A challenge is won by a bath at every ring. | It's won just when 300 years have passed and every ring is under the site's depth. Each gauge's depth is the one at its ring. | baths |
 | Each site allows only so many pieces. | No plan has more, even one that comes from a link. Laying, moving or removing one leaves the others alone. | plan |

@@ -47,6 +47,18 @@ test "each site's pieces outlast a reload, another site, and a friend's link" {
   expect spares(tab) == "×1 ×1"
 }
 
+test "going back and forth between a friend's pieces and one's own keeps one's own" {
+  set_time_limit(120s)
+  tab = open_site("First bath")
+  click_at(tab, spot_of(:first, 5.0, 9.0))
+  tab.visit("/?slope=first&pieces=pebble-900-400-0-300")
+  tab.click("Undo")
+  tab.click("Redo")
+  expect spares(tab) == "×2 ×0"
+  tab.reload()
+  expect spares(tab) == "×1 ×1"
+}
+
 test "a redo outlasts a reload" {
   set_time_limit(120s)
   tab = open_site("First bath")

@@ -64,3 +64,10 @@ pub fn shows_piece(tab: BrowserTab, spot: Spot) -> Bool {
   shown = color_of(tab, slope, spot.moved(0.0, -6.0))
   shown.a == 255 and shown.g < 180
 }
+
+// The pieces on show, as Share writes them.
+pub fn shown_code(tab: BrowserTab) -> Text {
+  tab.click("Share")
+  link = tab.copied() else panic("Share copied nothing")
+  link.cut_text("&pieces=").1 else panic("the link has no pieces")
+}

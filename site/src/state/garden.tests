@@ -1,0 +1,85 @@
+import random
+import test_tabs { BrowserTab }
+import ../rules/piece { Piece }
+import ../visitor { open_site, shown_code, slope }
+
+with test_tabs
+
+type Step = lay | clear | example | follow_link | undo | redo | reload
+
+const linked = Plan(:stair, [Piece { kind: :pebble, x: 900, y: 400 }])
+
+// What the person sees, and what they'd find if they came back tomorrow.
+type Version { shown: Plan, kept: Plan }
+
+// A plain model of one site. Undo and Redo only move `at`.
+type Model { versions: List<Version>, at: Int = 0 }
+
+fn Model.new(kept: Plan) -> Model { Model { versions: [Version { shown: kept, kept }] } }
+
+fn Model.now(self) -> Version { @versions[@at] }
+
+fn Model.add(edit self, shown: Plan, kept: Plan) {
+  if shown == @now().shown { return }
+  @versions.truncate(@at + 1)
+  @versions.push(Version { shown, kept })
+  @at += 1
+}
+
+fn Model.follow(edit self, step: Step) {
+  (shown, kept) = (copy @now().shown, copy @now().kept)
+  match step {
+    :lay => {
+      added = Piece { kind: :twig, x: 1200, y: 900 + 40 * shown.pieces.size }
+      laid = Plan(:stair, shown.pieces + [added])
+      @add(laid, laid)
+    }
+    :clear => @add(Plan(:stair), Plan(:stair))
+    :example => @add(example(:stair), example(:stair))
+    :follow_link => {
+      self = Model(kept)
+      @add(linked, kept)
+    }
+    :undo => @at = max(@at - 1, 0)
+    :redo => @at = min(@at + 1, @versions.size - 1)
+    :reload => self = Model(kept)
+  }
+}
+
+fn perform(tab: BrowserTab, step: Step) {
+  match step {
+    :lay => for key in ["t", "enter"] { tab.press_in(slope, key) }
+    :clear => if tab.is_enabled("Clear") { tab.click("Clear") }
+    :example => tab.click("Show me a way")
+    :follow_link => tab.visit("/?slope=stair&pieces={linked.code()}")
+    :undo => tab.press("ctrl+z")
+    :redo => tab.press("ctrl+shift+z")
+    :reload => tab.reload()
+  }
+}
+
+fn kept_code(tab: BrowserTab) -> Text {
+  saved = tab.stored(:local, "terraces") else ""
+  rest = saved.cut_text(`"stair":"`).1 else return ""
+  rest.cut('"').0
+}
+
+// Undo and Redo come up most, since they only matter after something else.
+fn draw_steps(seed: Int) -> List<Step> {
+  var rng = random.new(seed)
+  likely: List<Step> = [:lay, :lay, :undo, :undo, :undo, :redo]
+  choices = likely + Step.all
+  List.filled_by(40, _ => choices[rng.below(choices.size)])
+}
+
+test "whatever someone does, the browser keeps the last pieces that they laid and didn't undo" {
+  set_time_limit(300s)
+  tab = open_site("The stair")
+  var model = Model(Plan(:stair))
+  for step in draw_steps(each(1..=3)) {
+    perform(tab, step)
+    model.follow(step)
+    expect shown_code(tab) == model.now().shown.code()
+    expect kept_code(tab) == model.now().kept.code()
+  }
+}

@@ -82,8 +82,8 @@ rules/rims.stet caught by rules/rims.tests
 
 an undo isn't saved
 state/garden.stet caught by state/links.tests
-- if @steps.undo(edit @plan) { save_and_restart() }
-+ if @steps.undo(edit @plan) { clock.start_over() }
+- if @desk.undo() { save_and_restart() }
++ if @desk.undo() { clock.start_over() }
 
 a gauge's bar has the wrong scale
 views/goal.stet caught by views/goal.tests
@@ -186,17 +186,17 @@ rules/cut.stet caught by rules/cut.stet
 
 a redo isn't saved
 state/garden.stet caught by state/links.tests
-- if @steps.redo(edit @plan) { save_and_restart() }
-+ if @steps.redo(edit @plan) { clock.start_over() }
+- if @desk.redo() { save_and_restart() }
++ if @desk.redo() { clock.start_over() }
 
 a link's plan gets the years of the person's own
 state/garden.stet caught by state/links.tests
-- @steps.change(edit @plan, it => it = linked)
-+ @steps.change(edit @plan, it => it = linked); if not linked.pieces.is_empty() { return }
+- @desk.borrow(linked)
++ @desk.borrow(linked); if not linked.pieces.is_empty() { return }
 
 a link overwrites the person's own plan
 state/garden.stet caught by state/links.tests
-- @steps.change(edit @plan, it => it = linked)
+- @desk.borrow(linked)
 + adopt(linked)
 
 a lost challenge is remembered as won

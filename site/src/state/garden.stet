@@ -1,41 +1,40 @@
 // The site that's open, and what's been laid on it.
-import extra/undo
+import ../rules/desk { Desk }
 import ../rules/examples { example }
 import ../rules/plan { Plan }
 import ../rules/sites { Site }
 import ./clock
 import ./notebook
 
-pub var plan = notebook.plan_for(notebook.last_site())
-var steps = undo.History<Plan>.new()
+var desk = Desk(notebook.plan_for(notebook.last_site()))
 
-pub live can_undo = @steps.can_undo()
-pub live can_redo = @steps.can_redo()
+pub live plan = @desk.shown()
+pub live can_undo = @desk.can_undo()
+pub live can_redo = @desk.can_redo()
 
 pub fn visit(site: Site) {
   if site == @plan.site { return }
   notebook.note_visit(site)
-  @plan = notebook.plan_for(site)
-  @steps.clear()
+  @desk = Desk(notebook.plan_for(site))
   clock.start_over()
 }
 
 // Takes up a changed plan, as one step that can be undone.
 pub fn adopt(changed: Plan) {
   if changed == @plan { return }
-  @steps.record(replace(edit @plan, changed))
+  @desk.adopt(changed)
   save_and_restart()
 }
 
 // Shows someone else's plan. It isn't saved over the person's own unless they change it.
 pub fn borrow(linked: Plan) {
   visit(linked.site)
-  @steps.change(edit @plan, it => it = linked)
+  @desk.borrow(linked)
   clock.start_over()
 }
 
 fn save_and_restart() {
-  notebook.note_plan(@plan)
+  notebook.note_plan(@desk.own())
   clock.start_over()
 }
 
@@ -46,11 +45,11 @@ task remember_win {
 }
 
 pub fn step_back() {
-  if @steps.undo(edit @plan) { save_and_restart() }
+  if @desk.undo() { save_and_restart() }
 }
 
 pub fn step_forward() {
-  if @steps.redo(edit @plan) { save_and_restart() }
+  if @desk.redo() { save_and_restart() }
 }
 
 pub fn clear() { adopt(Plan(@plan.site)) }

@@ -1,9 +1,20 @@
 import random
 import test_tabs { BrowserTab }
 import ../rules/piece { Piece }
-import ../visitor { open_site, shown_code, slope }
+import ../visitor { click_at, open_site, shown_code, slope, spares, spot_of }
 
 with test_tabs
+
+test "a pebble that's laid in one tab doesn't erase the twigs that were laid in another" {
+  set_time_limit(120s)
+  (first, second) = (open_site("The stair"), open_site("The stair"))
+  click_at(first, spot_of(:stair, 5.0, 9.0))
+  click_at(first, spot_of(:stair, 15.0, 9.0))
+  second.press("p")
+  click_at(second, spot_of(:stair, 15.0, 15.0))
+  first.reload()
+  expect spares(first) == "×1 ×1"
+}
 
 type Step = lay | clear | example | follow_link | undo | redo | reload
 

@@ -23,7 +23,7 @@ const linked = Plan(:stair, [Piece { kind: :pebble, x: 900, y: 400 }])
 // What the person sees, and what they'd find if they came back tomorrow.
 type Version { shown: Plan, kept: Plan }
 
-// A plain model of one site. Undo and Redo only move `at`.
+// A plain model of one site in one tab. Undo and Redo only move `at`.
 type Model { versions: List<Version>, at: Int = 0 }
 
 fn Model.new(kept: Plan) -> Model { Model { versions: [Version { shown: kept, kept }] } }
@@ -55,6 +55,14 @@ fn Model.follow(edit self, step: Step) {
     :redo => @at = min(@at + 1, @versions.size - 1)
     :reload => self = Model(kept)
   }
+}
+
+// Another tab has saved these pieces. They show at once, unless a link's are lying over them.
+fn Model.hear(edit self, kept: Plan) {
+  before = copy @now()
+  if kept == before.kept { return }
+  self = Model(kept)
+  if before.shown != before.kept { @add(before.shown, kept) }
 }
 
 fn perform(tab: BrowserTab, step: Step) {
@@ -92,5 +100,20 @@ test "whatever someone does, the browser keeps the last pieces that they laid an
     model.follow(step)
     expect shown_code(tab) == model.now().shown.code()
     expect kept_code(tab) == model.now().kept.code()
+  }
+}
+
+test "two tabs that take turns both work on the pieces that were laid last" {
+  set_time_limit(300s)
+  tabs = [open_site("The stair"), open_site("The stair")]
+  var models = [Model(Plan(:stair)), Model(Plan(:stair))]
+  for turn, step in draw_steps(each(4..=5)) {
+    (active, idle) = (turn / 3 % 2, 1 - turn / 3 % 2)
+    perform(tabs[active], step)
+    models[active].follow(step)
+    kept = copy models[active].now().kept
+    models[idle].hear(kept)
+    for at, tab in tabs { expect shown_code(tab) == models[at].now().shown.code() }
+    expect kept_code(tabs[idle]) == kept.code()
   }
 }

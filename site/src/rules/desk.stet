@@ -32,6 +32,17 @@ pub fn Desk.borrow(edit self, linked: Plan) {
   if linked != @shown() { @step_to(Spread { ..@spread, lent: linked }) }
 }
 
+// Takes up what another tab has saved. The old steps go, since undoing one would erase that.
+pub fn Desk.catch_up(edit self, saved: Plan) {
+  claim @own() == saved
+  claim if saved == old @own() { identical(self, old self) }
+
+  if saved == @own() { return }
+  lent = copy @spread.lent
+  self = Desk(saved)
+  if lent is some(linked) { @borrow(linked) }
+}
+
 fn Desk.step_to(edit self, next: Spread) { @steps.record(replace(edit @spread, next)) }
 
 pub fn Desk.can_undo(self) -> Bool { @steps.can_undo() }

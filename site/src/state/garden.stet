@@ -33,6 +33,13 @@ pub fn borrow(linked: Plan) {
   clock.start_over()
 }
 
+// Another tab has saved something, which may be this site's pieces.
+pub fn catch_up() {
+  before = copy @plan
+  @desk.catch_up(notebook.plan_for(@plan.site))
+  if @plan != before { clock.start_over() }
+}
+
 fn save_and_restart() {
   notebook.note_plan(@desk.own())
   clock.start_over()

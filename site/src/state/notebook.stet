@@ -4,12 +4,13 @@ import storage
 import ../rules/examples { example }
 import ../rules/plan { Plan }
 import ../rules/sites { Site }
+import ./garden
 
 // Sites are saved by name and plans by code, so that both are checked again when they're read.
 data Notes { last_site: Text = "", codes: Map<Text, Text> = Map(), won: List<Text> = [] }
 Notes is Json
 
-live notes = storage.slot("terraces", Notes {})
+live notes = storage.slot("terraces", Notes {}, on.outside_change: garden.catch_up())
 
 pub fn last_site() -> Site { Site.from_name(@notes.value.last_site) else :open }
 

@@ -16,6 +16,15 @@ test "a pebble that's laid in one tab doesn't erase the twigs that were laid in 
   expect spares(first) == "×1 ×1"
 }
 
+test "pieces that an example replaced can be brought back after a look at another site" {
+  set_time_limit(120s)
+  tab = open_site("The stair")
+  click_at(tab, spot_of(:stair, 5.0, 9.0))
+  for label in ["Show me a way", "Dry flank", "The stair"] { tab.click(label) }
+  tab.press("ctrl+z")
+  expect shown_code(tab) == "twig-500-900-0-300"
+}
+
 type Step = lay | clear | example | follow_link | undo | redo | reload
 
 const linked = Plan(:stair, [Piece { kind: :pebble, x: 900, y: 400 }])

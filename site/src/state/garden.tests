@@ -25,7 +25,7 @@ test "pieces that an example replaced can be brought back after a look at anothe
   expect shown_code(tab) == "twig-500-900-0-300"
 }
 
-type Step = lay | clear | example | follow_link | undo | redo | reload
+type Step = lay | clear | example | follow_link | undo | redo | look_away | reload
 
 const linked = Plan(:stair, [Piece { kind: :pebble, x: 900, y: 400 }])
 
@@ -62,6 +62,7 @@ fn Model.follow(edit self, step: Step) {
     }
     :undo => @at = max(@at - 1, 0)
     :redo => @at = min(@at + 1, @versions.size - 1)
+    :look_away => @add(kept, kept)
     :reload => self = Model(kept)
   }
 }
@@ -82,6 +83,7 @@ fn perform(tab: BrowserTab, step: Step) {
     :follow_link => tab.visit("/?slope=stair&pieces={linked.code()}")
     :undo => tab.press("ctrl+z")
     :redo => tab.press("ctrl+shift+z")
+    :look_away => for title in ["Dry flank", "The stair"] { tab.click(title) }
     :reload => tab.reload()
   }
 }

@@ -32,6 +32,13 @@ pub fn Desk.borrow(edit self, linked: Plan) {
   if linked != @shown() { @step_to(Spread { ..@spread, lent: linked }) }
 }
 
+// Goes back to the person's own plan, as one step.
+pub fn Desk.give_back(edit self) {
+  claim @own() == old @own() and @shown() == @own()
+
+  if @spread.lent is not none { @step_to(Spread { own: @own() }) }
+}
+
 // Takes up what another tab has saved. The old steps go, since undoing one would erase that.
 pub fn Desk.catch_up(edit self, saved: Plan) {
   claim @own() == saved

@@ -8,6 +8,9 @@ import ./notebook
 
 var desk = Desk(notebook.plan_for(notebook.last_site()))
 
+// The desks of the sites that have been left, so that Undo still works on coming back.
+var shelved = Map<Site, Desk>()
+
 pub live plan = @desk.shown()
 pub live can_undo = @desk.can_undo()
 pub live can_redo = @desk.can_redo()
@@ -15,7 +18,11 @@ pub live can_redo = @desk.can_redo()
 pub fn visit(site: Site) {
   if site == @plan.site { return }
   notebook.note_visit(site)
-  @desk = Desk(notebook.plan_for(site))
+  @desk.give_back()
+  saved = notebook.plan_for(site)
+  left = replace(edit @desk, @shelved.swap_remove(site) else Desk(saved))
+  @shelved[left.own().site] = left
+  @desk.catch_up(saved)
   clock.start_over()
 }
 

@@ -25,6 +25,16 @@ test "pieces that an example replaced can be brought back after a look at anothe
   expect shown_code(tab) == "twig-500-900-0-300"
 }
 
+test "a tab that comes back to a site finds what another tab has laid there meanwhile" {
+  set_time_limit(120s)
+  (first, second) = (open_site("The stair"), open_site("The stair"))
+  click_at(first, spot_of(:stair, 5.0, 9.0))
+  first.click("Dry flank")
+  click_at(second, spot_of(:stair, 15.0, 9.0))
+  first.click("The stair")
+  expect spares(first) == "×1 ×2" and first.is_disabled("Undo")
+}
+
 type Step = lay | clear | example | follow_link | undo | redo | look_away | reload
 
 const linked = Plan(:stair, [Piece { kind: :pebble, x: 900, y: 400 }])

@@ -59,6 +59,17 @@ test "going back and forth between a friend's pieces and one's own keeps one's o
   expect spares(tab) == "×1 ×1"
 }
 
+test "a change to a friend's pieces says that it replaces one's own, if there are any" {
+  set_time_limit(120s)
+  warning = "That replaced your own pieces on this slope. Undo it to keep them."
+  tab = open_site("First bath")
+  for has_own in [false, true] {
+    tab.visit("/?slope=first&pieces=pebble-900-400-0-300")
+    for key in ["t", "enter"] { tab.press_in(visitor.slope, key) }
+    expect spares(tab) == "×1 ×0" and tab.is_visible(warning) == has_own
+  }
+}
+
 test "a redo outlasts a reload" {
   set_time_limit(120s)
   tab = open_site("First bath")

@@ -1,5 +1,8 @@
 import test_tabs { css }
-import ../visitor { begin_drag, click_at, open_site, point_to, shows_piece, slope, spares, spot_of }
+import ../visitor {
+  begin_drag, click_at, open_site, point_to, shown_code, shows_piece, slide_to, slope, spares,
+  spot_of,
+}
 
 with test_tabs
 
@@ -16,6 +19,25 @@ test "a twig can be laid, moved, turned and removed by keys alone" {
   tab.press("backspace")
   tab.press("backspace")
   expect spares(tab) == "×2 ×1"
+}
+
+test "keys can take hold of an earlier twig, and change its length" {
+  set_time_limit(120s)
+  tab = open_site("First bath")
+  tab.focus(slope)
+  for key in ["enter", "enter", "n", "left", "+"] { tab.press(key) }
+  expect shown_code(tab) == "twig-1175-900-0-325_twig-1200-940-0-300"
+}
+
+test "keys can turn the cut to run across a pool" {
+  set_time_limit(120s)
+  tab = open_site("First bath")
+  tab.click("Show me a way")
+  slide_to(tab, 40)
+  tab.focus(slope)
+  expect tab.count(css(".story")) == 1
+  for _ in 0..9 { tab.press("]") }
+  expect tab.count(css(".story")) == 2
 }
 
 test "a drag is called off by Escape, another tool or the clock" {

@@ -1,7 +1,10 @@
-import test_tabs { css }
+import random
+import test_tabs { BrowserTab, css, wait }
+import ../rules/piece { Piece }
+import ../rules/plan { Plan }
 import ../visitor {
-  begin_drag, click_at, open_site, point_to, shown_code, shows_piece, slide_to, slope, spares,
-  spot_of,
+  begin_drag, click_at, color_of, open_site, point_to, shown_code, shows_piece, slide_to, slope,
+  spares, spot_of,
 }
 
 with test_tabs
@@ -38,6 +41,71 @@ test "keys can turn the cut to run across a pool" {
   expect tab.count(css(".story")) == 1
   for _ in 0..9 { tab.press("]") }
   expect tab.count(css(".story")) == 2
+}
+
+// Presses `more` that many times, or `less` for a negative number.
+fn press_times(tab: BrowserTab, times: Int, less: Str, more: Str) {
+  for _ in 0..times.abs() {
+    tab.press(if times < 0 { less } else { more })
+  }
+}
+
+test "keys can give any piece another place, slant and length, even where two lie together" {
+  set_time_limit(300s)
+  var rng = random.new(each(1..=2))
+  twin = Piece { kind: :twig, x: 800, y: 700, angle: 90, length: 250 }
+  var pieces: List<Piece> = [
+    twin,
+    twin,
+    Piece { kind: :pebble, x: 1500, y: 900 },
+    Piece { ..twin, y: 1400 },
+  ]
+  rng.shuffle(edit pieces)
+  tab = open_site("The stair")
+  tab.visit("/?slope=stair&pieces={Plan(:stair, pieces).code()}")
+  tab.press("t")
+
+  // The key goes round every piece that can be told apart, and then begins again.
+  for _ in 0..3 { tab.press("n") }
+  for edit laid in pieces {
+    (across, down) = (1 + rng.below(4), rng.below(9) - 4)
+    (turns, stretches) = (rng.below(17) - 8, rng.below(13) - 6)
+    tab.press("n")
+    press_times(tab, across, "left", "right")
+    press_times(tab, down, "up", "down")
+    press_times(tab, turns, "[", "]")
+    press_times(tab, stretches, "-", "+")
+    laid.x += 25 * across
+    laid.y += 25 * down
+    if laid.kind == :twig {
+      laid.angle += 10 * turns
+      laid.length += 25 * stretches
+    }
+  }
+
+  expect shown_code(tab) == Plan(:stair, pieces).code()
+}
+
+test "keys can give the cut any slant and length" {
+  set_time_limit(300s)
+  tab = open_site("First bath")
+  tab.press("c")
+  var rng = random.new(1), degrees = 90, meters = 6.5
+  for _ in 0..5 {
+    (turns, stretches) = (rng.below(25) - 12, rng.below(9) - 4)
+    press_times(tab, turns, "[", "]")
+    press_times(tab, stretches, "-", "+")
+    degrees += 10 * turns
+    meters += 0.25 * F64(stretches)
+
+    // The cut's middle stays on the ring, and a white dot marks its start.
+    radians = F64(degrees).to_radians()
+    dot = spot_of(:first, 12.0 - meters / 2.0 * radians.cos(), 8.6 - meters / 2.0 * radians.sin())
+    wait(300ms)
+    for (across, down) in [(-1.5, 0.0), (1.5, 0.0), (0.0, -1.5), (0.0, 1.5)] {
+      expect color_of(tab, slope, dot.moved(across, down)).r > 200
+    }
+  }
 }
 
 test "a drag is called off by Escape, another tool or the clock" {

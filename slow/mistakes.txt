@@ -179,8 +179,8 @@ rules/piece.stet caught by rules/piece.tests
 
 a cut can be moved off the slope
 rules/cut.stet caught by rules/cut.stet
-- grid.covers(shifted.from) and grid.covers(shifted.to)
-+ grid.covers(shifted.from)
+- grid.covers(from) and grid.covers(to)
++ grid.covers(from)
 
 # Mistakes in the page.
 

@@ -30,10 +30,29 @@ pub fn Cut.length(self) -> F64 { @from.distance_to(@to) }
 
 pub fn Cut.at(self, share: F64) -> Point { @from.toward(@to, share) }
 
-// The cut stays where it is if it would go off the slope.
 pub fn Cut.moved(self, across: F64, down: F64) -> Cut {
-  shifted = Cut { from: @from.moved(across, down), to: @to.moved(across, down) }
-  if grid.covers(shifted.from) and grid.covers(shifted.to) { shifted } else { self }
+  @shifted_to(@from.moved(across, down), @to.moved(across, down))
+}
+
+// Turns it clockwise about its middle.
+pub fn Cut.turned(self, degrees: Int) -> Cut {
+  @reshaped(@heading() + F64(degrees).to_radians(), @length())
+}
+
+pub fn Cut.stretched(self, meters: F64) -> Cut {
+  @reshaped(@heading(), max(@length() + meters, least_length))
+}
+
+fn Cut.heading(self) -> F64 { (@to.y - @from.y).atan2(@to.x - @from.x) }
+
+fn Cut.reshaped(self, radians: F64, meters: F64) -> Cut {
+  (across, down) = (meters / 2.0 * radians.cos(), meters / 2.0 * radians.sin())
+  @shifted_to(@at(0.5).moved(-across, -down), @at(0.5).moved(across, down))
+}
+
+// The cut stays where it is if it would go off the slope.
+fn Cut.shifted_to(self, from: Point, to: Point) -> Cut {
+  if grid.covers(from) and grid.covers(to) { Cut { from, to } } else { self }
 }
 
 // The cells that it passes through, in order.
@@ -62,4 +81,10 @@ test "a cut stays where it is if either end would go off the slope" {
   drawn = between(Point { x: 2.0, y: 2.0 }, Point { x: 20.0, y: 19.0 })
   expect drawn.moved(0.0, each(-3.0, 3.0)) == drawn
   expect drawn.moved(1.0, -1.0) == between(Point { x: 3.0, y: 1.0 }, Point { x: 21.0, y: 18.0 })
+}
+
+test "a cut can't be turned or stretched off the slope, or shrunk to nothing" {
+  drawn = between(Point { x: 0.5, y: 0.0 }, Point { x: 0.5, y: 6.0 })
+  expect drawn.turned(each(-30, 30)) == drawn and drawn.stretched(0.25) == drawn
+  expect drawn.stretched(-9.0).length().is_near(1.5, 0.001)
 }

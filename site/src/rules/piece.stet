@@ -52,6 +52,11 @@ pub fn Piece.turned(self, degrees: Int) -> Piece {
   Piece { ..self, angle: (@angle + degrees).floor_mod(180) }
 }
 
+pub fn Piece.stretched(self, meters: F64) -> Piece {
+  length = centimeters(F64(@length) / 100.0 + meters, shortest_twig, longest_twig)
+  Piece { ..self, length }
+}
+
 // The point that's `share` of the way along a twig. The current bends its ends back uphill.
 pub fn Piece.along(self, share: F64) -> Point {
   radians = F64(@angle).to_radians()

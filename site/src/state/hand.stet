@@ -9,6 +9,9 @@ import ../rules/sites { Site }
 import ./clock
 import ./garden
 
+// How many meters a key moves or stretches a piece or the cut.
+pub const key_step = 0.25
+
 pub type Tool = lay(Kind) | knife
 
 // A drag remembers the plan and the tool that it began with, and is void once either has changed.
@@ -122,13 +125,33 @@ pub fn lay_in_middle() {
   @last_touched = placed
 }
 
+// Takes hold of each piece in turn. Of two that are just alike, the first stands for both.
+pub fn select_next() {
+  pieces = garden.plan.pieces
+  held = @selected_index else -1
+  for index, laid in pieces {
+    if index > held and pieces.find(laid) == index {
+      @last_touched = laid
+      return
+    }
+  }
+
+  @last_touched = pieces.first()
+}
+
 pub fn nudge(across: F64, down: F64) {
   if @tool == :knife { @cuts[garden.plan.site] = @cut_line.moved(across, down) }
   change_selected(laid => laid.moved(across, down))
 }
 
 pub fn turn(degrees: Int) {
+  if @tool == :knife { @cuts[garden.plan.site] = @cut_line.turned(degrees) }
   if @selected?.kind == :twig { change_selected(laid => laid.turned(degrees)) }
+}
+
+pub fn stretch(meters: F64) {
+  if @tool == :knife { @cuts[garden.plan.site] = @cut_line.stretched(meters) }
+  if @selected?.kind == :twig { change_selected(laid => laid.stretched(meters)) }
 }
 
 fn change_selected(change: fn(Piece) -> Piece) {

@@ -5,15 +5,32 @@ import ../state/clock
 import ../state/garden
 import ../state/hand
 
-type Order = play | twig | pebble | knife | left | right | remove | let_go | undo | redo | help
+type Order =
+  | play
+  | twig
+  | pebble
+  | knife
+  | next
+  | left
+  | right
+  | shorter
+  | longer
+  | remove
+  | let_go
+  | undo
+  | redo
+  | help
 
 const commands: List<Command<Order>> = [
   Command { id: :play, label: "Start or pause the clock", keys: "s" },
   Command { id: :twig, label: "Twig", keys: "t" },
   Command { id: :pebble, label: "Pebble", keys: "p" },
   Command { id: :knife, label: "Cut", keys: "c" },
-  Command { id: :left, label: "Turn the twig left", keys: "[" },
-  Command { id: :right, label: "Turn the twig right", keys: "]" },
+  Command { id: :next, label: "Take hold of the next piece", keys: "n" },
+  Command { id: :left, label: "Turn the twig or cut left", keys: "[" },
+  Command { id: :right, label: "Turn the twig or cut right", keys: "]" },
+  Command { id: :shorter, label: "Make it shorter", keys: "-" },
+  Command { id: :longer, label: "Make it longer", keys: "plus" },
   Command { id: :remove, label: "Remove the piece", keys: "backspace" },
   Command { id: :let_go, label: "Let go, or call off a drag", keys: "escape" },
   Command { id: :undo, label: "Undo", keys: "mod+z" },
@@ -31,8 +48,14 @@ pub fn hear_key(event: KeyEvent) {
     :twig => hand.choose(:lay(:twig))
     :pebble => hand.choose(:lay(:pebble))
     :knife => hand.choose(:knife)
+    :next => {
+      hand.select_next()
+      Window.focus("slope")
+    }
     :left => hand.turn(-10)
     :right => hand.turn(10)
+    :shorter => hand.stretch(-hand.key_step)
+    :longer => hand.stretch(hand.key_step)
     :remove => hand.remove_selected()
     :let_go => hand.let_go()
     :undo => garden.step_back()

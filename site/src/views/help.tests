@@ -12,6 +12,12 @@ with test_tabs
 const here = spot_of(:first, 6.0, 12.0)
 const there = spot_of(:first, 18.0, 15.0)
 
+// `press("+")` doesn't reach the page as that key, though these two steps do.
+fn strike(tab: BrowserTab, key: Str) {
+  tab.key_down(key)
+  tab.key_up(key)
+}
+
 test "a twig can be laid, moved, turned and removed by keys alone" {
   set_time_limit(120s)
   tab = open_site("First bath")
@@ -28,7 +34,7 @@ test "keys can take hold of an earlier twig, and change its length" {
   set_time_limit(120s)
   tab = open_site("First bath")
   tab.focus(slope)
-  for key in ["enter", "enter", "n", "left", "+"] { tab.press(key) }
+  for key in ["enter", "enter", "n", "left", "+"] { strike(tab, key) }
   expect shown_code(tab) == "twig-1175-900-0-325_twig-1200-940-0-300"
 }
 
@@ -46,7 +52,7 @@ test "keys can turn the cut to run across a pool" {
 // Presses `more` that many times, or `less` for a negative number.
 fn press_times(tab: BrowserTab, times: Int, less: Str, more: Str) {
   for _ in 0..times.abs() {
-    tab.press(if times < 0 { less } else { more })
+    strike(tab, if times < 0 { less } else { more })
   }
 }
 
@@ -92,7 +98,7 @@ test "keys can give the cut any slant and length" {
   tab.press("c")
   var rng = random.new(1), degrees = 90, meters = 6.5
   for _ in 0..5 {
-    (turns, stretches) = (rng.below(25) - 12, rng.below(9) - 4)
+    (turns, stretches) = (rng.below(25) - 12, rng.below(9) - 2)
     press_times(tab, turns, "[", "]")
     press_times(tab, stretches, "-", "+")
     degrees += 10 * turns

@@ -9,12 +9,9 @@ import ../rules/point { Point }
 import ../rules/sites
 import ../state/clock
 import ../state/garden
-import ../state/hand
+import ../state/hand { key_step }
 import ./backdrop { Backdrop }
 import ./layers
-
-// How many meters an arrow key moves a piece or the cut.
-const key_step = 0.25
 
 live currents = ripples.find(clock.now.value)
 

@@ -14,6 +14,20 @@ test "on a phone the page fits, and a finger lays a twig" {
   expect spares(tab) == "×2 ×2" and not tab.overflows_horizontally(css("html"))
 }
 
+test "a large phone on its side has a slider" {
+  set_time_limit(120s)
+  tab = open_site("First bath")
+  tab.resize(915, 350)
+  expect tab.bounding_box("Year").width >= 200.0
+}
+
+test "a small phone on its side has more than the slope on screen, for a finger to scroll by" {
+  set_time_limit(120s)
+  tab = open_site("First bath")
+  tab.resize(844, 340)
+  expect tab.bounding_box(slope).height < 300.0
+}
+
 test "a second finger doesn't take over the first one's drag" {
   set_time_limit(120s)
   tab = open_site("First bath")

@@ -28,6 +28,20 @@ test "a small phone on its side has more than the slope on screen, for a finger 
   expect tab.bounding_box(slope).height < 300.0
 }
 
+test "in a window of any shape, the slope and a usable slider can be seen together" {
+  set_time_limit(300s)
+  tab = open_site("Five from three")
+  for width in [320, 545, 700, 896, 897, 1000, 1400, 2200] {
+    for height in [300, 400, 480, 544, 545, 700, 1100] {
+      tab.resize(width, height)
+      (picture, slider) = (tab.bounding_box(slope), tab.bounding_box("Year"))
+      expect slider.width >= 200.0 and picture.width >= 280.0
+      expect slider.y + slider.height - picture.y <= F64(height)
+      expect not tab.overflows_horizontally(css("html"))
+    }
+  }
+}
+
 test "a second finger doesn't take over the first one's drag" {
   set_time_limit(120s)
   tab = open_site("First bath")

@@ -102,7 +102,8 @@ h2 {
   aspect-ratio: 1000 / 720;
 }
 
-@media (max-width: 56rem) {
+/* In a narrow or a short window, the page scrolls and the panel goes below the picture. */
+@media (max-width: 56rem), (max-height: 34rem) {
   .app {
     height: auto;
     min-height: 100dvh;
@@ -131,6 +132,12 @@ h2 {
   main {
     width: 100%;
     padding: 0.75rem 0.5rem 1rem;
+  }
+
+  /* A finger on the picture can't scroll the page, so the picture never fills the window. */
+  .stage {
+    justify-self: center;
+    width: min(100%, (100svh - 4rem) * 1000 / 720);
   }
 
   aside {

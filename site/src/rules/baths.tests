@@ -45,3 +45,8 @@ test "one dry ring loses a challenge, and the open slope can't be won" {
   years = List.filled(301, Frozen.of(end))
   expect is_won(:stair, years) and not is_won(:open, years)
 }
+
+test "a bath's share leaves out the water that the pools above it kept" {
+  // The water came to E in all but one of the first year's weeks, but some weeks brought little.
+  expect measure(:thrift, history.grow(example(:thrift), year: 1))[4].percent_fed == 96
+}

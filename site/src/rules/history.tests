@@ -1,6 +1,7 @@
 import ./examples
 import ./piece { Piece }
 import ./noise
+import ./baths
 
 // Every year of a plan, up to and including `year`.
 pub fn grow(laid: Plan, year: Int = last_year) -> List<Frozen<Snapshot>> {
@@ -104,4 +105,25 @@ test "a stream's bed isn't idle, and dry ground stays idle to the end" {
   source = grid.cell_at(sites.spring(:first))
   expect years[1].value.depth(source) == 0 and years[1].idle_years[source] == 0
   expect years[last_year].idle_years[grid.cell_in(2, 2)] == 255
+}
+
+// All the water runs down a funnel to the ring, where it stays in a shaft that's one cell wide. On
+// the way, the pits of the rough ground keep some.
+test "a bath's share is the part of the spring's water that can be measured in it" {
+  (seed, roughness) = (each(1..=4), each(0, 9000, 40_000))
+  ring = grid.cell_at(sites.marks(:first)[0].point)
+  var ground: Field = List.filled_by(cell_count, cell => {
+    rise = (grid.center(cell).distance_to(grid.center(ring)) * 20_000.0).to_int_clamped(0, 999_999)
+    i32(rise + noise.roll(cell, seed) * roughness / 1024)
+  })
+
+  ground[ring] = -9_000_000
+  var run = Run { ..Run(Plan(:first)), slope: Slope(ground, grid.cell_in(8, 48)) }
+  for year in 1..=12 {
+    run.pass_year()
+    since = max(year - 10, 0)
+    caught = Int(run.years[year].value.depth(ring) - run.years[since].value.depth(ring))
+    share = (caught * 100).ceil_div((year - since) * 520_000)
+    expect baths.measure(:first, run.years)[0].percent_fed == share
+  }
 }

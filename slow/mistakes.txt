@@ -114,8 +114,8 @@ views/backdrop.stet caught by views/stage.tests
 
 a week counts as feeding a bath if it fed any pool
 rules/history.stet caught by rules/history.tests
-- inlets.any(cell => is_in_pool[cell])
-+ is_in_pool.has(true) and not inlets.is_empty()
+- inlet => is_in_pool[inlet.cell]
++ inlet => is_in_pool.has(true) and inlet.units > 0
 
 a pool's search misses one side
 rules/history.stet caught by rules/history.tests

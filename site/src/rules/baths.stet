@@ -3,7 +3,7 @@ import ./grid
 import ./history { Snapshot, Years }
 import ./point { Point }
 import ./sites { Mark, Site }
-import ./slope { weeks_a_year }
+import ./slope { weekly_water, weeks_a_year }
 
 pub data Bath {
   key letter: Text,
@@ -50,7 +50,8 @@ pub fn measure(site: Site, years: Years) -> List<Bath> {
 fn percent_fed(years: Years, mark: Int) -> Int {
   decade = years[max(years.size - 10, 1)..]
   if decade.is_empty() { return 0 }
-  (decade.sum(year => year.weeks_fed[mark]) * 100).ceil_div(decade.size * weeks_a_year)
+  fed = decade.sum(year => year.units_fed[mark])
+  (fed * 100).ceil_div(decade.size * weeks_a_year * weekly_water)
 }
 
 // Whether the three centuries are over, and have left a bath at every marked spot.

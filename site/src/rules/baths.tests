@@ -13,7 +13,7 @@ test "each site is won by its example, and not by waiting" {
 pub fn staged(readings: [(i32, Int)]) -> List<Frozen<history.Snapshot>> {
   var years = history.grow(Plan(:first), year: 0)
   for (depth, weeks) in readings {
-    var next = history.Snapshot { ..years[0].value, year: years.size, weeks_fed: [weeks] }
+    var next = history.Snapshot { ..years[0].value, year: years.size, units_fed: [weeks * 10_000] }
     next.ground[grid.cell_at(sites.marks(:first)[0].point)] -= depth
     years.push(Frozen.of(next))
   }

@@ -20,8 +20,8 @@ pub data Snapshot {
   flow: Tally,
   // The years since the spring's water last ran over each cell, or came into its pool.
   idle_years: List<u8>,
-  // For each marked spot, in how many of this year's weeks the spring's water reached its pool.
-  weeks_fed: List<Int>,
+  // For each marked spot, how many units of this year's water reached its pool.
+  units_fed: List<Int>,
   entered: Int = 0,
   pooled: Int = 0,
   left: Int = 0,
@@ -148,7 +148,7 @@ pub fn Run.new(laid: Plan) -> Run {
     surface: ground,
     flow: trial.runs.map(eighths),
     idle_years: List.filled(cell_count, u8(0)),
-    weeks_fed: marks.map(_ => 0),
+    units_fed: marks.map(_ => 0),
   }
 
   Run { plan: laid, years: [Frozen.of(first)], slope: start, marks }
@@ -168,13 +168,13 @@ pub fn Run.pass_year(edit self) {
       u8((Int(latest.flow[cell]) * 3 + eighths(@slope.runs[cell])) / 4)
     }),
     idle_years: [],
-    weeks_fed: [],
+    units_fed: [],
     entered: @slope.entered,
     pooled: land.count_pooled(),
     left: @slope.left,
   }
 
-  is_fed = next.pools_over(weeks.flat_map(inlets => inlets))
+  is_fed = next.pools_over(weeks.flat_map(inlets => inlets.map(inlet => inlet.cell)))
   next.idle_years = List.filled_by(cell_count, cell => {
     if is_fed[cell] or @slope.runs[cell] > 0 {
       u8(0)
@@ -183,12 +183,13 @@ pub fn Run.pass_year(edit self) {
     }
   })
 
-  next.weeks_fed = @marks.map(mark => count_fed(weeks, next.pools_over([mark])))
+  next.units_fed = @marks.map(mark => count_fed(weeks, next.pools_over([mark])))
   @years.push(Frozen.of(next))
 }
 
 fn eighths(runs: i32) -> u8 { u8(min(Int(runs) * 8, 255)) }
 
+// A week's water may come into one pool several times as that rises, and only the first counts.
 fn count_fed(weeks: [Inlets], is_in_pool: [Bool]) -> Int {
-  weeks.count(inlets => inlets.any(cell => is_in_pool[cell]))
+  weeks.sum(inlets => Int(inlets.first_where(inlet => is_in_pool[inlet.cell])?.units else 0))
 }

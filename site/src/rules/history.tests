@@ -2,6 +2,7 @@ import ./examples
 import ./piece { Piece }
 import ./noise
 import ./baths
+import ./land
 
 // Every year of a plan, up to and including `year`.
 pub fn grow(laid: Plan, year: Int = last_year) -> List<Frozen<Snapshot>> {
@@ -33,9 +34,9 @@ test "the same plan always has the same history" {
   expect grow(dammed, year: 10) == grow(dammed, year: 10)
 }
 
-test "a dam across the stream is fed in most weeks, and a dry spot in none" {
-  expect grow(dammed, year: 60)[60].weeks_fed[0] > 26
-  expect grow(Plan(:flank), year: 3)[3].weeks_fed == [0]
+test "a dam across the stream gets most of the water, and a dry spot none" {
+  expect grow(dammed, year: 60)[60].units_fed[0] > 260_000
+  expect grow(Plan(:flank), year: 3)[3].units_fed == [0]
 }
 
 test "a pool that the spring feeds isn't idle, and ground that stays dry is" {
@@ -95,8 +96,15 @@ test "a pool reaches to every side, but not over dry ground" {
 }
 
 test "a week feeds a pool once, and only if its water came into that very pool" {
-  weeks: List<Inlets> = [[0, 1, 1], [0], [], [2, 0], [3]]
-  expect count_fed(weeks, [false, true, true, false]) == 2
+  arrivals: List<List<(Cell, land.Units)>> = [
+    [(0, 900), (1, 700), (1, 40)],
+    [(0, 900)],
+    [],
+    [(2, 5), (0, 3)],
+    [(3, 900)],
+  ]
+  weeks = arrivals.map(week => week.map(((cell, units)) => land.Trickle { cell, units }))
+  expect count_fed(weeks, [false, true, true, false]) == 705
 }
 
 test "a stream's bed isn't idle, and dry ground stays idle to the end" {

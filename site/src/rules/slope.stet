@@ -52,8 +52,8 @@ pub fn Slope.new(ground: Field, spring: Cell) -> Slope {
   Slope { land: bare, runs, spring, scenes: proof_only([first]) }
 }
 
-// The cells at which one week's water came into a pool.
-pub type Inlets = List<Cell>
+// Each place where one week's water came into a pool, in order, and how much of it did.
+pub type Inlets = List<Trickle>
 
 pub fn Slope.pass_year(edit self) -> ignorable List<Inlets> {
   claim terminates
@@ -84,7 +84,7 @@ fn Slope.pass_week(edit self) -> Inlets {
 
   var trickle = Trickle { cell: @spring, units: weekly_water }
   var current = growth.still
-  var inlets = List<Cell>()
+  var inlets = List<Trickle>()
   @entered += trickle.units
   @week += 1
   spec var now = Scene { land: @land, runs: @runs, left: @left, trickle, current }
@@ -104,7 +104,7 @@ fn Slope.pass_week(edit self) -> Inlets {
 
     cell = trickle.cell
     if not has_way_down(@land.surface, cell) {
-      inlets.push(cell)
+      inlets.push(trickle)
       trickle = @land.receive(trickle)
       spec now = Scene { land: @land, runs: @runs, left: @left, trickle, current }
       @scenes = proof_only(course.extended(@scenes, now, @spring))

@@ -52,8 +52,8 @@ test "partway through, a gauge shows how full its bath is and how much water it 
 
   years = history.grow(example(:stair), year: 40)
   depth = years[40].value.depth_cm(grid.cell_at(sites.marks(:stair)[1].point))
-  weeks = years[31..].sum(past => past.weeks_fed[1])
-  expect 0 < depth < 50 and 0 < weeks < 520
+  units = years[31..].sum(past => past.units_fed[1])
+  expect 0 < depth < 50 and 0 < units < 5_200_000
   expect tab.attribute(css(".gauge:nth-child(2) .bar span"), "style") == "width: {depth * 2}%;"
-  expect tab.texts(css(".gauge small"))[1] == "gets {(weeks * 100).ceil_div(520)}% of the water"
+  expect tab.texts(css(".gauge small"))[1] == "gets {units.ceil_div(52_000)}% of the water"
 }

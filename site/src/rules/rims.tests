@@ -72,3 +72,8 @@ test "a rim's story names the kind of piece that it grew on" {
   [rim] = along(line, [Piece(kind, grid.center(line[4]))], staged()) else panic("there's one rim")
   expect rim.story(50).starts_with("Grew on a {kind.name}. ")
 }
+
+test "a rim that's growing faster than ever isn't said to have grown fastest long ago" {
+  [rim] = along(line, [], staged()[..=23]) else panic("there's one rim")
+  expect rim.story(23).contains("laid fastest in years 20 to 23.")
+}

@@ -77,3 +77,22 @@ test "a rim that's growing faster than ever isn't said to have grown fastest lon
   [rim] = along(line, [], staged()[..=23]) else panic("there's one rim")
   expect rim.story(23).contains("laid fastest in years 20 to 23.")
 }
+
+test "no band of a rim grew faster than the one that its story names" (gains: List<u8>) {
+  var now = copy staged()[4].value
+  var years: List<Frozen<Snapshot>> = [Frozen.of(now)]
+  for gain in gains {
+    now.ground[line[4]] += gain
+    now.surface[line[4]] += gain
+    years.push(Frozen.of(now))
+  }
+
+  [rim] = along(line, [], years) else panic("there's one rim")
+  (from, to) = (rim.best_decade, min(rim.best_decade + 10, gains.size))
+  named = gains[from..to].sum(gain => Int(gain))
+  expect from < to or gains.is_empty()
+  for start in 0..gains.size by 10 {
+    end = min(start + 10, gains.size)
+    expect gains[start..end].sum(gain => Int(gain)) * (to - from) <= named * (end - start)
+  }
+}

@@ -20,7 +20,7 @@ pub data Rim {
   // The pool's greatest depth along the cut, and the year since which that place has been wet.
   depth_cm: Int,
   wet_since: Int,
-  // The first year of the decade in which the rim grew most.
+  // The first year of the decade in which the rim grew fastest, which may not be over yet.
   best_decade: Int,
   last_grew: Int,
 }
@@ -59,7 +59,7 @@ fn dam_at(cells: [Cell], now: Snapshot, step: Int) -> Dam? {
 fn read_layers(dam: Dam, cell: Cell, pieces: [Piece], years: Years) -> Rim {
   last = years.size - 1
   heights = years.map(year => Int(year.ground[cell]))
-  decades = List.filled_by(last / 10 + 1, decade => decade * 10)
+  decades = List.filled_by(last.ceil_div(10), decade => decade * 10)
   Rim {
     step: dam.step,
     cell,
@@ -67,9 +67,15 @@ fn read_layers(dam: Dam, cell: Cell, pieces: [Piece], years: Years) -> Rim {
     stone_cm: (heights[last] - heights[0]) / units_per_cm,
     depth_cm: years[last].value.depth_cm(dam.deepest),
     wet_since: 1 + (years.find_last_where(year => year.value.depth(dam.deepest) == 0) else 0),
-    best_decade: decades.max_by(start => heights[min(start + 10, last)] - heights[start]) else 0,
+    best_decade: decades.max_by(start => yearly_gain(heights[start..=min(start + 10, last)]))
+      else 0,
     last_grew: heights.partition_point(height => height < heights[last]),
   }
+}
+
+fn yearly_gain(heights: [Int]) -> F64 {
+  span = heights.size - 1
+  F64(heights[span] - heights[0]) / F64(span)
 }
 
 fn origin(cell: Cell, deepest: Cell, pieces: [Piece], now: Snapshot) -> Origin {

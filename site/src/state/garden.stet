@@ -31,7 +31,10 @@ pub fn visit(site: Site) {
 pub fn adopt(changed: Plan) {
   if changed == @plan { return }
   if is_hiding_own_work() {
-    toasts.show("That replaced your own pieces on this slope. Undo it to keep them.", kind: :warning)
+    toasts.show(
+      "That replaced your own pieces on this slope. Undo it to keep them.",
+      kind: :warning,
+    )
   }
 
   @desk.adopt(changed)

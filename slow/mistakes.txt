@@ -67,6 +67,26 @@ rules/baths.stet caught by prove
 - found.all(bath
 + found.any(bath
 
+a ring is shown away from where its depth is measured
+rules/baths.stet caught by prove
+- point: mark.point,
++ point: mark.point.moved(0.0, 2.0),
+
+the last pebble that a site allows is refused
+rules/plan.stet caught by prove
+- :pebble => @site.pebbles -
++ :pebble => @site.pebbles - 1 -
+
+removing a piece lifts the site's limits
+rules/plan.stet caught by prove
+- @pieces.remove(index)
++ @pieces.remove(index); @site = :open
+
+a plan that's made from a list drops pieces that are allowed
+rules/plan.stet caught by prove
+- for wanted in pieces { plan.lay(wanted) }
++ for wanted in pieces { if wanted.y < 1800 { plan.lay(wanted) } }
+
 # The build planted mistakes of these kinds, and added tests for them. It didn't keep its own, so
 # these were worked out from those tests.
 

@@ -27,6 +27,7 @@ pub fn measure(site: Site, years: Years) -> List<Bath> {
   claim every index, mark in sites.marks(site) {
     depth = depth_at(mark, years[years.size - 1].value)
     result[index].letter == mark.letter
+      and identical(result[index].point, mark.point)
       and result[index].depth_cm == depth / grid.units_per_cm
       and result[index].is_deep_enough == (depth >= site.bath_cm * grid.units_per_cm)
   }

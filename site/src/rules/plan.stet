@@ -8,9 +8,18 @@ pub type Plan { pub readonly site: Site, pub readonly pieces: List<Piece> = [] }
   // Nobody can lay more than the site allows, even by a link that they've written by hand.
   claim @pieces.count(laid => laid.kind == :twig) <= @site.twigs
   claim @pieces.count(laid => laid.kind == :pebble) <= @site.pebbles
+  claim every method { @site == old @site }
+
+spec fn is_allowed(site: Site, pieces: [Piece]) -> Bool {
+  pieces.count(laid => laid.kind == :twig) <= site.twigs
+    and pieces.count(laid => laid.kind == :pebble) <= site.pebbles
+}
 
 // Lays as many of the pieces as the site allows.
 pub fn Plan.new(site: Site, pieces: [Piece] = []) -> Plan {
+  claim result.site == site
+  claim if is_allowed(site, pieces) { result.pieces == pieces }
+
   var plan = Plan { site }
   for wanted in pieces { plan.lay(wanted) }
   plan
@@ -25,6 +34,7 @@ pub fn Plan.spare(self, kind: Kind) -> Int {
 
 pub fn Plan.lay(edit self, wanted: Piece) -> ignorable Bool {
   claim result == (old @spare(wanted.kind) > 0)
+  claim result == is_allowed(@site, old @pieces + [wanted])
   claim @pieces == if result { old @pieces + [wanted] } else { old @pieces }
 
   if @spare(wanted.kind) <= 0 { return false }

@@ -35,6 +35,18 @@ test "a tab that comes back to a site finds what another tab has laid there mean
   expect spares(first) == "×1 ×2" and first.is_disabled("Undo")
 }
 
+test "a piece is kept along with a save that its tab hadn't yet heard of" {
+  set_time_limit(120s)
+  tab = open_site("The stair")
+  unheard = `{"last_site":"flank","codes":{"flank":"pebble-900-400-0-300"},"won":[]}`
+  tab.store(:local, "terraces", unheard, is_heard: false)
+  click_at(tab, spot_of(:stair, 5.0, 9.0))
+  expect shown_code(tab) == "twig-500-900-0-300" and kept_code(tab) == "twig-500-900-0-300"
+  expect tab.is_enabled("Undo")
+  tab.click("Dry flank")
+  expect shown_code(tab) == "pebble-900-400-0-300"
+}
+
 type Step = lay | clear | example | follow_link | undo | redo | look_away | reload
 
 const linked = Plan(:stair, [Piece { kind: :pebble, x: 900, y: 400 }])

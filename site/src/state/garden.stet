@@ -16,6 +16,8 @@ pub live plan = @desk.shown()
 pub live can_undo = @desk.can_undo()
 pub live can_redo = @desk.can_redo()
 
+live saved_plan = notebook.plan_for(@plan.site)
+
 pub fn visit(site: Site) {
   if site == @plan.site { return }
   notebook.note_visit(site)
@@ -54,10 +56,13 @@ pub fn borrow(linked: Plan) {
   clock.start_over()
 }
 
-// Another tab has saved something, which may be this site's pieces.
-pub fn catch_up() {
+// This isn't the slot's `on.outside_change`, since that can run halfway through this tab's own
+// save, when what's saved is still older than the desk.
+task follow_other_tabs {
+  restart on @saved_plan
+
   before = copy @plan
-  @desk.catch_up(notebook.plan_for(@plan.site))
+  @desk.catch_up(@saved_plan)
   if @plan != before { clock.start_over() }
 }
 

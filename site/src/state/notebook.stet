@@ -4,13 +4,12 @@ import storage
 import ../rules/examples { example }
 import ../rules/plan { Plan }
 import ../rules/sites { Site }
-import ./garden
 
 // Sites are saved by name and plans by code, so that both are checked again when they're read.
 data Notes { last_site: Text = "", codes: Map<Text, Text> = Map(), won: List<Text> = [] }
 Notes is Json
 
-live notes = storage.slot("terraces", Notes {}, on.outside_change: garden.catch_up())
+live notes = storage.slot("terraces", Notes {})
 
 pub fn last_site() -> Site { Site.from_name(@notes.value.last_site) else :open }
 

@@ -298,3 +298,23 @@ a second finger takes over a drag
 state/hand.stet caught by app.tests
 - if @drag is some(held) and held.pointer != pointer { return }
 + if @drag is some(held) and held.pointer < 0 { return }
+
+a link's plan is saved by Redo
+state/garden.stet caught by state/garden.tests
+- notebook.note_plan(@desk.own())
++ notebook.note_plan(@plan)
+
+Undo can erase another tab's pieces
+rules/desk.stet caught by state/garden.tests
+- self = Desk(saved)
++ @adopt(saved)
+
+another tab's save takes a link's plan off the screen
+rules/desk.stet caught by state/garden.tests
+- if lent is some(linked) { @borrow(linked) }
++ if lent is some(linked) and linked.pieces.is_empty() { @borrow(linked) }
+
+keys get stuck on two pieces that lie together
+state/hand.stet caught by views/help.tests
+- index > held and pieces.find(laid) == index
++ index > held

@@ -9,12 +9,20 @@ It's a web page written in Stet, and Stet's pages are experimental. It has only 
     stet test           # runs the tests, some of them in Chromium
     stet release        # writes the site to site/dist
 
+## Open questions
+
+- **Should a pool's lip on the slope's border grow like any other lip?** A border cell has no drop to measure, so today water goes over it as quick and as thin as it came, and such a pool stays shallower. `?slope=flank&pieces=twig-100-1200-160-400_twig-720-500-150-400` leaves 48 cm at the left border, and would leave 67 cm if that lip's water were as thin and quick as can be. That change would alter no example, but it altered 3 of 60 random plans, and so would alter some shared links.
+- **Should a site keep more than one plan?** It keeps one. An example, Clear, or a change to a link's pieces replaces it, and Undo brings it back only until the page is reloaded or another tab changes that site.
+- **Should a win count if the pieces came from "Show me a way" or a link?** Today it earns the site's tick, for good.
+
 ## Using it
 
 - **Lay pieces in year 0.** Click to lay a twig or a pebble, or drag to set a twig's slant and length. Drag a piece to move it. The stream shows where the first year's water will run.
 - **Start the clock,** or drag the slider to any year. The dots under it are turning points, such as a pool losing its water. A challenge is won if every ring is under deep enough water in year 300.
-- **Cut through the layers** by clicking or dragging on the slope once the clock has run. The rims of the four deepest pools along the cut get their stories.
-- **Share** copies a link that grows the same terraces, and **Help** lists the keys. Your pieces and wins are kept in the browser.
+- **Cut through the layers** by clicking or dragging on the slope once the clock has run. The four rims along the cut that hold the deepest water get their stories.
+- **Share** copies a link that grows the same terraces. Opening one leaves your own pieces alone, unless you change the link's, and the page warns you if you do.
+- **Your pieces and wins are kept in the browser,** and are the same in every tab. Each site has its own Undo.
+- **Help** lists the keys. They can lay, move, turn and stretch any piece or the cut, in steps of 25 cm or 10 degrees.
 
 ## The rules, and how they're kept
 
@@ -25,19 +33,20 @@ The slope is a honeycomb of 9,264 cells. Each week the spring gives 10,000 units
 | Rule | What's proved | Where, in site/src/rules |
 |-|-|-|
 | A pool overflows at the lowest point of its rim. | Standing water is never higher than anything beside it. A pool keeps what it's given until it's up to the lowest point of its rim. Then it passes all of it to a dry lip that's joined to that pool and exactly at its level, and the water goes on from there. | pool, land, course |
-| Stone grows only where water is running, and is never removed. | Water starts at the spring, and moves only to a lower cell that touches its own, or across a pool to its lip. A cell gets higher only as that water runs off it, so never under a pool. No cell gets lower. | course, slope |
+| Stone grows only where water is running, and is never removed. | Water starts at the spring, and moves only to a lower cell that touches its own, or across a pool or dead level ground to its lip. A cell gets higher only as that water runs off it, so never under a pool. No cell gets lower. | course, slope |
 | All the water that enters is pooled or has left. | The whole units that came in equal those that stand on the slope, measured cell by cell, plus those that have left. Water counts as having left only at the slope's border, and as pooled only where it can't run off. | slope, course, land, grid |
 | Each week's water comes to rest. | Working out a year always ends. | slope, history |
-| Stone grows fastest in thin, quick water. | A steeper drop is never slower, and from 5.7 to 14.7 cm each millimeter more is quicker. Water is as thin as it can be at a lip that has 2 cm of water beside it, and away from any lip it loses a quarter of that thinness at each cell. A cell gains the stone that its water's speed and thinness call for. Other things being equal, thinner or quicker water never leaves less, and on average leaves more if it has at least 5% of its minerals. | growth, course |
+| Stone grows fastest in thin, quick water. | A steeper drop is never slower, and from 5.7 to 14.7 cm each millimeter more is quicker. Water is as thin as it can be at a lip that has 2 cm of water beside it, and away from any lip it loses a quarter of that thinness at each cell that it runs over. None of that applies on the border. What a cell gains depends on its water's speed, thinness and minerals, and on how often water has already run there that year. With those last two equal, thinner or quicker water never leaves less, and on average leaves more if it has at least 5% of its minerals. | growth, course |
 | The slider's years keep the rules. | In each one the water adds up, no pool is above its rim, and no stone has gone. A cell that has gained stone is marked as having water over it, and that mark fades where none ran. | history |
 | A challenge is won by a bath at every ring. | It's won just when 300 years have passed and every ring is under the site's depth. Each gauge's depth is the one at its ring. | baths |
-| Each site allows only so many pieces. | No plan has more, even one that comes from a link. Laying, moving or removing one leaves the others alone. | plan |
+| Each site allows only so many pieces. | No plan has more, even one that comes from a link, and a plan with room for a piece never refuses it. Laying, moving or removing one leaves the others alone. | plan |
+| Looking at a link doesn't cost you your pieces. | Showing a link's plan leaves your own as it was. That your own is the one that's saved, through Undo and Redo too, is only tested. | desk |
 
 The brief leaves these open:
 
 - Water that's too little to raise every cell of a pool by one unit counts as pooled, and goes toward that pool's next rise.
 - If several points of a rim are equally low, the water takes the nearest. That it's the nearest is only tested.
-- A cell on the border has no drop to measure. So water goes over it as quick and as thin as it came, even if it's a pool's lip.
+- A bath's share of the water is the part of the last ten years' units that reached its pool, rounded up.
 
 ### Where the proofs stop
 
@@ -46,9 +55,9 @@ The brief leaves these open:
 - **They don't say how fast stone grows.** The rates, the water's minerals, which of the lower cells it picks, and that a dam does build its rim are only tested. Each example's terraces are pinned, so that a change can't alter a shared link's unnoticed.
 - **They end at the figures, and don't cover what's drawn.** That the page shows the slider's year is only tested. That its years are those of the plan on show is a `tested claim`, checked after each event of the page tests.
 
-The stream that's shown in year 0, each bath's share of the water, the turning points, the rims' stories, saving and links are only tested too. The tests compare pools with a plain model of where they should spill, win each challenge with its example, and check that none is won by just waiting. The page tests read back figures and pixels, and interrupt drags.
+The stream that's shown in year 0, each bath's share of the water, the turning points, the rims' stories, saving and links are only tested too. The tests compare pools with a plain model of where they should spill, win each challenge with its example, and check that none is won by just waiting. The page tests read back figures and pixels, interrupt drags, try many shapes of window, and compare what's shown and saved with a plain model, in one tab and in two. A browser has no lock on its storage, so if two tabs save within a few milliseconds, one change can be lost.
 
-[slow/mistakes.txt](slow/mistakes.txt) lists mistakes, each with the proofs or tests that catch it. `slow/plant_mistakes.py` plants them one at a time in a copy of the project, which takes about a quarter of an hour.
+[slow/mistakes.txt](slow/mistakes.txt) lists mistakes, each with the proofs or tests that catch it. `slow/plant_mistakes.py` plants them one at a time in a copy of the project, which takes about half an hour.
 
 ## The code
 

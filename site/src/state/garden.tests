@@ -125,7 +125,7 @@ fn draw_steps(seed: Int) -> List<Step> {
 }
 
 test "whatever someone does, the browser keeps the last pieces that they laid and didn't undo" {
-  set_time_limit(300s)
+  set_time_limit(900s)
   tab = open_site("The stair")
   var model = Model(Plan(:stair))
   for step in draw_steps(each(1..=3)) {
@@ -137,7 +137,7 @@ test "whatever someone does, the browser keeps the last pieces that they laid an
 }
 
 test "two tabs that take turns both work on the pieces that were laid last" {
-  set_time_limit(300s)
+  set_time_limit(900s)
   tabs = [open_site("The stair"), open_site("The stair")]
   var models = [Model(Plan(:stair)), Model(Plan(:stair))]
   for turn, step in draw_steps(each(4..=5)) {

@@ -9,19 +9,15 @@ It's a web page written in Stet, and Stet's pages are experimental. It has only 
     stet test           # runs the tests, some of them in Chromium
     stet release        # writes the site to site/dist
 
-## Open questions
-
-- **Should a pool's lip on the slope's border grow like any other lip?** A border cell has no drop to measure, so today water goes over it as quick and as thin as it came, and such a pool stays shallower. `?slope=flank&pieces=twig-100-1200-160-400_twig-720-500-150-400` leaves 48 cm at the left border, and would leave 67 cm if that lip's water were as thin and quick as can be. That change would alter no example, but it altered 3 of 60 random plans, and so would alter some shared links.
-- **Should a site keep more than one plan?** It keeps one. An example, Clear, or a change to a link's pieces replaces it, and Undo brings it back only until the page is reloaded or another tab changes that site.
-- **Should a win count if the pieces came from "Show me a way" or a link?** Today it earns the site's tick, for good.
-
 ## Using it
 
 - **Lay pieces in year 0.** Click to lay a twig or a pebble, or drag to set a twig's slant and length. Drag a piece to move it. The stream shows where the first year's water will run.
 - **Start the clock,** or drag the slider to any year. The dots under it are turning points, such as a pool losing its water. A challenge is won if every ring is under deep enough water in year 300.
 - **Cut through the layers** by clicking or dragging on the slope once the clock has run. The four rims along the cut that hold the deepest water get their stories.
 - **Share** copies a link that grows the same terraces. Opening one leaves your own pieces alone, unless you change the link's, and the page warns you if you do.
-- **Your pieces and wins are kept in the browser,** and are the same in every tab. Each site has its own Undo.
+- **A win earns its site's tick only with your own pieces.** Those are the ones that the site keeps for you, in any order, unless they're exactly the example's. So a link's pieces become yours once you change one, and a link to just what the site keeps counts as yours. Any other win is still shown as a win, and its verdict says how to earn the tick, if the site has none yet. Nothing takes a tick away.
+- **Your pieces and ticks are kept in the browser,** and are the same in every tab.
+- **A site keeps one plan,** and has its own Undo. An example, Clear, or a change to a link's pieces replaces that plan, and Undo brings it back only until the page is reloaded or another tab changes that site.
 - **Help** lists the keys. They can lay, move, turn and stretch any piece or the cut, in steps of 25 cm or 10 degrees.
 
 ## The rules, and how they're kept
@@ -46,6 +42,7 @@ The brief leaves these open:
 
 - Water that's too little to raise every cell of a pool by one unit counts as pooled, and goes toward that pool's next rise.
 - If several points of a rim are equally low, the water takes the nearest. That it's the nearest is only tested.
+- Water goes over a border cell as quick and as thin as it came, even at a pool's lip, so such a pool stays shallower than it would elsewhere. Changing that would alter the terraces of links that people have shared.
 - A bath's share of the water is the part of the last ten years' units that reached its pool, rounded up.
 
 ### Where the proofs stop

@@ -85,6 +85,15 @@ test "each example grows the terraces that it always has" {
   expect (end.pooled, fingerprint(end)) == known_end(site)
 }
 
+// No example has such a pool, so those wouldn't notice a change to how water crosses the border.
+test "a pool whose lip is on the border grows as it always has" {
+  set_time_limit(120s)
+  laid = plan.from_code(:flank, "twig-100-1200-160-400_twig-720-500-150-400")
+    else panic("the code is sound")
+  end = grow(laid)[last_year].value
+  expect (end.pooled, fingerprint(end)) == (4_338_188, 4_218_420_538)
+}
+
 test "a pool reaches to every side, but not over dry ground" {
   var now = copy grow(Plan(:open), year: 0)[0].value
   middle = grid.cell_in(40, 40)

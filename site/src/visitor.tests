@@ -13,6 +13,14 @@ pub fn open_site(title: Str) -> BrowserTab {
   tab
 }
 
+// Opens a link, and waits for its three centuries to pass.
+pub fn open_link(query: Str) -> BrowserTab {
+  tab = open_tab("/?{query}")
+  tab.set_frame_rate(4)
+  wait(1s)
+  tab
+}
+
 pub fn year(tab: BrowserTab) -> Text { tab.texts(css(".year")).join("") }
 
 pub fn slide_to(tab: BrowserTab, target: Int) {

@@ -1,5 +1,5 @@
 import test_tabs { css, wait }
-import ../visitor { open_site, slide_to, year }
+import ../visitor { open_link, open_site, slide_to, year }
 
 with test_tabs
 
@@ -61,4 +61,22 @@ test "a dot sits at its year along the slider, and its news lasts forty years" {
   expect tab.texts(css(".caption")) == ["Year 86: A pool is a meter deep."]
   slide_to(tab, 126)
   expect tab.texts(css(".caption")).join("") == ""
+}
+
+test "terraces that grew from pebbles say so, and the cut's legend explains a pebble" {
+  set_time_limit(120s)
+  tab = open_link("slope=thrift&pieces=pebble-1080-680-0-300_pebble-1320-680-0-300")
+  expect tab.texts(css(".caption")) == ["All this grew from 2 pebbles. Slide back to see how."]
+  expect tab.texts(css(".legend span"))[4..] == ["twig", "pebble"]
+}
+
+test "the last caption names one twig, or else the bare slope" {
+  set_time_limit(120s)
+  tab = open_site("First bath")
+  tab.click("Show me a way")
+  slide_to(tab, 300)
+  expect tab.texts(css(".caption")) == ["All this grew from 1 twig. Slide back to see how."]
+  tab.click("Dry flank")
+  slide_to(tab, 300)
+  expect tab.texts(css(".caption")) == ["All this grew from the bare slope. Slide back to see how."]
 }

@@ -2,7 +2,7 @@
 import browser
 import ../rules/grid { Cell, Field }
 import ../rules/history { Snapshot, Years }
-import ../rules/piece { Piece }
+import ../rules/piece { Kind, Piece }
 import ../rules/rims { Rim }
 import ./camera { Spot }
 import ./color { Color, rgb }
@@ -39,11 +39,15 @@ pub fn draw_layers(pen: Pen, frame: Frame, bedrock: Field, pieces: [Piece], year
   }
 
   for laid in pieces {
-    color = if laid.kind == :twig { "#7a3410" } else { "#858c94" }
-    fill_below(pen, frame, color, cell => bedrock[cell] + laid.lift(cell))
+    fill_below(pen, frame, piece_color(laid.kind), cell => bedrock[cell] + laid.lift(cell))
   }
 
   fill_below(pen, frame, "#3d3a36", cell => bedrock[cell])
+}
+
+pub table piece_color(kind: Kind) -> Literal {
+  :twig   => "#7a3410"
+  :pebble => "#858c94"
 }
 
 // Each century has its own color, and every other decade is a little darker.

@@ -75,6 +75,11 @@ pub fn Plan.ground(self) -> Field {
   ground
 }
 
+// What's been laid, such as "7 twigs".
+pub fn Plan.in_words(self) -> Text {
+  @pieces.count(laid => laid.kind == :twig).with_noun("twig", "twigs")
+}
+
 // The pieces as a short text for a link, such as "twig-1200-950-0-300_pebble-900-400-0-300".
 pub fn Plan.code(self) -> Text {
   @pieces.map(laid => "{laid.kind.name}-{laid.x}-{laid.y}-{laid.angle}-{laid.length}").join("_")

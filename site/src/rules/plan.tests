@@ -30,3 +30,22 @@ test "a damaged or greedy code is refused" {
   code = each("twig-1200-950-0", "log-1200-950-0-300", "twig-1200-950-0-900", "_", greedy)
   expect from_code(:first, code) is none
 }
+
+test "a plan's words account for every piece, twigs first, and name nothing else" (
+  kinds: List<Kind>,
+) {
+  plan = Plan(:open, kinds.map(kind => Piece(kind, spot)))
+  expect (plan.in_words() == "the bare slope") == kinds.is_empty()
+  if kinds.is_empty() { return }
+
+  var named = List<Kind>()
+  for part in plan.in_words().split_text(" and ") {
+    [number, noun] = part.split(' ').list() else panic("{part} isn't a number and a noun")
+    count = number.to_int() else panic("{number} isn't a number")
+    kind = Kind.from_name(noun.strip_suffix("s") else noun) else panic("{noun} isn't a piece")
+    expect count > 0 and noun.ends_with("s") == (count > 1) and not named.has(kind)
+    named.append(List.filled(count, kind))
+  }
+
+  expect named == plan.pieces.map(laid => laid.kind).sorted_by(kind => kind != :twig)
+}

@@ -24,7 +24,6 @@ canvas {
   background: var(--swatch);
 }
 
-.twig { --swatch: #7a3410 }
 .first { --swatch: #d68e54 }
 .second { --swatch: #ecc88c }
 .third { --swatch: #fcf7ea }

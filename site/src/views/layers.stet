@@ -30,7 +30,7 @@ pub view Layers() {
       <span class="first">"0–100"</span>
       <span class="second">"100–200"</span>
       <span class="third">"200–300"</span>
-      <span class="twig">"twig"</span>
+      <span class="piece" style.--swatch={section.piece_color(:twig)}>"twig"</span>
     </p>
     <ol>
       for index, rim in @crossed {

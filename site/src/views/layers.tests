@@ -2,7 +2,10 @@ import test_tabs { BrowserTab, css }
 import ../paint/camera { Spot }
 import ../rules/cut
 import ../rules/examples { example }
+import ../rules/grid
 import ../rules/history
+import ../rules/piece { Kind, Piece }
+import ../rules/plan { Plan }
 import ../rules/point { Point }
 import ../visitor { click_at, drag, open_site, slide_to, spares, spot_of }
 
@@ -38,6 +41,24 @@ test "the cut shows the twig, its stone and its pool, as they were in the slider
     stone_cm = (years[year].ground[rim] - years[0].ground[rim]) / 100
     expect tab.has_text(css("ol"), "Grew on a twig. It has {stone_cm} cm of stone")
   }
+}
+
+test "the legend names each kind of piece, in the color that the cut draws it in" {
+  set_time_limit(120s)
+  kind = each(Kind.all)
+  ring = Point { x: 12.0, y: 8.6 }
+  tab = open_site("First bath")
+  tab.click(css("#{kind.name}"))
+  click_at(tab, spot_of(:first, ring.x, ring.y))
+
+  bare = sites.bedrock(:first)
+  start = history.grow(Plan(:first, [Piece(kind, ring)]), year: 0)[0].value
+  line = cut.through(ring).cells()
+  top = line.find(grid.cell_at(ring)) else panic("the cut goes through the ring")
+  drawn = color_in_cut(tab, Frame(line, bare, start).spot(top, bare[line[top]] + 500))
+  swatch = "--swatch: #{drawn.map(part => part.hex(2)).join("")};"
+  expect tab.texts(css(".legend span")).has(kind.name)
+  expect tab.attribute(css(".legend span", text: kind.name), "style") == swatch
 }
 
 test "a click or a drag moves the cut, and lays nothing" {

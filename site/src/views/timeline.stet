@@ -61,8 +61,7 @@ fn caption() -> Text {
   }
 
   if clock.year == last_year {
-    twigs = garden.plan.pieces.count(laid => laid.kind == :twig)
-    return "All this grew from {twigs.with_noun("twig", "twigs")}. Slide back to see how."
+    return "All this grew from {garden.plan.in_words()}. Slide back to see how."
   }
 
   told = clock.news.entries.filter(entry => 0 <= clock.year - entry.year < 40)

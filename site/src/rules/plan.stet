@@ -75,9 +75,16 @@ pub fn Plan.ground(self) -> Field {
   ground
 }
 
-// What's been laid, such as "7 twigs".
+// What's been laid, such as "7 twigs and 1 pebble".
 pub fn Plan.in_words(self) -> Text {
-  @pieces.count(laid => laid.kind == :twig).with_noun("twig", "twigs")
+  if @pieces.is_empty() { return "the bare slope" }
+  var parts = List<Text>()
+  for kind in Kind.all {
+    count = @pieces.count(laid => laid.kind == kind)
+    if count > 0 { parts.push(count.with_noun(kind.name, "{kind.name}s")) }
+  }
+
+  parts.join(" and ")
 }
 
 // The pieces as a short text for a link, such as "twig-1200-950-0-300_pebble-900-400-0-300".

@@ -9,7 +9,8 @@ test "a first visit opens on finished terraces" {
   tab.set_frame_rate(4)
   wait(1s)
   expect year(tab) == "Year 300" and tab.count(css(".story")) > 1
-  expect tab.texts(css(".caption")) == ["All this grew from 7 twigs and 1 pebble. Slide back to see how."]
+  expect tab.texts(css(".caption"))
+    == ["All this grew from 7 twigs and 1 pebble. Slide back to see how."]
   tab.click("Try a challenge")
   expect year(tab) == "Year 0" and spares(tab) == "×2 ×1"
 }

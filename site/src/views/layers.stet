@@ -2,6 +2,7 @@
 import browser
 import ../paint/section { Frame }
 import ../paint/strokes { Pen }
+import ../rules/piece { Kind }
 import ../rules/rims
 import ../rules/sites
 import ../state/clock
@@ -30,7 +31,9 @@ pub view Layers() {
       <span class="first">"0–100"</span>
       <span class="second">"100–200"</span>
       <span class="third">"200–300"</span>
-      <span class="piece" style.--swatch={section.piece_color(:twig)}>"twig"</span>
+      for kind in Kind.all {
+        <span class="piece" style.--swatch={section.piece_color(kind)}>{kind.name}</span>
+      }
     </p>
     <ol>
       for index, rim in @crossed {

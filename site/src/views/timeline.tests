@@ -63,6 +63,25 @@ test "a dot sits at its year along the slider, and its news lasts forty years" {
   expect tab.texts(css(".caption")).join("") == ""
 }
 
+test "two rings aren't said to share a pool while one's gauge shows none" {
+  set_time_limit(120s)
+  tab = open_site("Five from three")
+  tab.click("Show me a way")
+  captions: List<(Int, Text)> = [
+    (7, "Year 7: A pool covers B. A and B share one pool."),
+    (41, "Year 38: A waterfall is half a meter high."),
+    (42, "Year 42: A pool covers C. C and E share one pool."),
+    (127, "Year 127: C and D share one pool."),
+  ]
+  for (target, expected) in captions {
+    slide_to(tab, target)
+    expect tab.texts(css(".caption")) == [expected]
+    expect (tab.texts(css(".depth"))[2] == "0 cm") == (target < 42)
+  }
+
+  expect tab.count(css(`.milestones [aria-label^="Year 41:"]`)) == 0
+}
+
 test "terraces that grew from pebbles say so, and the cut's legend explains a pebble" {
   set_time_limit(120s)
   tab = open_link("slope=thrift&pieces=pebble-1080-680-0-300_pebble-1320-680-0-300")

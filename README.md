@@ -43,6 +43,7 @@ The brief leaves these open:
 - Water that's too little to raise every cell of a pool by one unit counts as pooled, and goes toward that pool's next rise.
 - If several points of a rim are equally low, the water takes the nearest. That it's the nearest is only tested.
 - Water goes over a border cell as quick and as thin as it came, even at a pool's lip, so such a pool stays shallower than it would elsewhere. Changing that would alter the terraces of links that people have shared.
+- A pool covers a ring once its gauge shows 1 cm, and that's the first turning point to speak of that ring. Two rings share a pool only when both are covered.
 - A bath's share of the water is the part of the last ten years' units that reached its pool, rounded up.
 
 ### Where the proofs stop

@@ -22,11 +22,13 @@ pub fn Chronicle.new() -> Chronicle { Chronicle {} }
 pub fn Chronicle.note_year(edit self, site: Site, years: Years) {
   now = years[years.size - 1].value
   var news = landmarks(now)
-  spots = baths.measure(site, years)
-  for index, bath in spots {
+  var covered = List<Bath>()
+  for bath in baths.measure(site, years) {
     best = max(@best_percents.get(bath.letter) else 0, bath.percent_fed)
     @best_percents[bath.letter] = best
-    news.append(news_of(bath, spots[..index], best, now))
+    if bath.depth_cm == 0 { continue }
+    news.append(news_of(bath, covered, best, now))
+    covered.push(bath)
   }
 
   for text in news {
@@ -52,8 +54,8 @@ fn landmarks(now: Snapshot) -> List<Text> {
   news
 }
 
+// The news of a covered ring. `others` are the covered rings that have already been told of.
 fn news_of(bath: Bath, others: [Bath], best_percent: Int, now: Snapshot) -> List<Text> {
-  if bath.depth_cm == 0 { return [] }
   var news: List<Text> = ["A pool covers {bath.letter}."]
   if bath.is_deep_enough { news.push("{bath.letter} is deep enough for a bath.") }
   if best_percent >= least_percent and bath.percent_fed * 2 <= best_percent {

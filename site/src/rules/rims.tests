@@ -25,7 +25,7 @@ fn staged() -> List<Frozen<Snapshot>> {
 test "a rim's story is read from its layers, and a bank isn't a rim" {
   expect along(line, [], staged()).map(rim => rim.story(50)) == [
     "Rose by itself in quick water. It has 40 cm of stone, laid fastest in years 20 to 30. "
-      + "It holds 50 cm of water, which has stood since year 4. It last grew in year 30.",
+      + "It holds 50 cm of water now. Water has stood there since year 4. It last grew in year 30.",
   ]
   expect along(line, [], staged()[..=3]).is_empty()
 }

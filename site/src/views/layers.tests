@@ -43,6 +43,16 @@ test "the cut shows the twig, its stone and its pool, as they were in the slider
   }
 }
 
+test "a rim's story gives its pool's depth as today's, apart from how long it has been wet" {
+  set_time_limit(120s)
+  tab = open_site("First bath")
+  tab.click("Show me a way")
+  slide_to(tab, 300)
+  expect tab.texts(css(".story"))[0]
+    == "Grew on a twig. It has 177 cm of stone, laid fastest in years 0 to 10. "
+      + "It holds 185 cm of water now. Water has stood there since year 1."
+}
+
 test "the legend names each kind of piece, in the color that the cut draws it in" {
   set_time_limit(120s)
   kind = each(Kind.all)

@@ -96,3 +96,37 @@ test "no band of a rim grew faster than the one that its story names" (gains: Li
     expect gains[start..end].sum(gain => Int(gain)) * (to - from) <= named * (end - start)
   }
 }
+
+type Depth = i32 where 0 <= it <= 900
+
+// A sentence with "since" speaks of every year from then on, and any other speaks of the last.
+test "what a story says of its pool is true of every year that it speaks of" (
+  earlier: List<Depth>,
+  gain: u8,
+) {
+  depths: List<i32> = [i32(0)] + earlier.map(depth => i32(depth)) + [i32(700)]
+  var now = copy staged()[4].value
+  var years = List<Frozen<Snapshot>>()
+  for depth in depths {
+    for step in 2..=3 { now.ground[line[step]] = now.surface[line[step]] - depth }
+    years.push(Frozen.of(now))
+    now.ground[line[4]] += gain
+    now.surface[line[4]] += gain
+  }
+
+  [rim] = along(line, [], years) else panic("there's one rim")
+  story = rim.story(depths.size - 1)
+  expect story.contains(" cm of water") and story.contains("since year ")
+  for sentence in story.split('.') {
+    since = sentence.cut_text("since year ").1.map(year => number_ending(year))
+    spoken_of = depths[since else depths.size - 1..]
+    if since is some(year) { expect depths[year - 1] == 0 and not spoken_of.has(0) }
+    if sentence.cut_text(" cm of water") is (start, some(_)) {
+      expect spoken_of.all(depth => depth / 100 == number_ending(start))
+    }
+  }
+}
+
+fn number_ending(text: Str) -> Int {
+  text.split(' ').list().last()?.to_int() else panic("{text} doesn't end in a number")
+}

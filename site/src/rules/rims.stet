@@ -109,7 +109,7 @@ pub fn Rim.story(self, year: Int) -> Text {
     :wild => "Rose by itself in quick water."
   }
 
-  pool = "It holds {@depth_cm} cm of water, which has stood since year {@wet_since}."
+  pool = "It holds {@depth_cm} cm of water now. Water has stood there since year {@wet_since}."
   if @stone_cm == 0 { return "It has hardly any stone yet. {pool}" }
   stone = "It has {@stone_cm} cm of stone, laid fastest in years {@best_decade} to {min(@best_decade + 10, year)}."
   end: Text = if year - @last_grew > 10 { " It last grew in year {@last_grew}." } else { "" }

@@ -1,5 +1,6 @@
 // One site's pieces as they're being worked on, with the steps that Undo can take back.
 import extra/undo
+import ./examples { example }
 import ./plan { Plan }
 
 // A link's plan lies over the person's own. Undo and Redo bring back both together.
@@ -13,14 +14,33 @@ pub fn Desk.new(own: Plan) -> Desk {
   Desk { spread: Spread { own }, steps: undo.History<Spread>.new() }
 }
 
-// The plan to save.
+// The plan to save. It may be just the example, which isn't the person's own work.
 pub fn Desk.own(self) -> Plan { @spread.own }
 
 pub fn Desk.shown(self) -> Plan { @spread.lent else @spread.own }
 
+// Whether the pieces on show are the person's own work, so that a win with them earns a tick.
+pub fn Desk.shows_own_work(self) -> Bool {
+  spec on_show = @shown()
+  claim result
+    == (on_show.site == @own().site
+      and is_permutation(on_show.pieces, @own().pieces)
+      and not is_permutation(on_show.pieces, example(on_show.site).pieces))
+
+  @shown().is_like(@own()) and not is_example(@shown())
+}
+
+// Whether a link's plan is lying over pieces that the person laid themselves.
+pub fn Desk.hides_own_work(self) -> Bool {
+  not (@shown().is_like(@own()) or @own().pieces.is_empty() or is_example(@own()))
+}
+
+fn is_example(laid: Plan) -> Bool { laid.is_like(example(laid.site)) }
+
 // Makes a plan the person's own, as one step.
 pub fn Desk.adopt(edit self, changed: Plan) {
   claim @own() == changed and @shown() == changed
+  claim @shows_own_work() == not is_permutation(changed.pieces, example(changed.site).pieces)
 
   @step_to(Spread { own: changed })
 }
@@ -28,6 +48,9 @@ pub fn Desk.adopt(edit self, changed: Plan) {
 // Shows someone else's plan, as one step.
 pub fn Desk.borrow(edit self, linked: Plan) {
   claim @own() == old @own() and @shown() == linked
+
+  // Looking at a link never gets anyone the credit for pieces that they didn't already have.
+  claim if @shows_own_work() { is_permutation(linked.pieces, old @own().pieces) }
 
   if linked != @shown() { @step_to(Spread { ..@spread, lent: linked }) }
 }

@@ -65,6 +65,16 @@ pub fn Plan.piece_at(self, point: Point) -> Int? {
   try @pieces.find(nearest)
 }
 
+// Whether two plans differ at most in the order that their pieces were laid.
+pub fn Plan.is_like(self, other: Plan) -> Bool {
+  claim result == (@site == other.site and is_permutation(@pieces, other.pieces))
+
+  both = @pieces + other.pieces
+  @site == other.site and both.all(laid => @copies_of(laid) == other.copies_of(laid))
+}
+
+fn Plan.copies_of(self, wanted: Piece) -> Int { @pieces.count(laid => laid == wanted) }
+
 // The ground in year 0. Pieces that overlap don't stack.
 pub fn Plan.ground(self) -> Field {
   var ground = sites.bedrock(@site)

@@ -32,7 +32,7 @@ pub fn visit(site: Site) {
 // Takes up a changed plan, as one step that can be undone.
 pub fn adopt(changed: Plan) {
   if changed == @plan { return }
-  if is_hiding_own_work() {
+  if @desk.hides_own_work() {
     toasts.show(
       "That replaced your own pieces on this slope. Undo it to keep them.",
       kind: :warning,
@@ -41,12 +41,6 @@ pub fn adopt(changed: Plan) {
 
   @desk.adopt(changed)
   save_and_restart()
-}
-
-// Whether a link's plan is lying over pieces that the person laid themselves.
-fn is_hiding_own_work() -> Bool {
-  own = @desk.own()
-  own != @plan and not own.pieces.is_empty() and own != example(own.site)
 }
 
 // Shows someone else's plan. It isn't saved over the person's own unless they change it.

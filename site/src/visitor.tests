@@ -28,6 +28,12 @@ pub fn slide_to(tab: BrowserTab, target: Int) {
   wait(1s)
 }
 
+// Goes back to year 0, and moves the first piece by these arrow keys.
+pub fn nudge_first(tab: BrowserTab, keys: [Str]) {
+  for key in ["t", "escape", "n"] { tab.press_in(slope, key) }
+  for key in keys { tab.press_in(slope, key) }
+}
+
 // Where a spot of the picture is on the canvas, in the screen's pixels.
 fn on_screen(tab: BrowserTab, spot: Spot) -> Spot {
   zoom = tab.bounding_box(slope).width / camera.width

@@ -13,6 +13,7 @@ var desk = Desk(notebook.plan_for(notebook.last_site()))
 var shelved = Map<Site, Desk>()
 
 pub live plan = @desk.shown()
+pub live is_own_work = @desk.shows_own_work()
 pub live can_undo = @desk.can_undo()
 pub live can_redo = @desk.can_redo()
 
@@ -66,7 +67,7 @@ fn save_and_restart() {
 }
 
 task remember_win {
-  run while clock.is_won
+  run while clock.is_won and @is_own_work
 
   notebook.note_win(@plan.site)
 }

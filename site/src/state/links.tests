@@ -15,7 +15,7 @@ test "a first visit opens on finished terraces" {
   expect year(tab) == "Year 0" and spares(tab) == "×2 ×1"
 }
 
-test "a link grows the same terraces in another browser, where the win is remembered" {
+test "a link grows the same terraces in another browser, where the win earns no tick" {
   set_time_limit(120s)
   tab = open_site("First bath")
   tab.click("Show me a way")
@@ -29,8 +29,9 @@ test "a link grows the same terraces in another browser, where the win is rememb
   wait(1s)
   pooled = history.grow(example(:first))[300].pooled
   expect friend.texts(css(".ledger b"))[1] == pooled.with_commas()
+  expect friend.count(css(".verdict.won")) == 1
   friend.reload()
-  expect friend.count(css(".tick")) == 1 and tab.count(css(".tick")) == 0
+  expect friend.count(css(".tick")) == 0 and tab.count(css(".tick")) == 0
 }
 
 test "each site's pieces outlast a reload, another site, and a friend's link" {

@@ -71,6 +71,9 @@ view Verdict() {
   <p class="verdict" class.won={clock.is_won}>
     if clock.is_won {
       "Three centuries on, every ring has its bath."
+      if not garden.is_own_work and not notebook.has_won(@site) {
+        " Win it with pieces of your own to earn the tick."
+      }
     } else {
       {@missing.map(bath => "{bath.letter} is {@site.bath_cm - bath.depth_cm} cm short.").join(" ")}
       " Slide back to see where the water went."

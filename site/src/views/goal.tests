@@ -1,8 +1,8 @@
-import test_tabs { css }
+import test_tabs { BrowserTab, css, wait }
 import ../paint/camera
 import ../rules/examples { example }
 import ../rules/grid
-import ../visitor { color_of, open_site, slide_to, year }
+import ../visitor { color_of, nudge_first, open_link, open_site, shown_code, slide_to, year }
 
 with test_tabs
 
@@ -56,4 +56,77 @@ test "partway through, a gauge shows how full its bath is and how much water it 
   expect 0 < depth < 50 and 0 < units < 5_200_000
   expect tab.attribute(css(".gauge:nth-child(2) .bar span"), "style") == "width: {depth * 2}%;"
   expect tab.texts(css(".gauge small"))[1] == "gets {units.ceil_div(52_000)}% of the water"
+}
+
+const won = "Three centuries on, every ring has its bath."
+const won_without_tick = "{won} Win it with pieces of your own to earn the tick."
+
+// The gauges, the verdict and the number of ticks in year 300.
+fn ending(tab: BrowserTab) -> (Text, Text, Int) {
+  slide_to(tab, 300)
+  (
+    tab.texts(css(".depth")).join(", "),
+    tab.texts(css(".verdict")).join(""),
+    tab.count(css(".tick")),
+  )
+}
+
+test "the example wins no tick until it's changed, and Undo doesn't take the tick back" {
+  set_time_limit(300s)
+  tab = open_site("First bath")
+  tab.click("Show me a way")
+  expect ending(tab) == ("170 cm", won_without_tick, 0) and tab.is_visible("Next: The stair")
+  tab.reload()
+  expect ending(tab) == ("170 cm", won_without_tick, 0)
+
+  nudge_first(tab, ["right"])
+  expect shown_code(tab) == "twig-1225-950-0-300"
+  expect ending(tab) == ("187 cm", won, 1)
+  expect tab.texts(css(`[role="tab"]:has(.tick)`)) == ["First bath ✓"]
+  tab.click("Undo")
+  expect ending(tab) == ("170 cm", won, 1)
+  tab.reload()
+  expect tab.count(css(".tick")) == 1
+}
+
+test "a link's pieces win a tick only while they're changed" {
+  set_time_limit(300s)
+  tab = open_link("slope=first&pieces=twig-1200-930-0-400")
+  expect ending(tab) == ("188 cm", won_without_tick, 0)
+  nudge_first(tab, ["right"])
+  tab.click("Undo")
+  expect ending(tab) == ("188 cm", won_without_tick, 0)
+  tab.click("Redo")
+  expect ending(tab) == ("191 cm", won, 1)
+}
+
+test "the example wins no tick when it's saved in another order" {
+  set_time_limit(300s)
+  backward = "twig-1100-1510-0-300_twig-1350-1080-0-300_twig-1200-680-0-300"
+  tab = open_link("slope=stair&pieces={backward}")
+  nudge_first(tab, ["right", "left"])
+  expect (tab.stored(:local, "terraces") else "").contains(backward)
+  expect ending(tab) == ("110 cm, 98 cm, 83 cm", won_without_tick, 0)
+}
+
+test "a link to the pieces that the site keeps wins its tick" {
+  set_time_limit(300s)
+  tab = open_link("slope=first&pieces=twig-1200-930-0-400")
+  nudge_first(tab, ["right"])
+  expect tab.count(css(".tick")) == 0
+  tab.visit("/?slope=first&pieces=twig-1225-930-0-400")
+  wait(1s)
+  expect year(tab) == "Year 300" and ending(tab) == ("191 cm", won, 1)
+}
+
+test "a tick that was saved along with the example stays, and counts for its own site alone" {
+  set_time_limit(300s)
+  tab = open_site("First bath")
+  saved = `{"last_site":"first","codes":{"first":"twig-1200-950-0-300"},"won":["first"]}`
+  tab.store(:local, "terraces", saved)
+  tab.reload()
+  expect ending(tab) == ("170 cm", won, 1)
+  tab.click("Next: The stair")
+  tab.click("Show me a way")
+  expect ending(tab) == ("110 cm, 98 cm, 83 cm", won_without_tick, 1)
 }

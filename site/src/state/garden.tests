@@ -1,7 +1,9 @@
 import random
-import test_tabs { BrowserTab }
+import test_tabs { BrowserTab, css }
 import ../rules/piece { Piece }
-import ../visitor { click_at, open_site, shown_code, slope, spares, spot_of }
+import ../visitor {
+  click_at, nudge_first, open_link, open_site, shown_code, slope, spares, spot_of,
+}
 
 with test_tabs
 
@@ -46,6 +48,28 @@ test "a piece is kept along with a save that its tab hadn't yet heard of" {
   tab.click("Dry flank")
   expect shown_code(tab) == "pebble-900-400-0-300"
 }
+
+test "a link's win earns its tick once another tab has made those pieces one's own" {
+  set_time_limit(300s)
+  watching = open_link("slope=first&pieces=twig-1200-930-0-400")
+  working = open_site("First bath")
+  working.visit("/?slope=first&pieces=twig-1225-955-0-400")
+  nudge_first(working, ["left"])
+  expect watching.count(css(".verdict.won")) == 1 and watching.count(css(".tick")) == 0
+  nudge_first(working, ["up"])
+  expect watching.count(css(".tick")) == 1 and working.count(css(".tick")) == 1
+}
+
+test "a tick outlasts a save by a tab that hadn't yet heard of it" {
+  set_time_limit(120s)
+  tab = open_site("The stair")
+  tab.store(:local, "terraces", two_ticks, is_heard: false)
+  perform(tab, each(:lay, :example, :look_away))
+  tab.reload()
+  expect tab.count(css(".tick")) == 2
+}
+
+const two_ticks = `{"last_site":"stair","codes":{},"won":["stair","ridge"]}`
 
 type Step = lay | clear | example | follow_link | undo | redo | look_away | reload
 
@@ -105,7 +129,9 @@ fn perform(tab: BrowserTab, step: Step) {
     :follow_link => tab.visit("/?slope=stair&pieces={linked.code()}")
     :undo => tab.press("ctrl+z")
     :redo => tab.press("ctrl+shift+z")
-    :look_away => for title in ["Dry flank", "The stair"] { tab.click(title) }
+    :look_away => for title in ["Dry flank", "The stair"] {
+      tab.click(css(`[role="tab"]`, showing: title))
+    }
     :reload => tab.reload()
   }
 }
@@ -127,12 +153,14 @@ fn draw_steps(seed: Int) -> List<Step> {
 test "whatever someone does, the browser keeps the last pieces that they laid and didn't undo" {
   set_time_limit(900s)
   tab = open_site("The stair")
+  tab.store(:local, "terraces", two_ticks)
   var model = Model(Plan(:stair))
   for step in draw_steps(each(1..=3)) {
     perform(tab, step)
     model.follow(step)
     expect shown_code(tab) == model.now().shown.code()
     expect kept_code(tab) == model.now().kept.code()
+    expect tab.count(css(".tick")) == 2  // No step takes one away.
   }
 }
 

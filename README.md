@@ -36,7 +36,8 @@ The slope is a honeycomb of 9,264 cells. Each week the spring gives 10,000 units
 | The slider's years keep the rules. | In each one the water adds up, no pool is above its rim, and no stone has gone. A cell that has gained stone is marked as having water over it, and that mark fades where none ran. | history |
 | A challenge is won by a bath at every ring. | It's won just when 300 years have passed and every ring is under the site's depth. Each gauge's depth is the one at its ring. | baths |
 | Each site allows only so many pieces. | No plan has more, even one that comes from a link, and a plan with room for a piece never refuses it. Laying, moving or removing one leaves the others alone. | plan |
-| Looking at a link doesn't cost you your pieces. | Showing a link's plan leaves your own as it was. That your own is the one that's saved, through Undo and Redo too, is only tested. | desk |
+| Looking at a link doesn't cost you your pieces. | Showing a link's plan leaves your plan as it was. That your plan is the one that's saved, through Undo and Redo too, is only tested. | desk |
+| A tick takes your own pieces. | The pieces on show count as yours just when they're your plan's, in any order, and aren't the example's in any order. That the page gives a tick only for a win with those, and never takes one away, is only tested. | desk, plan |
 
 The brief leaves these open:
 
@@ -50,10 +51,10 @@ The brief leaves these open:
 
 - **They don't rule out a number overflowing,** which would stop the clock with an error, and they don't say how long a year takes. The tests run crowded plans for all 300 years, and rough ground for a few.
 - **They take the ground in year 0 as given.** The bare slopes, the shapes of the pieces, and which cell a point falls in are only tested.
-- **They don't say how fast stone grows.** The rates, the water's minerals, which of the lower cells it picks, and that a dam does build its rim are only tested. Each example's terraces are pinned, so that a change can't alter a shared link's unnoticed.
+- **They don't say how fast stone grows.** The rates, the water's minerals, which of the lower cells it picks, and that a dam does build its rim are only tested. The terraces of each example, and of one pool that spills over the border, are pinned, so that a change can't alter a shared link's unnoticed.
 - **They end at the figures, and don't cover what's drawn.** That the page shows the slider's year is only tested. That its years are those of the plan on show is a `tested claim`, checked after each event of the page tests.
 
-The stream that's shown in year 0, each bath's share of the water, the turning points, the rims' stories, saving and links are only tested too. The tests compare pools with a plain model of where they should spill, win each challenge with its example, and check that none is won by just waiting. The page tests read back figures and pixels, interrupt drags, try many shapes of window, and compare what's shown and saved with a plain model, in one tab and in two. A browser has no lock on its storage, so if two tabs save within a few milliseconds, one change can be lost.
+The stream that's shown in year 0, each bath's share of the water, the captions, the turning points, the rims' stories, saving and links are only tested too. The tests compare pools with a plain model of where they should spill, win each challenge with its example, and check that none is won by just waiting. The page tests read back figures and pixels, interrupt drags, try many shapes of window, and compare what's shown and saved with a plain model, in one tab and in two. A browser has no lock on its storage, so if two tabs save within a few milliseconds, one change can be lost.
 
 [slow/mistakes.txt](slow/mistakes.txt) lists mistakes, each with the proofs or tests that catch it. `slow/plant_mistakes.py` plants them one at a time in a copy of the project, which takes about half an hour.
 

@@ -87,6 +87,11 @@ rules/plan.stet caught by prove
 - for wanted in pieces { plan.lay(wanted) }
 + for wanted in pieces { if wanted.y < 1800 { plan.lay(wanted) } }
 
+the example is one's own work in another order
+rules/desk.stet caught by prove
+- laid.is_like(example(laid.site))
++ laid == example(laid.site)
+
 # The build planted mistakes of these kinds, and added tests for them. It didn't keep its own, so
 # these were worked out from those tests.
 
@@ -167,6 +172,11 @@ rules/chronicle.stet caught by rules/chronicle.tests
 - best_percent >= least_percent
 + best_percent >= least_percent / 10
 
+a ring is told of before a pool covers it
+rules/chronicle.stet caught by rules/chronicle.tests
+- if bath.depth_cm == 0 { continue }
++ if bath.depth_cm == 0 { covered.push(bath); continue }
+
 a puddle has a rim
 rules/rims.stet caught by rules/rims.tests
 - fall < 3 and now.depth_cm(deepest) >= least_depth_cm
@@ -224,8 +234,18 @@ state/garden.stet caught by views/goal.tests
 - run while clock.is_won
 + run while clock.year == 300
 
+anyone's pieces earn a tick
+state/garden.stet caught by views/goal.tests
+- clock.is_won and @is_own_work
++ clock.is_won
+
+laying a piece takes the ticks away
+state/notebook.stet caught by state/garden.tests
+- it => it.codes[laid.site.name] = laid.code()
++ (edit it) => { it.codes[laid.site.name] = laid.code(); it.won.clear() }
+
 every site gets a tick for one win
-state/notebook.stet caught by state/links.tests
+state/notebook.stet caught by views/goal.tests
 - @notes.value.won.has(site.name)
 + site.name != "" and not @notes.value.won.is_empty()
 

@@ -13,11 +13,14 @@ It's a web page written in Stet, and Stet's pages are experimental. It has only 
 
 - **Lay pieces in year 0.** Click to lay a twig or a pebble, or drag to set a twig's slant and length. Drag a piece to move it. The stream shows where the first year's water will run.
 - **Start the clock,** or drag the slider to any year. The dots under it are turning points, such as a pool losing its water. A challenge is won if every ring is under deep enough water in year 300.
-- **Cut through the layers** by clicking or dragging on the slope once the clock has run. The four rims along the cut that hold the deepest water get their stories.
-- **Share** copies a link that grows the same terraces. Opening one leaves your own pieces alone, unless you change the link's, and the page warns you if you do.
-- **A win earns its site's tick only with your own pieces.** Those are the ones that the site keeps for you, in any order, unless they're exactly the example's. So a link's pieces become yours once you change one, and a link to just what the site keeps counts as yours. Any other win is still shown as a win, and its verdict says how to earn the tick, if the site has none yet. Nothing takes a tick away.
+- **Tend the terraces in any year.** In years 1 to 299, Twig or Pebble pauses the clock and stays in that year, and in year 300 it goes to year 0. A piece belongs to the year that it was laid in, and can be changed only there. A change keeps the page in its year, and later years grow anew with their own pieces. Running the clock, or sliding to any year but 0, takes up Cut again. The allowance is for all years together.
+- **A later piece lands at the end of its year,** on top of whatever ground is there, and raises only the cells that hold no water. Pieces of one year don't stack, and those of different years do. Each is a turning point, and its year has a mark above the slider, which goes there ready to change it.
+- **A repair shows as a turning point.** Once half of a bath's water has been stolen, the first year in which its share is nine tenths of its best so far says that it has its water back.
+- **Cut through the layers** by clicking or dragging on the slope once the clock has run. The four rims along the cut that hold the deepest water get their stories. A later piece is drawn between the layers where it lay, and isn't counted as stone. A story names the last one that raised its rim, and never one that changed nothing or is yet to be laid.
+- **Share** copies a link that grows the same terraces. A later piece's code ends in its year, from 1 to 299, as in `twig-1200-940-0-300-100`. Opening a link leaves your own pieces alone, unless you change the link's, and the page warns you if you do.
+- **A win earns its site's tick only with your own pieces.** Those are the ones that the site keeps for you, in any order, unless they're exactly the example's. The same piece in another year is a different piece. So a link's pieces become yours once you change one, and a link to just what the site keeps counts as yours. Any other win is still shown as a win, and its verdict says how to earn the tick, if the site has none yet. Nothing takes a tick away.
 - **Your pieces and ticks are kept in the browser,** and are the same in every tab.
-- **A site keeps one plan,** and has its own Undo. An example, Clear, or a change to a link's pieces replaces that plan, and Undo brings it back only until the page is reloaded or another tab changes that site.
+- **A site keeps one plan,** and has its own Undo. Undo and Redo go to the earliest year whose pieces they change. An example, Clear, or a change to a link's pieces replaces that plan, in every year, and Undo brings it back only until the page is reloaded or another tab changes that site.
 - **Help** lists the keys. They can lay, move, turn and stretch any piece or the cut, in steps of 25 cm or 10 degrees.
 
 ## The rules, and how they're kept
@@ -46,6 +49,15 @@ The brief leaves these open:
 - Water goes over a border cell as quick and as thin as it came, even at a pool's lip, so such a pool stays shallower than it would elsewhere. Changing that would alter the terraces of links that people have shared.
 - A pool covers a ring once its gauge shows 1 cm, and that's the first turning point to speak of that ring. Two rings share a pool only when both are covered.
 - A bath's share of the water is the part of the last ten years' units that reached its pool, rounded up.
+
+The ticket for later pieces leaves these open:
+
+- A cell that has only some of those odd units holds water, so a piece doesn't raise it.
+- Clear, an example, and a change from another tab still go to year 0. An Undo or a Redo that changes no year's pieces stays in its year.
+- While the page is still working its way to the slider's year, Twig and Pebble go by the slider, and nothing can be laid or held until the page gets there.
+- Where pieces of one year overlap on a rim, the tallest there is the one that raised it.
+- Only a piece from year 0 gives "Grew on a twig." A later one gives "Grew where a twig's pool spilled." only to a rim that has grown since it was laid. A rim with hardly any stone has no opening sentence, but still names a piece that raised it.
+- A piece isn't a waterfall until water has run over it.
 
 ### Where the proofs stop
 

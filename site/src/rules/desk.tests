@@ -28,3 +28,9 @@ test "the example isn't one's own work in any order, until it's changed" {
   expect Desk(Plan(:stair, pieces + [pebble])).shows_own_work()
   expect Desk(Plan(:stair, pieces[1..])).shows_own_work()
 }
+
+test "the same piece in another year is a different piece" {
+  desk = desk_with([twig], [Piece { ..twig, year: 1 }])
+  expect not desk.shows_own_work() and desk.hides_own_work()
+  expect Desk(Plan(:first, [Piece { ..example(:first).pieces[0], year: 1 }])).shows_own_work()
+}

@@ -1,5 +1,6 @@
 // A twig or a pebble, and the bump that it makes in the ground.
 import ./grid { Cell }
+import ./history { last_year }
 import ./point { Point }
 
 pub type Kind = twig | pebble
@@ -16,6 +17,9 @@ pub type Length = Int where shortest_twig <= it <= longest_twig
 // In degrees. A twig at 0 lies across the slope, and one at 45 leads down to the right.
 pub type Angle = Int where 0 <= it < 180
 
+// A piece from the last year would never meet any water.
+pub type LayingYear = Int where 0 <= it < last_year
+
 // These are in meters. A twig is wide enough that no water slips between its cells.
 pub const pebble_radius = 0.5
 const twig_radius = 0.175
@@ -23,7 +27,14 @@ const pebble_height = 0.32
 const twig_height = 0.14
 
 // A pebble makes no use of its angle or its length.
-pub data Piece { kind: Kind, x: Across, y: Down, angle: Angle = 0, length: Length = usual_twig }
+pub data Piece {
+  kind: Kind,
+  x: Across,
+  y: Down,
+  angle: Angle = 0,
+  length: Length = usual_twig,
+  year: LayingYear = 0,
+}
 
 fn centimeters(meters: F64, least: Int, most: Int) -> Int {
   (meters * 100.0).round().to_int_clamped(least, most)
@@ -45,7 +56,12 @@ pub fn twig_between(from: Point, to: Point) -> Piece {
 pub fn Piece.middle(self) -> Point { Point { x: F64(@x) / 100.0, y: F64(@y) / 100.0 } }
 
 pub fn Piece.moved(self, across: F64, down: F64) -> Piece {
-  Piece { ..Piece(@kind, @middle().moved(across, down)), angle: @angle, length: @length }
+  Piece {
+    ..Piece(@kind, @middle().moved(across, down)),
+    angle: @angle,
+    length: @length,
+    year: @year,
+  }
 }
 
 pub fn Piece.turned(self, degrees: Int) -> Piece {
@@ -97,4 +113,9 @@ pub fn Piece.lift(self, cell: Cell) -> i32 {
   }
 
   i32((meters * grid.units_per_meter).round().to_int_clamped(0, 9999))
+}
+
+// How far some pieces of one year raise a cell. Those that overlap don't stack.
+pub fn joint_lift(pieces: [Piece], cell: Cell) -> i32 {
+  pieces.map(laid => laid.lift(cell)).max() else 0
 }

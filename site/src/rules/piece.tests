@@ -22,8 +22,8 @@ test "a twig is cupped toward the spring" {
   expect twig.along(0.0).y + twig.along(1.0).y < 19.5
 }
 
-test "a twig that's moved keeps its slant and its length" {
-  twig = Piece { kind: :twig, x: 1000, y: 1000, angle: 35, length: 170 }
+test "a twig that's moved keeps its slant, its length and its year" {
+  twig = Piece { kind: :twig, x: 1000, y: 1000, angle: 35, length: 170, year: each(0, 80) }
   expect twig.moved(0.5, -1.25) == Piece { ..twig, x: 1050, y: 875 }
 }
 

@@ -1,6 +1,6 @@
 // What someone has laid on a site.
 import ./grid { Field }
-import ./piece { Across, Angle, Down, Kind, Length, Piece }
+import ./piece { Across, Angle, Down, Kind, LayingYear, Length, Piece }
 import ./point { Point }
 import ./sites { Site }
 
@@ -42,13 +42,14 @@ pub fn Plan.lay(edit self, wanted: Piece) -> ignorable Bool {
   true
 }
 
-// Puts a piece where `moved` is. It stays the kind that it was.
+// Puts a piece where `moved` is. It stays the kind that it was, and in its year.
 pub fn Plan.shift(edit self, index: Int, moved: Piece) {
   require 0 <= index < @pieces.size
+  spec was = old @pieces[index]
   claim @pieces
-    == (old @pieces).with_item_at(index, Piece { ..moved, kind: old @pieces[index].kind })
+    == (old @pieces).with_item_at(index, Piece { ..moved, kind: was.kind, year: was.year })
 
-  @pieces[index] = Piece { ..moved, kind: @pieces[index].kind }
+  @pieces[index] = Piece { ..moved, kind: @pieces[index].kind, year: @pieces[index].year }
 }
 
 pub fn Plan.pick_up(edit self, index: Int) {
@@ -75,12 +76,14 @@ pub fn Plan.is_like(self, other: Plan) -> Bool {
 
 fn Plan.copies_of(self, wanted: Piece) -> Int { @pieces.count(laid => laid == wanted) }
 
-// The ground in year 0. Pieces that overlap don't stack.
+// One year's pieces, in the order that they were laid.
+pub fn Plan.pieces_in(self, year: Int) -> List<Piece> { @pieces.filter(laid => laid.year == year) }
+
+// The ground in year 0.
 pub fn Plan.ground(self) -> Field {
   var ground = sites.bedrock(@site)
-  for cell in 0..grid.cell_count {
-    ground[cell] += @pieces.map(laid => laid.lift(cell)).max() else 0
-  }
+  seeds = @pieces_in(0)
+  for cell in 0..grid.cell_count { ground[cell] += piece.joint_lift(seeds, cell) }
 
   ground
 }
@@ -97,9 +100,13 @@ pub fn Plan.in_words(self) -> Text {
   parts.join(" and ")
 }
 
-// The pieces as a short text for a link, such as "twig-1200-950-0-300_pebble-900-400-0-300".
-pub fn Plan.code(self) -> Text {
-  @pieces.map(laid => "{laid.kind.name}-{laid.x}-{laid.y}-{laid.angle}-{laid.length}").join("_")
+// The pieces as a short text for a link, such as "twig-1200-950-0-300_pebble-900-400-0-300-75".
+pub fn Plan.code(self) -> Text { @pieces.map(write_piece).join("_") }
+
+// Only a later piece's code ends in its year.
+fn write_piece(laid: Piece) -> Text {
+  shape = "{laid.kind.name}-{laid.x}-{laid.y}-{laid.angle}-{laid.length}"
+  if laid.year == 0 { shape } else { "{shape}-{laid.year}" }
 }
 
 // Gives none unless every piece is well formed, and the site allows them all.
@@ -114,12 +121,20 @@ pub fn from_code(site: Site, code: Str) -> Plan? {
 }
 
 fn read_piece(word: Str) -> Piece? {
-  [kind, x, y, angle, length] = word.split('-').list() else return none
+  parts = word.split('-').list()
+  [kind, x, y, angle, length, ..] = parts else return none
   Piece {
     kind: try Kind.from_name(kind),
     x: try Across.of(try x.to_int()),
     y: try Down.of(try y.to_int()),
     angle: try Angle.of(try angle.to_int()),
     length: try Length.of(try length.to_int()),
+    year: try read_year(parts[5..]),
   }
+}
+
+fn read_year(ending: [Str]) -> LayingYear? {
+  if ending.is_empty() { return 0 }
+  year = try ending[0].to_int()
+  if ending.size > 1 or year == 0 { none } else { LayingYear.of(year) }
 }

@@ -31,6 +31,28 @@ test "a damaged or greedy code is refused" {
   expect from_code(:first, code) is none
 }
 
+test "a later piece's code ends in its year, and one from year 0 keeps its five parts" {
+  expect Plan(:first, [twig, Piece { ..twig, y: 940, year: 100 }]).code()
+    == "twig-1200-900-0-300_twig-1200-940-0-300-100"
+  expect from_code(:first, "twig-1200-900-0-300-1_twig-900-900-0-300-299")
+    == Plan(:first, [Piece { ..twig, year: 1 }, Piece { ..twig, x: 900, year: 299 }])
+}
+
+test "a code is refused unless a sixth part is its last, and from 1 to 299" {
+  ending = each("0", "00", "300", "1-1", "-1", "", "1-", "soon", "99999999999999999999")
+  expect from_code(:first, "twig-1200-950-0-300-{ending}") is none
+}
+
+test "the allowance and a plan's words count all years together" {
+  code = "twig-1200-950-0-300_twig-900-950-0-300-50"
+  expect from_code(:first, code).map(plan => (plan.spare(:twig), plan.in_words())) == (0, "2 twigs")
+  expect from_code(:first, "{code}_twig-1500-950-0-300-200") is none
+}
+
+test "a later piece is no part of the ground in year 0" {
+  expect Plan(:open, [Piece { ..twig, year: 1 }]).ground() == sites.bedrock(:open)
+}
+
 test "a plan's words account for every piece, twigs first, and name nothing else" (
   kinds: List<Kind>,
 ) {

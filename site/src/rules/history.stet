@@ -1,6 +1,8 @@
 // Runs a plan through its three centuries, and takes a snapshot of each year.
 import ./course { Scene }
 import ./grid { Cell, Field, cell_count, is_edge, neighbor }
+import ./land { Land, Lifts, lift_at }
+import ./piece { Piece }
 import ./plan { Plan }
 import ./sites
 import ./slope { Inlets, Slope, weekly_water, weeks_a_year }
@@ -25,6 +27,8 @@ pub data Snapshot {
   entered: Int = 0,
   pooled: Int = 0,
   left: Int = 0,
+  // What the later pieces that landed at the end of this year have added to `ground`.
+  lifts: Lifts = Map(),
 }
 
 // Every year so far, from year 0.
@@ -54,33 +58,50 @@ pub fn Snapshot.pools_over(self, starts: [Cell]) -> List<Bool> {
 pub type Run {
   pub readonly plan: Plan,
   pub readonly years: List<Frozen<Snapshot>>,
-  slope: Slope,
+  // Each year's slope as the water left it, before that year's later pieces landed.
+  slopes: List<Frozen<Slope>>,
   marks: List<Cell>,
 }
-  claim @years.size > 0 and @years[@years.size - 1].value.shows(@slope)
+  claim @years.size > 0 and @slopes.size == @years.size
+  claim every year, now in @years { now.value.shows(@slopes[year].value) }
+  claim every real in @slopes { real.spring == grid.cell_at(sites.spring(@plan.site)) }
+  // A piece lands in its own year, and in no other.
+  claim @years[0].ground == @plan.ground() and @years[0].lifts.is_empty()
+  claim every year in 1..@years.size {
+    @slopes[year].land.is_lifted_by(@plan.pieces_in(year), @years[year].lifts)
+  }
   // The three rules hold of every year that the slider can reach.
   claim every year, now in @years {
     now.year == year and now.value.adds_up() and now.value.has_level_pools()
   }
   claim every year in 1..@years.size { @years[year].value.has_grown_from(@years[year - 1].value) }
-  // The past never changes, and the new year comes from the last by the steps that water may take.
+  // Until its pieces land, each year comes from the last by the steps that water may take.
+  claim every year in 1..@years.size {
+    @years[year].value.comes_from(
+      @years[year - 1].value,
+      @slopes[year].scenes,
+      @slopes[year].spring,
+    )
+  }
+  // The past never changes.
   claim every method {
-    identical(@years, old @years + [@years[@years.size - 1]])
-      and @plan == old @plan
-      and @slope.spring == old @slope.spring
-      and @years[@years.size - 1].value.comes_from(
-        @years[@years.size - 2].value,
-        @slope.scenes,
-        @slope.spring,
-      )
+    identical(@years, old @years + [@years[@years.size - 1]]) and @plan == old @plan
   }
 
 spec fn Snapshot.shows(self, real: Slope) -> Bool {
-  @ground == real.land.ground
-    and @surface == real.land.surface
+  real.land.can_take(@lifts)
+    and @lies_on(real.land)
     and @entered == real.entered
     and @pooled == real.land.pooled()
     and @left == real.left
+}
+
+// Whether this is that land with the year's pieces on top, and just the same water on every cell.
+spec fn Snapshot.lies_on(self, under: Land) -> Bool {
+  every cell in 0..cell_count {
+    @ground[cell] == under.ground[cell] + lift_at(@lifts, cell)
+      and @surface[cell] == under.surface[cell] + lift_at(@lifts, cell)
+  }
 }
 
 spec fn Snapshot.adds_up(self) -> Bool {
@@ -104,8 +125,8 @@ spec fn Snapshot.has_grown_from(self, before: Snapshot) -> Bool {
   opaque
 
   every cell in 0..cell_count {
-    @ground[cell] == before.ground[cell]
-      or (@ground[cell] > before.ground[cell] and @flow[cell] > 0)
+    stone = @ground[cell] - lift_at(@lifts, cell) - before.ground[cell]
+    lift_at(@lifts, cell) >= 0 and (stone == 0 or (stone > 0 and @flow[cell] > 0))
   }
 }
 
@@ -113,7 +134,10 @@ spec fn Snapshot.has_grown_from(self, before: Snapshot) -> Bool {
 spec fn Snapshot.comes_from(self, before: Snapshot, scenes: [Scene], spring: Cell) -> Bool {
   if not course.is_course(scenes, spring) { return false }
   (first, last) = (scenes[0], scenes[scenes.size - 1])
-  before.rests_in(first)
+  before.ground == first.land.ground
+    and before.surface == first.land.surface
+    and before.rests_in(first)
+    and @lies_on(last.land)
     and @rests_in(last)
     and first.runs == grid.zeros()
     and every cell in 0..cell_count {
@@ -122,18 +146,13 @@ spec fn Snapshot.comes_from(self, before: Snapshot, scenes: [Scene], spring: Cel
 }
 
 spec fn Snapshot.rests_in(self, scene: Scene) -> Bool {
-  @ground == scene.land.ground
-    and @surface == scene.land.surface
-    and @pooled == scene.land.pooled()
-    and @left == scene.left
-    and scene.trickle.units == 0
+  @pooled == scene.land.pooled() and @left == scene.left and scene.trickle.units == 0
 }
 
 pub fn Run.new(laid: Plan) -> Run {
   claim terminates
   claim result.plan == laid and result.years.size == 1
   claim result.years[0].ground == laid.ground() and result.years[0].surface == laid.ground()
-  claim result.slope.spring == grid.cell_at(sites.spring(laid.site))
 
   ground = laid.ground()
   start = Slope(ground, grid.cell_at(sites.spring(laid.site)))
@@ -151,40 +170,50 @@ pub fn Run.new(laid: Plan) -> Run {
     units_fed: marks.map(_ => 0),
   }
 
-  Run { plan: laid, years: [Frozen.of(first)], slope: start, marks }
+  Run { plan: laid, years: [Frozen.of(first)], slopes: [Frozen.of(start)], marks }
 }
 
 pub fn Run.pass_year(edit self) {
   claim terminates
 
   latest = @years[@years.size - 1]
-  weeks = @slope.pass_year()
-  land = @slope.land
+  var real = @slopes[@slopes.size - 1].value.lifted(latest.lifts)
+  weeks = real.pass_year()
   var next = Snapshot {
     year: latest.year + 1,
-    ground: land.ground,
-    surface: land.surface,
+    ground: real.land.ground,
+    surface: real.land.surface,
     flow: List.filled_by(cell_count, cell => {
-      u8((Int(latest.flow[cell]) * 3 + eighths(@slope.runs[cell])) / 4)
+      u8((Int(latest.flow[cell]) * 3 + eighths(real.runs[cell])) / 4)
     }),
     idle_years: [],
     units_fed: [],
-    entered: @slope.entered,
-    pooled: land.count_pooled(),
-    left: @slope.left,
+    entered: real.entered,
+    pooled: real.land.count_pooled(),
+    left: real.left,
   }
+
+  // The water of earlier years ran under a new piece, and not over it.
+  for cell, _ in latest.lifts { next.flow[cell] = eighths(real.runs[cell]) / 4 }
 
   is_fed = next.pools_over(weeks.flat_map(inlets => inlets.map(inlet => inlet.cell)))
   next.idle_years = List.filled_by(cell_count, cell => {
-    if is_fed[cell] or @slope.runs[cell] > 0 {
-      u8(0)
-    } else {
-      min(latest.idle_years[cell], 254) + 1
-    }
+    if is_fed[cell] or real.runs[cell] > 0 { u8(0) } else { min(latest.idle_years[cell], 254) + 1 }
   })
 
   next.units_fed = @marks.map(mark => count_fed(weeks, next.pools_over([mark])))
+  next.land_pieces(real.land, @plan.pieces_in(next.year))
   @years.push(Frozen.of(next))
+  @slopes.push(Frozen.of(real))
+}
+
+// Ends the year with these pieces on the land that its water left.
+fn Snapshot.land_pieces(edit self, under: Land, pieces: [Piece]) {
+  @lifts = under.lifts_from(pieces)
+  var raised = under
+  raised.lift(@lifts)
+  @ground = raised.ground
+  @surface = raised.surface
 }
 
 fn eighths(runs: i32) -> u8 { u8(min(Int(runs) * 8, 255)) }

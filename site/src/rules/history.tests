@@ -1,5 +1,4 @@
 import ./examples
-import ./piece { Piece }
 import ./noise
 import ./baths
 import ./land
@@ -9,6 +8,10 @@ pub fn grow(laid: Plan, year: Int = last_year) -> List<Frozen<Snapshot>> {
   var run = Run(laid)
   for _ in 0..year { run.pass_year() }
   run.years
+}
+
+pub fn coded(site: sites.Site, code: Str) -> Plan {
+  plan.from_code(site, code) else panic("{code} is damaged")
 }
 
 const dammed = Plan(:first, [Piece { kind: :twig, x: 1200, y: 950 }])
@@ -88,9 +91,7 @@ test "each example grows the terraces that it always has" {
 // No example has such a pool, so those wouldn't notice a change to how water crosses the border.
 test "a pool whose lip is on the border grows as it always has" {
   set_time_limit(120s)
-  laid = plan.from_code(:flank, "twig-100-1200-160-400_twig-720-500-150-400")
-    else panic("the code is sound")
-  end = grow(laid)[last_year].value
+  end = grow(coded(:flank, "twig-100-1200-160-400_twig-720-500-150-400"))[last_year].value
   expect (end.pooled, fingerprint(end)) == (4_338_188, 4_218_420_538)
 }
 
@@ -135,7 +136,7 @@ test "a bath's share is the part of the spring's water that can be measured in i
   })
 
   ground[ring] = -9_000_000
-  var run = Run { ..Run(Plan(:first)), slope: Slope(ground, grid.cell_in(8, 48)) }
+  var run = Run { ..Run(Plan(:first)), slopes: [Frozen.of(Slope(ground, grid.cell_in(8, 48)))] }
   for year in 1..=12 {
     run.pass_year()
     since = max(year - 10, 0)
@@ -143,4 +144,75 @@ test "a bath's share is the part of the spring's water that can be measured in i
     share = (caught * 100).ceil_div((year - since) * 520_000)
     expect baths.measure(:first, run.years)[0].percent_fed == share
   }
+}
+
+fn depth_at_a(site: sites.Site, now: Snapshot) -> Int {
+  now.depth_cm(grid.cell_at(sites.marks(site)[0].point))
+}
+
+test "a twig in year 50 mends a pool that spilled the wrong way, and water meets it in year 51" {
+  set_time_limit(120s)
+  code = "twig-775-675-10-400_twig-1500-1210-0-300"
+  (plain, mended) =
+    (grow(coded(:flank, code)), grow(coded(:flank, "{code}_twig-550-475-135-400-50")))
+  expect plain[49..=51].map(now => now.pooled) == [520_070, 533_204, 542_324]
+  expect mended[49..=51].map(now => now.pooled) == [520_070, 533_204, 543_462]
+  expect mended[..50] == plain[..50] and mended[50].left == plain[50].left
+  expect depth_at_a(:flank, plain[300].value) == 16 and depth_at_a(:flank, mended[300].value) == 77
+  expect mended[300].pooled == 15_026_704
+}
+
+test "a pebble that lies wholly in water changes nothing" {
+  set_time_limit(120s)
+  years = grow(coded(:first, "twig-1200-950-0-300_pebble-1200-800-0-300-100"))
+  expect years == grow(dammed)
+  expect depth_at_a(:first, years[300].value) == 170 and years[300].pooled == 8_054_828
+}
+
+test "pieces of one year don't stack, and those of different years do" {
+  set_time_limit(120s)
+  twig = "twig-1200-950-0-300"
+  expect grow(coded(:first, "{twig}-100"))[300].pooled == 1_119_044
+  expect grow(coded(:first, "{twig}-100_{twig}-100"))[300].pooled == 1_119_044
+  stacked = grow(coded(:first, "{twig}-100_{twig}-101"))[300].value
+  expect stacked.pooled == 1_208_577 and depth_at_a(:first, stacked) == 8
+}
+
+// The open slope's 24 pieces, crowded into the stream in years 0 to 7, so that some land on
+// others and some in their pools.
+pub fn crowd(seed: Int) -> Plan {
+  pieces = List.filled_by(24, at => {
+    place = sites.spring(:open)
+      .moved(4.0 * noise.fraction(seed, at) - 2.0, 7.0 * noise.fraction(at, seed + 50))
+    laid = Piece(piece.Kind.all[at % 2], place).turned(noise.roll(at, seed + 99) % 60 - 30)
+    Piece { ..laid, year: noise.roll(seed + 7, at) % 8 }
+  })
+
+  Plan(:open, pieces)
+}
+
+test "a year's pieces change no earlier year and no water, and raise just the ground that's dry" {
+  set_time_limit(120s)
+  (laid, year) = (crowd(each(1..=4)), each(1, 4, 7))
+  years = grow(laid, year: year)
+  without = grow(Plan(:open, laid.pieces.filter(other => other.year < year)), year: year)
+  expect years[..year] == without[..year]
+
+  (now, bare) = (years[year].value, without[year].value)
+  expect (now.entered, now.pooled, now.left) == (bare.entered, bare.pooled, bare.left)
+  for cell in 0..cell_count {
+    var tallest: i32 = 0
+    for other in laid.pieces {
+      if other.year == year and bare.depth(cell) == 0 { tallest = max(tallest, other.lift(cell)) }
+    }
+
+    expect now.depth(cell) == bare.depth(cell) and now.ground[cell] == bare.ground[cell] + tallest
+  }
+}
+
+test "a piece isn't marked as having water over it until some has run there" {
+  pebble = Piece { kind: :pebble, x: 1200, y: 400, year: 5 }
+  years = grow(Plan(:first, [pebble]), year: 6)
+  top = grid.cell_at(pebble.middle())
+  expect years[5].flow[top] > 8 and years[6].flow[top] == 0
 }

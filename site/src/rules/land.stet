@@ -1,5 +1,6 @@
-// The ground and the water that stands on it. Only the two methods here can change either.
+// The ground and the water that stands on it. Only the three methods here can change either.
 import ./grid { Cell, Field, cell_count, is_edge, neighbor }
+import ./piece { Piece }
 import ./pool { has_way_down }
 
 pub type Units = i32 where it >= 0
@@ -77,6 +78,53 @@ pub spec fn Land.has_grown(self, before: Land, cell: Cell) -> Bool {
       other == cell
         or (@ground[other] == before.ground[other] and @surface[other] == before.surface[other])
     }
+}
+
+// Even a unit that's too little to raise its pool is water that a piece mustn't move.
+pub fn Land.holds_water(self, cell: Cell) -> Bool { @is_wet(cell) or @spare[cell] > 0 }
+
+// The cells that some pieces raise, and by how much.
+pub type Lifts = Map<Cell, i32>
+
+pub spec fn lift_at(lifts: Lifts, cell: Cell) -> Int { lifts.get(cell) else 0 }
+
+// What one year's pieces would do if they landed here.
+pub fn Land.lifts_from(self, pieces: [Piece]) -> Lifts {
+  claim @can_take(result) and @is_lifted_by(pieces, result)
+
+  var lifts = Lifts()
+  if pieces.is_empty() { return lifts }
+  for cell in 0..cell_count {
+    height = piece.joint_lift(pieces, cell)
+    if height > 0 and not @holds_water(cell) { lifts[cell] = height }
+  }
+
+  lifts
+}
+
+// Whether these lifts give the pieces their whole height on each cell that holds no water.
+pub spec fn Land.is_lifted_by(self, pieces: [Piece], lifts: Lifts) -> Bool {
+  every cell in 0..cell_count {
+    lift_at(lifts, cell) == (if @holds_water(cell) { 0 } else { piece.joint_lift(pieces, cell) })
+  }
+}
+
+pub spec fn Land.can_take(self, lifts: Lifts) -> Bool {
+  every cell, height in lifts { height > 0 and not @holds_water(cell) }
+}
+
+pub fn Land.lift(edit self, lifts: Lifts) {
+  proved require @can_take(lifts)
+  claim every cell in 0..cell_count { @ground[cell] == old @ground[cell] + lift_at(lifts, cell) }
+
+  // Laying a piece never moves, adds or loses any water.
+  claim every cell in 0..cell_count { @depth(cell) == (old self).depth(cell) }
+  claim @spare == old @spare and @pooled() == old @pooled()
+
+  for cell, height in lifts {
+    @ground[cell] += height
+    @surface[cell] += height
+  }
 }
 
 // Some water on the move.

@@ -48,3 +48,13 @@ test "the odd units go on with the rest when a pool fills" {
   expect land.receive(Trickle { cell: middle + 1, units: 5 }).units == 4
   expect land.surface[left_bank..=right_bank] == [60, 40, 40, 40, 40] and land.count_pooled() == 90
 }
+
+test "a piece raises the banks of a pool, but not even a cell whose water is too little to show" {
+  var land = trough()
+  units: Units = each(2, 30)
+  _ = land.receive(Trickle { cell: middle, units })
+  land.lift(land.lifts_from([Piece(:twig, grid.center(middle))]))
+  beside = i32(if units == 2 { 1410 } else { 10 })
+  expect land.ground[left_bank..=right_bank] == [1460, beside, 10, beside, 1440]
+  expect land.count_pooled() == units
+}

@@ -3,7 +3,7 @@
 import ./course { Scene, is_course }
 import ./grid { Cell, Field, cell_count, is_edge, neighbor }
 import ./growth { Current, Percent }
-import ./land { Land, Trickle }
+import ./land { Land, Lifts, Trickle }
 import ./noise
 import ./pool { has_way_down }
 
@@ -50,6 +50,21 @@ pub fn Slope.new(ground: Field, spring: Cell) -> Slope {
   spec trickle = Trickle { cell: spring, units: 0 }
   spec first = Scene { land: bare, runs, left: 0, trickle, current: growth.still }
   Slope { land: bare, runs, spring, scenes: proof_only([first]) }
+}
+
+// The same slope once some pieces have landed on it. Its course of steps begins afresh from there.
+pub fn Slope.lifted(self, lifts: Lifts) -> Slope {
+  proved require @land.can_take(lifts)
+  claim result.entered == @entered and result.left == @left and result.spring == @spring
+  claim every cell in 0..cell_count {
+    result.land.ground[cell] == @land.ground[cell] + land.lift_at(lifts, cell)
+      and result.land.depth(cell) == @land.depth(cell)
+  }
+
+  var raised = @land
+  raised.lift(lifts)
+  spec first = Scene { ..@scenes[@scenes.size - 1], land: raised }
+  Slope { ..self, land: raised, scenes: proof_only([first]) }
 }
 
 // Each place where one week's water came into a pool, in order, and how much of it did.

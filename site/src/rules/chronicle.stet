@@ -2,13 +2,14 @@
 import ./baths { Bath }
 import ./grid
 import ./history { Snapshot, Years }
-import ./sites { Site }
+import ./piece { Piece }
+import ./plan { Plan }
 import ./slope
 
 // A pool has to have had this share of the water for its loss to be news.
 const least_percent = 20
 
-pub data Entry { year: Int, key text: Text }
+pub data Entry { year: Int, text: Text }
 
 pub type Chronicle {
   pub readonly entries: List<Entry> = [],
@@ -18,12 +19,16 @@ pub type Chronicle {
 
 pub fn Chronicle.new() -> Chronicle { Chronicle {} }
 
-// Notes whatever has happened for the first time in the last of `years`.
-pub fn Chronicle.note_year(edit self, site: Site, years: Years) {
+// Notes the pieces of the last of `years`, and whatever else happened then for the first time.
+pub fn Chronicle.note_year(edit self, laid: Plan, years: Years) {
   now = years[years.size - 1].value
+  for later in laid.pieces_in(now.year) {
+    @entries.push(Entry { year: now.year, text: landing(later, now) })
+  }
+
   var news = landmarks(now)
   var covered = List<Bath>()
-  for bath in baths.measure(site, years) {
+  for bath in baths.measure(laid.site, years) {
     best = max(@best_percents.get(bath.letter) else 0, bath.percent_fed)
     @best_percents[bath.letter] = best
     if bath.depth_cm == 0 { continue }
@@ -38,12 +43,21 @@ pub fn Chronicle.note_year(edit self, site: Site, years: Years) {
   }
 }
 
+fn landing(later: Piece, now: Snapshot) -> Text {
+  if now.lifts.any((cell, _) => later.lift(cell) > 0) { return "A {later.kind.name} is laid." }
+  "A {later.kind.name} falls in a pool, and changes nothing."
+}
+
 fn landmarks(now: Snapshot) -> List<Text> {
+  // No water has fallen from a piece that has only just landed.
+  var surface: grid.Field = now.surface
+  for cell, lift in now.lifts { surface[cell] -= lift }
+
   var deepest = 0, tallest = 0, news = List<Text>()
   for cell in 0..grid.cell_count {
     deepest = max(deepest, now.depth_cm(cell))
     if now.flow[cell] > 0 and not grid.is_edge(cell) {
-      tallest = max(tallest, slope.steepest_drop(now.surface, cell) / grid.units_per_cm)
+      tallest = max(tallest, slope.steepest_drop(surface, cell) / grid.units_per_cm)
     }
   }
 

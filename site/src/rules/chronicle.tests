@@ -1,11 +1,11 @@
 import ./cut
 import ./examples
-import ./plan { Plan }
 import ./point { Point }
+import ./sites { Site }
 
-fn chronicle_of(site: Site, years: Years) -> List<Text> {
+fn chronicle_of(site: Site, years: Years, pieces: [Piece] = []) -> List<Text> {
   var kept = Chronicle()
-  for year in 1..years.size { kept.note_year(site, years[..=year]) }
+  for year in 1..years.size { kept.note_year(Plan(site, pieces), years[..=year]) }
   kept.entries.map(entry => "{entry.year}: {entry.text}")
 }
 
@@ -123,4 +123,43 @@ test "rings are said to share a pool as soon as it covers both, and no sooner" (
 
   told = chronicle_of(:thrift, staged_rings(readings))
   expect told.filter(text => text.contains("share")) == expected
+}
+
+fn news_on_first_bath(code: Str, year: Int) -> List<Text> {
+  laid = history.coded(:first, code)
+  chronicle_of(:first, history.grow(laid, year: year), pieces: laid.pieces)
+}
+
+test "each later piece is told first in its year, in the order laid, however alike they are" {
+  (dry, sunk) = ("twig-400-950-0-300-45", "pebble-1200-800-0-300-45")
+  (laid, lost) = ("45: A twig is laid.", "45: A pebble falls in a pool, and changes nothing.")
+  plain = news_on_first_bath("twig-1200-950-0-300", 45)
+  (earlier, bath) = (plain[..plain.size - 1], "45: A is deep enough for a bath.")
+  expect plain.last() == bath
+  expect news_on_first_bath("{dry}_twig-1200-950-0-300_{sunk}", 45) == earlier + [laid, lost, bath]
+  expect news_on_first_bath("{sunk}_twig-1200-950-0-300_{dry}", 45) == earlier + [lost, laid, bath]
+  expect news_on_first_bath("{dry}_{dry}", 45).count(text => text == laid) == 2
+}
+
+test "a piece is said to change nothing just when, on its own, it leaves the ground as it was" {
+  set_time_limit(120s)
+  kind = each(piece.Kind.all)
+  var seen = Set<Bool>()
+  for y in [830, 890, 915, 930, 1000] {
+    later = Piece { kind, x: 1200, y, length: 100, year: 20 }
+    laid = Plan(:first, examples.example(:first).pieces + [later])
+    years = history.grow(laid, year: 20)
+    is_same = years[20].ground == history.grow(examples.example(:first), year: 20)[20].ground
+    ending = if is_same { "falls in a pool, and changes nothing." } else { "is laid." }
+    expect chronicle_of(:first, years, pieces: laid.pieces).has("20: A {kind.name} {ending}")
+    seen.add(is_same)
+  }
+
+  expect seen.size == 2
+}
+
+test "pebbles that are heaped in the stream aren't a waterfall" {
+  pebbles = List.filled_by(3, at => Piece { kind: :pebble, x: 1200, y: 400, year: 5 + at })
+  years = history.grow(Plan(:open, pebbles), year: 9)
+  expect not chronicle_of(:open, years, pieces: pebbles).any(text => text.contains("waterfall"))
 }

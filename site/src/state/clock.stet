@@ -58,7 +58,7 @@ task catch_up {
     await until @year < @wanted_year
     for _ in 0..min(years_at_once, @wanted_year - @year) {
       @run.pass_year()
-      @news.note_year(garden.plan.site, @run.years)
+      @news.note_year(garden.plan, @run.years)
     }
 
     await sleep(5ms)

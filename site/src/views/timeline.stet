@@ -39,7 +39,7 @@ pub view Timeline() {
 // A dot under the slider for each turning point, which goes to its year.
 view Milestones() {
   <div class="milestones">
-    for entry in clock.news.entries {
+    for index, entry in clock.news.entries key index {
       label = "Year {entry.year}: {entry.text}"
       <button
         class="plain"

@@ -1,5 +1,5 @@
-import test_tabs { css, wait }
-import ../visitor { open_link, open_site, slide_to, year }
+import test_tabs { BrowserTab, css, wait }
+import ../visitor { open_link, open_site, slide_to, spares, year }
 
 with test_tabs
 
@@ -98,4 +98,34 @@ test "the last caption names one twig, or else the bare slope" {
   tab.click("Dry flank")
   slide_to(tab, 300)
   expect tab.texts(css(".caption")) == ["All this grew from the bare slope. Slide back to see how."]
+}
+
+fn caption_in(tab: BrowserTab, target: Int) -> Text {
+  slide_to(tab, target)
+  tab.texts(css(".caption")).join("")
+}
+
+test "a link with a twig in year 50 tells of it then, and counts it at the end" {
+  set_time_limit(120s)
+  tab = open_link(
+    "slope=flank&pieces=twig-775-675-10-400_twig-1500-1210-0-300_twig-550-475-135-400-50"
+  )
+  expect tab.texts(css(".caption")) == ["All this grew from 3 twigs. Slide back to see how."]
+  expect tab.texts(css(".depth")) == ["77 cm"] and tab.count(css(".verdict.won")) == 1
+  expect tab.texts(css(".ledger b"))[1] == "15,026,704"
+  expect caption_in(tab, 50) == "Year 50: A twig is laid."
+}
+
+test "two twigs that are just alike are both told of, and each has a dot" {
+  set_time_limit(120s)
+  tab = open_link("slope=first&pieces=twig-1200-950-0-300-100_twig-1200-950-0-300-100")
+  expect caption_in(tab, 100) == "Year 100: A twig is laid. A twig is laid."
+  expect tab.count(css(`.milestones [aria-label="Year 100: A twig is laid."]`)) == 2
+}
+
+test "a pebble that falls in a pool says so, and is still used up" {
+  set_time_limit(120s)
+  tab = open_link("slope=first&pieces=twig-1200-950-0-300_pebble-1200-800-0-300-100")
+  expect caption_in(tab, 100) == "Year 100: A pebble falls in a pool, and changes nothing."
+  expect spares(tab) == "×1 ×0"
 }

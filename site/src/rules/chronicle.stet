@@ -32,16 +32,16 @@ pub fn Chronicle.note_year(edit self, laid: Plan, years: Years) {
     best = max(@best_percents.get(bath.letter) else 0, bath.percent_fed)
     @best_percents[bath.letter] = best
     if bath.depth_cm == 0 { continue }
-    news.append(news_of(bath, covered, best, now))
+    news.append(news_of(bath, covered, best, @has_told(theft_from(bath)), now))
     covered.push(bath)
   }
 
   for text in news {
-    if not @entries.any(entry => entry.text == text) {
-      @entries.push(Entry { year: now.year, text })
-    }
+    if not @has_told(text) { @entries.push(Entry { year: now.year, text }) }
   }
 }
+
+fn Chronicle.has_told(self, text: Str) -> Bool { @entries.any(entry => entry.text == text) }
 
 fn landing(later: Piece, now: Snapshot) -> Text {
   if now.lifts.any((cell, _) => later.lift(cell) > 0) { return "A {later.kind.name} is laid." }
@@ -69,11 +69,21 @@ fn landmarks(now: Snapshot) -> List<Text> {
 }
 
 // The news of a covered ring. `others` are the covered rings that have already been told of.
-fn news_of(bath: Bath, others: [Bath], best_percent: Int, now: Snapshot) -> List<Text> {
+fn news_of(
+  bath: Bath,
+  others: [Bath],
+  best_percent: Int,
+  was_robbed: Bool,
+  now: Snapshot,
+) -> List<Text> {
   var news: List<Text> = ["A pool covers {bath.letter}."]
   if bath.is_deep_enough { news.push("{bath.letter} is deep enough for a bath.") }
   if best_percent >= least_percent and bath.percent_fed * 2 <= best_percent {
-    news.push("Half of {bath.letter}'s water has been stolen farther up.")
+    news.push(theft_from(bath))
+  }
+
+  if was_robbed and bath.percent_fed * 10 >= best_percent * 9 {
+    news.push("{bath.letter} has its water back.")
   }
 
   is_in_pool = now.pools_over([grid.cell_at(bath.point)])
@@ -83,3 +93,5 @@ fn news_of(bath: Bath, others: [Bath], best_percent: Int, now: Snapshot) -> List
 
   news
 }
+
+fn theft_from(bath: Bath) -> Text { "Half of {bath.letter}'s water has been stolen farther up." }

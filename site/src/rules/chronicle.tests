@@ -56,6 +56,60 @@ test "the loss of a trickle isn't news" {
   expect told.contains("stolen") == (weeks == 10)
 }
 
+type Weeks = Int where 0 <= it <= 52
+type Decades = List<Weeks> where it.size <= 6
+
+// The news of A's water, when it's fed for so many weeks a year in each decade.
+fn expect_thefts_and_returns(decades: [Weeks]) -> List<Text> {
+  years = baths.staged(decades.flat_map(weeks => List.filled(10, (i32(100), Int(weeks)))))
+  var expected = List<Text>(), best = 0
+  for year in 1..years.size {
+    share = baths.measure(:first, years[..=year])[0].percent_fed
+    best = max(best, share)
+    if expected.is_empty() and best >= 20 and share <= best / 2 {
+      expected.push("{year}: Half of A's water has been stolen farther up.")
+    } else if expected.size == 1 and share >= (best * 9).ceil_div(10) {
+      expected.push("{year}: A has its water back.")
+    }
+  }
+
+  expect chronicle_of(:first, years).filter(text => text.contains(" water ")) == expected
+  expected
+}
+
+test "a bath has its water back once, at exactly nine tenths of its best" {
+  expect expect_thefts_and_returns([52, 0, 52, 0, 52])
+    == ["15: Half of A's water has been stolen farther up.", "29: A has its water back."]
+  expect expect_thefts_and_returns([52, 0, 46, 46]).size == 1
+  expect expect_thefts_and_returns([52, 30, 52]).is_empty()
+}
+
+test "a bath has its water back only after a theft, and as soon as it does" (decades: Decades) {
+  set_time_limit(120s)
+  _ = expect_thefts_and_returns(decades)
+}
+
+test "in the stair's example only A gets its water back" {
+  set_time_limit(120s)
+  years = history.grow(examples.example(:stair))
+  expect [163, 164].map(year => baths.measure(:stair, years[..=year])[0].percent_fed) == [81, 87]
+  expect chronicle_of(:stair, years) == [
+    "1: A pool covers C.",
+    "2: A pool covers A.",
+    "2: A pool covers B.",
+    "4: A pool is 20 cm deep.",
+    "33: A waterfall is half a meter high.",
+    "55: B is deep enough for a bath.",
+    "71: Half of B's water has been stolen farther up.",
+    "73: C is deep enough for a bath.",
+    "78: Half of C's water has been stolen farther up.",
+    "95: A is deep enough for a bath.",
+    "95: Half of A's water has been stolen farther up.",
+    "164: A has its water back.",
+    "224: A pool is a meter deep.",
+  ]
+}
+
 // A film is the most water that a gauge still shows as 0 cm.
 table Water | units: i32 {
   dry       | 0

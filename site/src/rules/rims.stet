@@ -8,7 +8,8 @@ const most_rims = 4
 // Anything shallower is a puddle.
 const least_depth_cm = 5
 
-// A rim stands on a piece, shares its pool with one, lies just below another pool, or stands alone.
+// A rim stands on a piece from year 0, shares its pool with a piece, lies just below another pool,
+// or stands alone.
 pub type Origin = on(Kind) | beside(Kind) | in_overflow | wild
 
 pub data Rim {
@@ -16,6 +17,8 @@ pub data Rim {
   key step: Int,
   cell: Cell,
   origin: Origin,
+  // The last of the later pieces that raised this very cell.
+  raised_by: Piece?,
   stone_cm: Int,
   // The pool's greatest depth along the cut, and the year since which that place has been wet.
   depth_cm: Int,
@@ -58,19 +61,55 @@ fn dam_at(cells: [Cell], now: Snapshot, step: Int) -> Dam? {
 
 fn read_layers(dam: Dam, cell: Cell, pieces: [Piece], years: Years) -> Rim {
   last = years.size - 1
-  heights = years.map(year => Int(year.ground[cell]))
+  heights = stone_heights(cell, years)
+  last_grew = heights.partition_point(height => height < heights[last])
   decades = List.filled_by(last.ceil_div(10), decade => decade * 10)
   Rim {
     step: dam.step,
     cell,
-    origin: origin(cell, dam.deepest, pieces, years[last].value),
+    origin: origin(cell, dam.deepest, causes(pieces, years, last_grew), years[last].value),
+    raised_by: last_to_raise(cell, pieces, years),
     stone_cm: (heights[last] - heights[0]) / units_per_cm,
     depth_cm: years[last].value.depth_cm(dam.deepest),
     wet_since: 1 + (years.find_last_where(year => year.value.depth(dam.deepest) == 0) else 0),
     best_decade: decades.max_by(start => yearly_gain(heights[start..=min(start + 10, last)]))
       else 0,
-    last_grew: heights.partition_point(height => height < heights[last]),
+    last_grew,
   }
+}
+
+// A cell's height in each year, without the later pieces, since those aren't stone.
+fn stone_heights(cell: Cell, years: Years) -> List<Int> {
+  var lifted = 0
+  years.map(year => {
+    lifted += year.lifts.get(cell) else 0
+    Int(year.ground[cell]) - lifted
+  })
+}
+
+// Where pieces of one year overlap, only the tallest adds anything.
+fn has_raised(laid: Piece, cell: Cell, now: Snapshot) -> Bool {
+  lift = now.lifts.get(cell) else return false
+  laid.year == now.year and laid.lift(cell) == lift
+}
+
+fn last_to_raise(cell: Cell, pieces: [Piece], years: Years) -> Piece? {
+  for year in reverse years {
+    if pieces.last_where(laid => has_raised(laid, cell, year.value)) is some(found) { return found }
+  }
+
+  none
+}
+
+// The pieces that a rim could owe its stone to, earliest first. A later one has to have raised some
+// ground before the rim last grew.
+fn causes(pieces: [Piece], years: Years, last_grew: Int) -> List<Piece> {
+  pieces.sorted_by(laid => laid.year).filter(laid => {
+    if laid.year == 0 { return true }
+    if laid.year >= last_grew { return false }
+    then = years[laid.year].value
+    then.lifts.any((cell, _) => has_raised(laid, cell, then))
+  })
 }
 
 fn yearly_gain(heights: [Int]) -> F64 {
@@ -79,7 +118,7 @@ fn yearly_gain(heights: [Int]) -> F64 {
 }
 
 fn origin(cell: Cell, deepest: Cell, pieces: [Piece], now: Snapshot) -> Origin {
-  if pieces.first_where(laid => laid.is_under(grid.center(cell))) is some(seed) {
+  if pieces.first_where(laid => laid.year == 0 and laid.is_under(grid.center(cell))) is some(seed) {
     return :on(seed.kind)
   }
 
@@ -102,16 +141,38 @@ fn origin(cell: Cell, deepest: Cell, pieces: [Piece], now: Snapshot) -> Origin {
 }
 
 pub fn Rim.story(self, year: Int) -> Text {
-  start: Text = match @origin {
+  var sentences = List<Text>()
+  if @stone_cm > 0 and (@origin is :on(_) or @raised_by is none) {
+    sentences.push(opening(@origin))
+  }
+
+  if @raised_by is some(laid) {
+    sentences.push("A {laid.kind.name} raised it in year {laid.year}.")
+  }
+
+  sentences.push(
+    if @stone_cm == 0 {
+      "It has hardly any stone yet."
+    } else {
+      "It has {@stone_cm} cm of stone, laid fastest in years {@best_decade} to {min(@best_decade + 10, year)}."
+    }
+  )
+
+  sentences.push(
+    "It holds {@depth_cm} cm of water now. Water has stood there since year {@wet_since}."
+  )
+  if @stone_cm > 0 and year - @last_grew > 10 {
+    sentences.push("It last grew in year {@last_grew}.")
+  }
+
+  sentences.join(" ")
+}
+
+fn opening(start: Origin) -> Text {
+  match start {
     :on(kind) => "Grew on a {kind.name}."
     :beside(kind) => "Grew where a {kind.name}'s pool spilled."
     :in_overflow => "Grew in the overflow of the pool above."
     :wild => "Rose by itself in quick water."
   }
-
-  pool = "It holds {@depth_cm} cm of water now. Water has stood there since year {@wet_since}."
-  if @stone_cm == 0 { return "It has hardly any stone yet. {pool}" }
-  stone = "It has {@stone_cm} cm of stone, laid fastest in years {@best_decade} to {min(@best_decade + 10, year)}."
-  end: Text = if year - @last_grew > 10 { " It last grew in year {@last_grew}." } else { "" }
-  "{start} {stone} {pool}{end}"
 }

@@ -130,3 +130,111 @@ test "what a story says of its pool is true of every year that it speaks of" (
 fn number_ending(text: Str) -> Int {
   text.split(' ').list().last()?.to_int() else panic("{text} doesn't end in a number")
 }
+
+// The stories along the cut that First bath starts with.
+fn stories(laid: Plan, years: Years) -> List<Text> {
+  cells = cut.through(Point { x: 12.0, y: 8.6 }).cells()
+  along(cells, laid.pieces, years).map(rim => rim.story(years.size - 1))
+}
+
+test "a later twig on a twig's rim is named after the opening, once it's laid, and isn't stone" {
+  set_time_limit(120s)
+  laid = history.coded(:first, "twig-1200-950-0-300_twig-1200-940-0-300-100")
+  years = history.grow(laid)
+  expect stories(laid, years[..=99])[0]
+    == "Grew on a twig. It has 101 cm of stone, laid fastest in years 0 to 10. "
+      + "It holds 109 cm of water now. Water has stood there since year 1."
+  expect stories(laid, years)[0]
+    == "Grew on a twig. A twig raised it in year 100. "
+      + "It has 164 cm of stone, laid fastest in years 0 to 10. "
+      + "It holds 186 cm of water now. Water has stood there since year 1."
+}
+
+test "a later twig on any other rim takes the opening's place" {
+  set_time_limit(120s)
+  laid = history.coded(:first, "twig-1200-950-0-300-100")
+  expect stories(laid, history.grow(laid))[2]
+    == "A twig raised it in year 100. It has 34 cm of stone, laid fastest in years 100 to 110. "
+      + "It holds 34 cm of water now. Water has stood there since year 101."
+}
+
+test "a piece that changed nothing, or is yet to be laid, is in no story of any year" {
+  set_time_limit(120s)
+  (sunk, to_come) = ("twig-1200-950-0-300_pebble-1200-800-0-300-100", "twig-1200-950-0-300-151")
+  laid = history.coded(:first, each("pebble-1200-800-0-300-100_twig-1200-950-0-300", sunk, to_come))
+  plain = Plan(:first, laid.pieces_in(0))
+  years = history.grow(laid, year: 150)
+  for year in 0..=150 {
+    expect stories(laid, years[..=year]) == stories(plain, years[..=year])
+  }
+}
+
+// The staged years, with these pieces landing wherever there's no water.
+fn staged_with(pieces: [Piece]) -> List<Frozen<Snapshot>> {
+  var lifted = grid.zeros()
+  staged().map(year => {
+    var now = copy year.value
+    landing = pieces.filter(laid => laid.year > 0 and laid.year == now.year)
+    for cell in [line[4], line[5], line[6]] {
+      lift = piece.joint_lift(landing, cell)
+      if lift > 0 { now.lifts[cell] = lift }
+      lifted[cell] += lift
+      now.ground[cell] += lifted[cell]
+      now.surface[cell] += lifted[cell]
+    }
+
+    Frozen.of(now)
+  })
+}
+
+// A piece that raises the staged rim, and reaches no farther than the cell beyond it.
+fn on_rim(kind: Kind, year: piece.LayingYear) -> Piece {
+  Piece { ..Piece(kind, grid.center(line[4])), angle: 90, year }
+}
+
+fn staged_story(pieces: [Piece], year: Int) -> Text {
+  [rim] = along(line, pieces, staged_with(pieces)[..=year]) else panic("there's one rim")
+  rim.story(year)
+}
+
+type Year = Int where 1 <= it <= 50
+type Later = List<(Kind, Year)> where it.size <= 3
+
+test "later pieces change no figure of a story, which names the last one that raised its rim" (
+  later: Later,
+) {
+  set_time_limit(120s)
+  var opening: Text = "Rose by itself in quick water."
+
+  // A pebble is taller than a twig, so it's the one that counts when both land in a year.
+  if later.max_by(((kind, year)) => (year, kind == :pebble)) is some((kind, year)) {
+    opening = "A {kind.name} raised it in year {year}."
+  }
+
+  expect staged_story(later.map(((kind, year)) => on_rim(kind, year)), 50)
+    == "{opening} It has 40 cm of stone, laid fastest in years 20 to 30. "
+      + "It holds 50 cm of water now. Water has stood there since year 4. It last grew in year 30."
+}
+
+test "a rim with hardly any stone still names the piece that raised it" {
+  laid = history.coded(:first, "twig-1200-950-0-300-1")
+  years = history.grow(laid, year: 2)
+  [rim] = along(cut.through(Point { x: 12.0, y: 8.6 }).cells(), laid.pieces, years)
+    else panic("there's one rim")
+  expect Rim { ..rim, stone_cm: 0 }.story(2)
+    .starts_with("A twig raised it in year 1. It has hardly any stone yet. It holds ")
+}
+
+test "a later twig's pool is credited only with a rim that has grown since the twig raised ground" {
+  year = each(29, 30)
+
+  // This one lies just below the pool, clear of the cut.
+  later = Piece { ..Piece(:twig, grid.center(line[2]).moved(0.0, 0.6)), length: 100, year }
+  var years = staged()
+  is_sunk = each(false, true)
+  var then = copy years[year].value
+  if not is_sunk { then.lifts[grid.cell_at(later.middle())] = 1400 }
+  years[year] = Frozen.of(then)
+  expect along(line, [later], years).map(rim => rim.origin)
+    == [if year == 29 and not is_sunk { Origin.beside(:twig) } else { :wild }]
+}

@@ -16,7 +16,7 @@ pub fn height_for(width: Int) -> Int {
   (F64(width) * camera.height / camera.width).round().to_int_clamped(1, 9999)
 }
 
-// Returns red, green, blue and opacity for each pixel. `seeded` is the ground in year 0.
+// Returns red, green, blue and opacity for each pixel. `seeded` is the ground without its stone.
 export fn paint(painter: Painter, seeded: Field, now: Snapshot, width: u16) -> List<u8> {
   patches = painter.sheet.patches(seeded, now)
   height = height_for(width)

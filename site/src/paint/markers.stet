@@ -3,6 +3,7 @@ import browser
 import ../rules/baths { Bath }
 import ../rules/cut { Cut }
 import ../rules/grid { Field }
+import ../rules/history { Snapshot }
 import ../rules/piece { Piece }
 import ../rules/point { ease }
 import ../rules/rims { Rim }
@@ -32,11 +33,14 @@ fn draw_bather(pen: Pen, middle: Spot) {
   fill_oval(pen, middle.moved(0.5, -12.4), 4.8, 1.9, "#ffffff")
 }
 
-// A piece fades from sight as stone or water covers it. `seeded` is the ground in year 0.
-pub fn draw_laid(pen: Pen, seeded: Field, surface: Field, laid: Piece) {
-  cell = grid.cell_at(laid.middle())
-  pen.global_alpha = 1.0 - ease(grid.meters(surface[cell] - seeded[cell]), 0.0, 0.06)
-  draw_piece(pen, seeded, laid)
+// In its own year, `then`, a piece is seen even on a pool. It fades as stone or water covers it,
+// going by the part nearest to its middle that landed on dry ground.
+pub fn draw_laid(pen: Pen, then: Snapshot, now: Snapshot, laid: Piece) {
+  dry_parts = laid.spine().filter(part => then.depth(grid.cell_at(part)) == 0)
+  cell = grid.cell_at(dry_parts.min_by(part => part.distance_to(laid.middle())) else laid.middle())
+  cover = if now.year == then.year { 0 } else { now.surface[cell] - then.ground[cell] }
+  pen.global_alpha = 1.0 - ease(grid.meters(cover), 0.0, 0.06)
+  draw_piece(pen, then.surface, laid)
   pen.global_alpha = 1.0
 }
 

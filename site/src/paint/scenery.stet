@@ -1,6 +1,6 @@
 // The trees, the spring and its steam. None of this has any effect on the water.
 import browser
-import ../rules/grid
+import ../rules/grid { Field }
 import ../rules/history { Snapshot }
 import ../rules/noise { fraction }
 import ../rules/point { Point, ease }
@@ -31,10 +31,10 @@ fn plant(seed: Int) -> Tree {
 }
 
 // A tree turns to a pale snag once the mineral water has reached it.
-pub fn draw_trees(pen: Pen, start: Snapshot, now: Snapshot) {
+pub fn draw_trees(pen: Pen, seeded: Field, now: Snapshot) {
   for tree in trees {
     cell = grid.cell_at(tree.place)
-    bleach = ease(grid.meters(now.surface[cell] - start.surface[cell]), 0.0, 0.02)
+    bleach = ease(grid.meters(now.surface[cell] - seeded[cell]), 0.0, 0.02)
     needles = rgb(58.0, 96.0, 70.0).toward(rgb(186.0, 176.0, 160.0), bleach)
     foot = on_surface(now.surface, tree.place)
     fill_oval(

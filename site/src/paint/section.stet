@@ -39,10 +39,29 @@ pub fn draw_layers(pen: Pen, frame: Frame, bedrock: Field, pieces: [Piece], year
   }
 
   for laid in pieces {
+    if 0 < laid.year <= last { draw_later(pen, frame, years[laid.year].value, laid) }
+  }
+
+  for laid in pieces.filter(other => other.year == 0) {
     fill_below(pen, frame, piece_color(laid.kind), cell => bedrock[cell] + laid.lift(cell))
   }
 
   fill_below(pen, frame, "#3d3a36", cell => bedrock[cell])
+}
+
+// A later piece lies on the stone of its own year, wherever that held no water.
+fn draw_later(pen: Pen, frame: Frame, then: Snapshot, laid: Piece) {
+  var bottom = List<Spot>(), top = List<Spot>()
+  for step, cell in frame.cells {
+    lift = then.lifts.get(cell) else 0
+    bed = then.ground[cell] - lift
+    bottom.push(frame.spot(step, bed))
+    top.push(frame.spot(step, if lift > 0 { bed + laid.lift(cell) } else { bed }))
+  }
+
+  outline(pen, top + bottom.reversed())
+  pen.fill_style = piece_color(laid.kind)
+  pen.fill()
 }
 
 pub table piece_color(kind: Kind) -> Literal {

@@ -34,6 +34,16 @@ pub data Snapshot {
 // Every year so far, from year 0.
 pub type Years = [Frozen<Snapshot>]
 
+// The ground of the last of `years` without its stone, which is the bare slope and the pieces.
+pub fn seeded_ground(years: Years) -> Field {
+  var ground = years[0].ground
+  for year in years {
+    for cell, lift in year.lifts { ground[cell] += lift }
+  }
+
+  ground
+}
+
 pub fn Snapshot.depth(self, cell: Cell) -> i32 { @surface[cell] - @ground[cell] }
 
 pub fn Snapshot.depth_cm(self, cell: Cell) -> Int { Int(@depth(cell)) / grid.units_per_cm }

@@ -22,7 +22,7 @@ fn keep_painted(canvas: HTMLCanvasElement) {
     await worker.keep(() => landscape.new_painter()) else panic("the painter didn't load")
   loop {
     painted = @subject
-    (seeded, now) = (clock.years[0].ground, clock.now.value)
+    (seeded, now) = (clock.seeded, clock.now.value)
     width: u16 = if clock.is_moving { rough_width } else { sharp_width }
     pixels = await studio.run(painter => landscape.paint(painter, seeded, now, width))
     canvas.width = width

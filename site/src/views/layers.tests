@@ -7,7 +7,7 @@ import ../rules/history
 import ../rules/piece { Kind, Piece }
 import ../rules/plan { Plan }
 import ../rules/point { Point }
-import ../visitor { click_at, drag, open_site, slide_to, spares, spot_of }
+import ../visitor { click_at, drag, open_link, open_site, slide_to, spares, spot_of }
 
 with test_tabs
 
@@ -114,4 +114,37 @@ test "the cut has the stone of a decade that isn't over yet" {
   frame = Frame(line, sites.bedrock(:first), years[19].value)
   newest = frame.spot(line.find(rim) else panic("it's on the cut"), years[13].ground[rim])
   expect color_in_cut(tab, newest) == [214, 142, 84]
+}
+
+test "the cut shows a later piece in its own color between the layers, from its year on" {
+  set_time_limit(300s)
+  (kind, color) = each((Kind.twig, [122, 52, 16]), (Kind.pebble, [133, 140, 148]))
+  code = "twig-1200-950-0-300_{kind.name}-1200-940-0-300-100"
+  tab = open_link("slope=first&pieces={code}")
+
+  // On so sharp a peak, a twig is only a few pixels wide unless the window is large.
+  tab.resize(1700, 950)
+  years = history.grow(history.coded(:first, code))
+  bare = sites.bedrock(:first)
+  line = cut.through(Point { x: 12.0, y: 8.6 }).cells()
+  step =
+    line.find_where(cell => years[0].ground[cell] > bare[cell]) else panic("it misses the twig")
+  (rim, floor) = (line[step], line[step - 1])
+  bed = years[100].ground[rim] - years[100].lifts[rim]
+  expect tab.has_text(css("ol"), "Grew on a twig. A {kind.name} raised it in year 100. It has")
+
+  for year in [300, 100, 99] {
+    slide_to(tab, year)
+    frame = Frame(line, bare, years[year].value)
+    expect color_in_cut(tab, frame.spot(step, bare[rim] + 500)) == [122, 52, 16]
+    expect color_in_cut(tab, frame.spot(step, bed - 3000))[0] > 180
+    expect (color_in_cut(tab, frame.spot(step, bed + 300)) == color) == (year >= 100)
+    if year == 300 {
+      expect color_in_cut(tab, frame.spot(step, bed + 5000))[0] > 180
+    }
+
+    // The piece reaches over the pool too, where it raised nothing.
+    at_wall = frame.spot(step - 1, years[100].ground[floor] + 700)
+    expect color_in_cut(tab, at_wall.moved(-2.0, 0.0)) == [58, 196, 208]
+  }
 }

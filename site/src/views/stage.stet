@@ -57,16 +57,20 @@ fn animate(canvas: HTMLCanvasElement) {
 fn draw_scenery(pen: Pen, seconds: F64) {
   now = clock.now
   ripples.draw(pen, @currents, seconds)
-  scenery.draw_trees(pen, clock.years[0].value, now.value)
+  scenery.draw_trees(pen, clock.seeded, now.value)
   scenery.draw_spring(pen, camera.on_surface(now.surface, sites.spring(garden.plan.site)), seconds)
   scenery.draw_pool_steam(pen, now.value, seconds)
 }
 
 fn draw_markers(pen: Pen) {
-  seeded = clock.years[0].ground
   surface = clock.now.surface
   markers.draw_cut(pen, surface, hand.cut_line, layers.crossed)
-  if hand.selected is some(laid) { markers.draw_halo(pen, seeded, laid) }
-  for laid in hand.preview.pieces { markers.draw_laid(pen, seeded, surface, laid) }
+  if hand.selected is some(laid) { markers.draw_halo(pen, surface, laid) }
+  for laid in hand.preview.pieces.sorted_by(other => other.year) {
+    if laid.year <= clock.year {
+      markers.draw_laid(pen, clock.years[laid.year].value, clock.now.value, laid)
+    }
+  }
+
   for bath in clock.spots { markers.draw_mark(pen, surface, bath) }
 }

@@ -1,5 +1,8 @@
 import test_tabs { BrowserTab, TestColor, css, wait }
-import ../visitor { click_at, color_of, open_site, slide_to, slope, spot_of }
+import ../rules/history
+import ../visitor {
+  click_at, color_of, open_link, open_site, shows_piece, slide_to, slope, spot_of,
+}
 
 with test_tabs
 
@@ -46,5 +49,28 @@ test "the picture and its glints follow the slider, forward and back" {
     // Glints are thin and far apart, so this looks over a patch.
     patch = List.filled_by(150, at => stream.moved(F64(at % 30) - 15.0, F64(at / 30) * 3.0 - 6.0))
     expect patch.any(spot => color_of(tab, slope, spot).a > 120) == (year == 0)
+  }
+}
+
+test "a later piece is drawn from its year on, and the ground under it isn't painted as stone" {
+  set_time_limit(120s)
+  tab = open_link("slope=first&pieces=pebble-400-1200-0-300-20")
+  place = spot_of(:first, 4.0, 12.0)
+  for year in [300, 20, 19, 0] {
+    slide_to(tab, year)
+    expect shows_piece(tab, place) == (year >= 20)
+    expect color_of(tab, css(".backdrop"), place.moved(0.0, -12.0)).b < 120
+  }
+}
+
+test "a piece that falls in a pool is seen on it in its year, and has sunk by the next" {
+  set_time_limit(120s)
+  code = "twig-1200-950-0-300_pebble-1100-800-0-300-100"
+  tab = open_link("slope=first&pieces={code}")
+  then = history.grow(history.coded(:first, code), year: 100)[100]
+  afloat = camera.on_surface(then.surface, Point { x: 11.0, y: 8.0 }).moved(0.0, 10.0)
+  for year in [99, 100, 101] {
+    slide_to(tab, year)
+    expect shows_piece(tab, afloat) == (year == 100)
   }
 }

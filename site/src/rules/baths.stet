@@ -55,6 +55,13 @@ fn percent_fed(years: Years, mark: Int) -> Int {
   (fed * 100).ceil_div(decade.size * weeks_a_year * weekly_water)
 }
 
+// The largest share of the water that a marked spot has had in any of `years`.
+pub fn best_percent_fed(years: Years, mark: Int) -> Int {
+  var best = 0
+  for last in 0..years.size { best = max(best, percent_fed(years[..=last], mark)) }
+  best
+}
+
 // Whether the three centuries are over, and have left a bath at every marked spot.
 pub fn is_won(site: Site, years: Years) -> Bool {
   require years.size > 0

@@ -11,27 +11,25 @@ const least_percent = 20
 
 pub data Entry { year: Int, text: Text }
 
-pub type Chronicle {
-  pub readonly entries: List<Entry> = [],
-  // The largest share of the water that each marked spot has had.
-  best_percents: Map<Text, Int> = Map(),
-}
+pub type Chronicle { pub readonly entries: List<Entry> = [] }
 
 pub fn Chronicle.new() -> Chronicle { Chronicle {} }
 
 // Notes the pieces of the last of `years`, and whatever else happened then for the first time.
+// That replaces anything that was noted of this year or a later one.
 pub fn Chronicle.note_year(edit self, laid: Plan, years: Years) {
   now = years[years.size - 1].value
+  @entries.retain(entry => entry.year < now.year)
+  if now.year == 0 { return }
   for later in laid.pieces_in(now.year) {
     @entries.push(Entry { year: now.year, text: landing(later, now) })
   }
 
   var news = landmarks(now)
   var covered = List<Bath>()
-  for bath in baths.measure(laid.site, years) {
-    best = max(@best_percents.get(bath.letter) else 0, bath.percent_fed)
-    @best_percents[bath.letter] = best
+  for mark, bath in baths.measure(laid.site, years) {
     if bath.depth_cm == 0 { continue }
+    best = baths.best_percent_fed(years, mark)
     news.append(news_of(bath, covered, best, @has_told(theft_from(bath)), now))
     covered.push(bath)
   }

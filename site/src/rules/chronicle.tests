@@ -1,3 +1,4 @@
+import random
 import ./cut
 import ./examples
 import ./point { Point }
@@ -216,4 +217,49 @@ test "pebbles that are heaped in the stream aren't a waterfall" {
   pebbles = List.filled_by(3, at => Piece { kind: :pebble, x: 1200, y: 400, year: 5 + at })
   years = history.grow(Plan(:open, pebbles), year: 9)
   expect not chronicle_of(:open, years, pieces: pebbles).any(text => text.contains("waterfall"))
+}
+
+// Lays, moves or removes one piece, or now and then gives one another year.
+fn changed_at_random(laid: Plan, edit rng: random.Rng) -> Plan {
+  var pieces = copy laid.pieces
+  at = rng.below(pieces.size)
+  match rng.below(4) {
+    0 => _ = pieces.remove(at)
+    1 => pieces[at] = pieces[at].moved(0.25, -0.5)
+    2 => pieces[at].year = rng.below(12)
+    else => pieces.push(Piece { ..pieces[at].moved(-0.5, 0.25), year: rng.below(12) })
+  }
+
+  Plan(laid.site, pieces)
+}
+
+test "however a plan is changed along the way, its years and news are those of a fresh start" {
+  set_time_limit(120s)
+  seed = each(1..=3)
+  var rng = random.new(seed), kept = Chronicle()
+  var run = history.Run(Plan(:open, history.crowd(seed).pieces[..20]))
+  for _ in 0..15 {
+    for _ in 0..rng.below(6) {
+      run.pass_year()
+      kept.note_year(run.plan, run.years)
+    }
+
+    run = run.replanned(changed_at_random(run.plan, edit rng))
+    kept.note_year(run.plan, run.years)
+    fresh = history.grow(run.plan, year: run.years.size - 1)
+    expect run.years == fresh
+    expect kept.entries.map(entry => "{entry.year}: {entry.text}")
+      == chronicle_of(:open, fresh, pieces: run.plan.pieces)
+  }
+}
+
+test "a year that's noted again forgets the news and the best shares of the years after it" {
+  var kept = Chronicle()
+  rich = baths.staged([(100, 9), (100, 52), (100, 0), (100, 0), (100, 0), (100, 0)])
+  for year in 1..rich.size { kept.note_year(Plan(:first), rich[..=year]) }
+  expect kept.entries.any(entry => entry.text.contains("stolen"))
+
+  poor = baths.staged([(100, 9), (100, 0), (100, 0)])
+  for year in 1..poor.size { kept.note_year(Plan(:first), poor[..=year]) }
+  expect kept.entries == [Entry { year: 1, text: "A pool covers A." }]
 }

@@ -217,6 +217,29 @@ pub fn Run.pass_year(edit self) {
   @slopes.push(Frozen.of(real))
 }
 
+// The run of a changed plan, as far as the first year that differs. No water is followed again.
+pub fn Run.replanned(self, laid: Plan) -> Run {
+  require laid.site == @plan.site
+
+  spec first = @plan.first_change(laid) else @years.size
+  claim result.plan == laid and result.years.size == min(first + 1, @years.size)
+
+  // A piece changes no year before its own.
+  claim every year in 0..min(first, @years.size) { identical(result.years[year], @years[year]) }
+
+  changed = @plan.first_change(laid) else @years.size
+  if changed == 0 { return Run(laid) }
+  if changed >= @years.size { return Run { ..self, plan: laid } }
+  var now = copy @years[changed].value
+  now.land_pieces(@slopes[changed].land, laid.pieces_in(changed))
+  Run {
+    plan: laid,
+    years: @years[..changed] + [Frozen.of(now)],
+    slopes: @slopes[..=changed],
+    marks: @marks,
+  }
+}
+
 // Ends the year with these pieces on the land that its water left.
 fn Snapshot.land_pieces(edit self, under: Land, pieces: [Piece]) {
   @lifts = under.lifts_from(pieces)

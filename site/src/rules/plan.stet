@@ -1,5 +1,6 @@
 // What someone has laid on a site.
 import ./grid { Field }
+import ./history { last_year }
 import ./piece { Across, Angle, Down, Kind, LayingYear, Length, Piece }
 import ./point { Point }
 import ./sites { Site }
@@ -78,6 +79,18 @@ fn Plan.copies_of(self, wanted: Piece) -> Int { @pieces.count(laid => laid == wa
 
 // One year's pieces, in the order that they were laid.
 pub fn Plan.pieces_in(self, year: Int) -> List<Piece> { @pieces.filter(laid => laid.year == year) }
+
+// The earliest year whose pieces aren't the same in both plans.
+pub fn Plan.first_change(self, other: Plan) -> LayingYear? {
+  claim if result is some(year) { @pieces_in(year) != other.pieces_in(year) }
+  claim every year in 0..(result else last_year) { @pieces_in(year) == other.pieces_in(year) }
+
+  for year in 0..last_year {
+    if @pieces_in(year) != other.pieces_in(year) { return year }
+  }
+
+  none
+}
 
 // The ground in year 0.
 pub fn Plan.ground(self) -> Field {

@@ -60,9 +60,12 @@ pub fn Plan.pick_up(edit self, index: Int) {
   @pieces.remove(index)
 }
 
-// The position of the piece that's nearest to `point`, if it's near enough to take hold of.
-pub fn Plan.piece_at(self, point: Point) -> Int? {
-  nearest = try @pieces.min_by(laid => laid.distance_to(point))
+// The position of the year's piece that's nearest to `point`, if it's near enough to take hold of.
+pub fn Plan.piece_at(self, year: Int, point: Point) -> Int? {
+  claim if result is some(index) { @pieces[index].year == year }
+
+  within_reach = @pieces_in(year)
+  nearest = try within_reach.min_by(laid => laid.distance_to(point))
   if nearest.distance_to(point) > 0.6 { return none }
   try @pieces.find(nearest)
 }

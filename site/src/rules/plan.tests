@@ -10,9 +10,14 @@ test "twigs and pebbles are counted apart, and one that's picked up can be laid 
 
 test "the nearest piece is the one that's taken hold of" {
   plan = Plan(:open, [twig, Piece(:pebble, spot.moved(0.0, 0.7))])
-  expect plan.piece_at(spot.moved(0.0, 0.2)) == 0
-  expect plan.piece_at(spot.moved(0.0, 0.5)) == 1
-  expect plan.piece_at(spot.moved(0.0, 2.0)) is none
+  expect plan.piece_at(0, spot.moved(0.0, 0.2)) == 0
+  expect plan.piece_at(0, spot.moved(0.0, 0.5)) == 1
+  expect plan.piece_at(0, spot.moved(0.0, 2.0)) is none
+}
+
+test "only a piece of the given year is taken hold of, even if another is nearer" {
+  plan = Plan(:open, [twig, Piece { ..twig, y: 940, year: 100 }])
+  expect [0, 99, 100, 101].map(year => plan.piece_at(year, spot)) == [0, none, 1, none]
 }
 
 test "crossed twigs are no higher than one" {

@@ -2,6 +2,7 @@
 import ../rules/baths
 import ../rules/chronicle { Chronicle }
 import ../rules/history { Run, Year, last_year }
+import ../rules/piece { LayingYear }
 import ./garden
 
 const time_for_a_year = 70ms
@@ -14,6 +15,9 @@ pub var news = Chronicle()
 pub var wanted_year: Year = 0
 pub var is_playing = false
 
+// Whether the clock has been stopped for a change to the wanted year's pieces, as year 0 always is.
+pub var is_tending = true
+
 pub live years = @run.years
 pub live year = min(@wanted_year, @years.size - 1)
 pub live now = @years[@year]
@@ -25,22 +29,39 @@ pub live is_won = baths.is_won(garden.plan.site, @years[..=@year])
 // The years on show never belong to a plan that has since changed, or go past the last.
 tested claim @run.plan == garden.plan and @run.years.size <= last_year + 1
 
-// Forgets the years that have been worked out, since the plan has changed.
+// Forgets the years that have been worked out, since another plan is on show.
 pub fn start_over() {
   go_to(0)
   @run = Run(garden.plan)
   @news = Chronicle()
 }
 
+// Goes to the earliest year whose pieces have changed, and keeps the years before it.
+pub fn follow_change() {
+  if @run.plan.first_change(garden.plan) is some(first) { tend(first) }
+  @run = @run.replanned(garden.plan)
+  @news.note_year(garden.plan, @run.years)
+}
+
 pub fn go_to(target: Year) {
   @is_playing = false
+  @is_tending = target == 0
   @wanted_year = target
 }
+
+pub fn tend(target: LayingYear) {
+  go_to(target)
+  @is_tending = true
+}
+
+// A jump that's under way goes on to its year. The last year takes no pieces, so it goes to year 0.
+pub fn stop_to_tend() { tend(LayingYear.of(if @is_playing { @year } else { @wanted_year }) else 0) }
 
 pub fn play_or_pause() {
   if @is_playing { return go_to(@year) }
   @wanted_year = if @year == last_year { 0 } else { @year }
   @is_playing = true
+  @is_tending = false
 }
 
 task tick {

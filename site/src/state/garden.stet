@@ -41,7 +41,7 @@ pub fn adopt(changed: Plan) {
   }
 
   @desk.adopt(changed)
-  save_and_restart()
+  save_and_regrow()
 }
 
 // Shows someone else's plan. It isn't saved over the person's own unless they change it.
@@ -61,9 +61,9 @@ task follow_other_tabs {
   if @plan != before { clock.start_over() }
 }
 
-fn save_and_restart() {
+fn save_and_regrow() {
   notebook.note_plan(@desk.own())
-  clock.start_over()
+  clock.follow_change()
 }
 
 task remember_win {
@@ -73,14 +73,17 @@ task remember_win {
 }
 
 pub fn step_back() {
-  if @desk.undo() { save_and_restart() }
+  if @desk.undo() { save_and_regrow() }
 }
 
 pub fn step_forward() {
-  if @desk.redo() { save_and_restart() }
+  if @desk.redo() { save_and_regrow() }
 }
 
-pub fn clear() { adopt(Plan(@plan.site)) }
+pub fn clear() {
+  adopt(Plan(@plan.site))
+  clock.go_to(0)
+}
 
 pub fn lay_example() {
   adopt(example(@plan.site))

@@ -2,7 +2,7 @@
 import widgets/toasts
 import ../rules/cut { Cut }
 import ../rules/grid
-import ../rules/piece { Kind, Piece }
+import ../rules/piece { Kind, LayingYear, Piece }
 import ../rules/plan { Plan }
 import ../rules/point { Point }
 import ../rules/sites { Site }
@@ -14,17 +14,24 @@ pub const key_step = 0.25
 
 pub type Tool = lay(Kind) | knife
 
-// A drag remembers the plan and the tool that it began with, and is void once either has changed.
-// `holding` is the position of the piece that it picked up.
-type Drag { pointer: Int, from: Point, to: Point, holding: Int?, plan: Plan, tool: Tool }
+// A drag remembers the plan, the tool and the open year that it began with, and is void once any
+// has changed. `holding` is the position of the piece that it picked up.
+type Drag {
+  pointer: Int,
+  from: Point,
+  to: Point,
+  holding: Int?,
+  plan: Plan,
+  tool: Tool,
+  year: LayingYear?,
+}
 
 var chosen: Tool = :lay(:twig)
 var last_drag: Drag? = none
 var last_touched: Piece? = none
 var cuts = Map<Site, Cut>()
 
-// Pieces can only be laid before the clock starts.
-pub live tool: Tool = if clock.wanted_year == 0 and not clock.is_playing { @chosen } else { :knife }
+pub live tool: Tool = if clock.is_tending { @chosen } else { :knife }
 pub live selected: Piece? = @selected_index.map(index => garden.plan.pieces[index])
 
 // The plan as it would be if the drag ended now.
@@ -36,12 +43,23 @@ pub live cut_line: Cut = if @drag is some(held) and held.tool == :knife {
   @cuts.get(garden.plan.site) else first_cut(garden.plan.site)
 }
 
+// The year whose pieces can be changed. There's none until the page has got to it.
+live open_year: LayingYear? = if @tool == :knife or clock.is_moving {
+  none
+} else {
+  LayingYear.of(clock.year)
+}
+
 live drag = valid_drag()
 live selected_index = find_selected()
 
 fn valid_drag() -> Drag? {
   held = try @last_drag
-  if held.plan == garden.plan and held.tool == @tool { held } else { none }
+  if held.plan == garden.plan and held.tool == @tool and held.year == @open_year {
+    held
+  } else {
+    none
+  }
 }
 
 fn first_cut(site: Site) -> Cut {
@@ -49,23 +67,32 @@ fn first_cut(site: Site) -> Cut {
 }
 
 fn find_selected() -> Int? {
-  if @tool == :knife or @drag is not none { return none }
-  try garden.plan.pieces.find(try @last_touched)
+  touched = try @last_touched
+  if @open_year != touched.year or @drag is not none { return none }
+  try garden.plan.pieces.find(touched)
 }
 
 pub fn choose(wanted: Tool) {
   if wanted == @tool { return }
   @chosen = wanted
-  if wanted != :knife { clock.go_to(0) }
+  if wanted != :knife { clock.stop_to_tend() }
 }
 
 pub fn press(pointer: Int, place: Point) {
   if @drag is some(held) and held.pointer != pointer { return }
   @last_touched = none
   if not grid.covers(place) { return }
-  holding = garden.plan.piece_at(place)
+  holding = garden.plan.piece_at(clock.year, place)
   if holding is none and @tool is :lay(kind) and not check_spare(kind) { return }
-  @last_drag = Drag { pointer, from: place, to: place, holding, plan: garden.plan, tool: @tool }
+  @last_drag = Drag {
+    pointer,
+    from: place,
+    to: place,
+    holding,
+    plan: garden.plan,
+    tool: @tool,
+    year: @open_year,
+  }
 }
 
 pub fn move(pointer: Int, place: Point) {
@@ -90,6 +117,7 @@ pub fn let_go() {
 // The piece that's being laid or moved. A hand that barely moves is taken to have clicked.
 fn dragged_piece(held: Drag) -> Piece? {
   :lay(kind) = held.tool else return none
+  year = try held.year
   distance = held.from.distance_to(held.to)
   if held.holding is some(index) {
     laid = held.plan.pieces[index]
@@ -97,8 +125,9 @@ fn dragged_piece(held: Drag) -> Piece? {
     return laid.moved(held.to.x - held.from.x, held.to.y - held.from.y)
   }
 
-  if kind == :twig and distance > 0.4 { return piece.twig_between(held.from, held.to) }
-  Piece(kind, held.to)
+  is_drawn = kind == :twig and distance > 0.4
+  shaped = if is_drawn { piece.twig_between(held.from, held.to) } else { Piece(kind, held.to) }
+  Piece { ..shaped, year }
 }
 
 fn outcome(held: Drag) -> Plan {
@@ -119,16 +148,19 @@ fn check_spare(kind: Kind) -> Bool {
 // Lays a piece without a pointer, for the arrow keys to move.
 pub fn lay_in_middle() {
   :lay(kind) = @tool else return
+  year = @open_year else return
   if not check_spare(kind) { return }
-  placed = Piece(kind, Point { x: 12.0, y: 9.0 + 0.4 * F64(garden.plan.pieces.size) })
+  middle = Point { x: 12.0, y: 9.0 + 0.4 * F64(garden.plan.pieces.size) }
+  placed = Piece { ..Piece(kind, middle), year }
   garden.adopt(Plan(garden.plan.site, garden.plan.pieces + [placed]))
   @last_touched = placed
 }
 
-// Takes hold of each piece in turn. Of two that are just alike, the first stands for both.
+// Takes hold of each of the year's pieces in turn. Of two that are just alike, the first stands for
+// both.
 pub fn select_next() {
-  pieces = garden.plan.pieces
-  held = @selected_index else -1
+  pieces = garden.plan.pieces_in(clock.year)
+  held = pieces.find_where(laid => @selected == laid) else -1
   for index, laid in pieces {
     if index > held and pieces.find(laid) == index {
       @last_touched = laid

@@ -1,0 +1,177 @@
+import test_tabs { BrowserTab, css, wait }
+import ../paint/camera
+import ../rules/history
+import ../visitor {
+  begin_drag, click_at, drag, open_link, open_site, shown_code, slide_to, slope, spares, spot_of,
+  year,
+}
+
+with test_tabs
+
+const first_twig = "twig-1200-950-0-300"
+const later_twig = "twig-1200-940-0-300-100"
+const both = "{first_twig}_{later_twig}"
+
+// The year, the pooled units and A's depth.
+fn figures(tab: BrowserTab) -> (Text, Text, Text) {
+  (year(tab), tab.texts(css(".ledger b"))[1], tab.texts(css(".depth"))[0])
+}
+
+fn tool_of(tab: BrowserTab) -> Text {
+  tab.texts(css(`.segmented [aria-pressed="true"]`))[0].cut(' ').0
+}
+
+// First bath's example, with a second twig just laid in year 100.
+fn tended() -> BrowserTab {
+  tab = open_site("First bath")
+  tab.click("Show me a way")
+  slide_to(tab, 100)
+  expect figures(tab) == ("Year 100", "2,009,003", "95 cm")
+  tab.click(css("#twig"))
+  tab.press_in(slope, "enter")
+  tab
+}
+
+test "a twig that's laid in year 100 keeps the page there, and later years grow anew" {
+  set_time_limit(300s)
+  tab = tended()
+  expect figures(tab) == ("Year 100", "2,009,003", "95 cm")
+  expect tab.texts(css(".caption")) == ["Year 100: A twig is laid."]
+  expect shown_code(tab) == both and spares(tab) == "×0 ×1"
+  slide_to(tab, 0)
+  expect spares(tab) == "×0 ×1"
+  slide_to(tab, 101)
+  expect figures(tab).1 == "2,046,719"
+  slide_to(tab, 300)
+  expect figures(tab) == ("Year 300", "8,254,054", "171 cm")
+  expect tab.texts(css(`[role="tab"]:has(.tick)`)) == ["First bath ✓"]
+  tab.reload()
+  expect shown_code(tab) == both
+}
+
+test "keys hold only the year's pieces, and Undo and Redo go to the year that they change" {
+  set_time_limit(300s)
+  tab = tended()
+  slide_to(tab, 0)
+  tab.press_in(slope, "right")
+  expect shown_code(tab) == both
+  for key in ["n", "n", "right"] { tab.press_in(slope, key) }
+  expect shown_code(tab) == "twig-1225-950-0-300_{later_twig}"
+  slide_to(tab, 300)
+  expect figures(tab).2 == "184 cm"
+
+  tab.click("Undo")
+  expect year(tab) == "Year 0" and shown_code(tab) == both
+  tab.click("Undo")
+  wait(1s)
+  expect figures(tab) == ("Year 100", "2,009,003", "95 cm") and shown_code(tab) == first_twig
+  expect not tab.has_text(css(".caption"), "twig")
+  tab.click("Redo")
+  expect year(tab) == "Year 100" and shown_code(tab) == both
+}
+
+test "Twig and Pebble stop the clock where it is, and running or sliding takes up Cut again" {
+  set_time_limit(120s)
+  tab = open_site("First bath")
+  tab.click("Start the clock")
+  wait(730ms)
+  tab.press("p")
+  wait(1s)
+  expect year(tab) == "Year 10" and tool_of(tab) == "Pebble"
+  for target in [11, 10] {
+    slide_to(tab, target)
+    expect tool_of(tab) == "Cut"
+  }
+
+  tab.press("t")
+  expect year(tab) == "Year 10" and tool_of(tab) == "Twig"
+  tab.click("Go on")
+  expect tool_of(tab) == "Cut"
+  tab.click("Pause")
+  expect year(tab) == "Year 10" and tool_of(tab) == "Cut"
+  slide_to(tab, 0)
+  expect tool_of(tab) == "Twig"
+}
+
+test "a piece can be laid in year 299, and in year 300 the tools go to year 0" {
+  set_time_limit(120s)
+  tab = open_link("slope=first&pieces=")
+  slide_to(tab, 299)
+  for key in ["t", "enter"] { tab.press_in(slope, key) }
+  expect year(tab) == "Year 299" and shown_code(tab) == "twig-1200-900-0-300-299"
+  slide_to(tab, 300)
+  tab.press("p")
+  expect year(tab) == "Year 0" and tool_of(tab) == "Pebble"
+}
+
+test "nothing is laid in a year that the page is only passing through" {
+  set_time_limit(120s)
+  tab = open_site("First bath")
+  tab.type("Year", "60")
+  for key in ["t", "enter"] { tab.press_in(slope, key) }
+  click_at(tab, spot_of(:first, 4.0, 12.0))
+  expect year(tab) != "Year 60" and shown_code(tab) == ""
+  wait(1s)
+  tab.press_in(slope, "enter")
+  expect shown_code(tab) == "twig-1200-900-0-300-60"
+}
+
+test "a pointer holds only the year's pieces, and a drag ends with its year" {
+  set_time_limit(120s)
+  (here, there) = (spot_of(:open, 4.0, 12.0), spot_of(:open, 4.0, 16.0))
+  tab = open_site("Open slope")
+  tab.click("Clear")
+  tab.press("p")
+  click_at(tab, here)
+  slide_to(tab, 5)
+  tab.press("t")
+  drag(tab, here, there)
+  laid = plan.from_code(:open, shown_code(tab)) else panic("Share's code is sound")
+  expect laid.pieces.map(other => (other.kind, other.year)) == [(:pebble, 0), (:twig, 5)]
+  expect laid.pieces[0] == Piece { kind: :pebble, x: 400, y: 1200 }
+
+  begin_drag(tab, spot_of(:open, 18.0, 12.0), there)
+  tab.type("Year", "0")
+  tab.pointer_up()
+  expect shown_code(tab) == laid.code()
+}
+
+test "a pebble that fell in a pool can be dragged out of it in its year" {
+  set_time_limit(120s)
+  code = "{first_twig}_pebble-1200-800-0-300-100"
+  tab = open_link("slope=first&pieces={code}")
+  surface = history.grow(history.coded(:first, code), year: 100)[100].surface
+  slide_to(tab, 100)
+  tab.press("p")
+  drag(tab, camera.on_surface(surface, Point { x: 12.0, y: 8.0 }), spot_of(:first, 2.0, 8.0))
+  expect tab.texts(css(".caption")) == ["Year 100: A pebble is laid."] and spares(tab) == "×1 ×0"
+}
+
+test "Clear and an example replace every year's pieces, and Undo goes to the earliest" {
+  set_time_limit(120s)
+  (button, code, earliest) = each(("Clear", "", 0), ("Show me a way", first_twig, 9))
+  mixed = "pebble-400-900-0-300-20_{first_twig}_twig-400-1200-0-300-9"
+  tab = open_site("First bath")
+  tab.visit("/?slope=first&pieces={mixed}")
+  slide_to(tab, 30)
+  tab.click(button)
+  expect year(tab) == "Year 0" and shown_code(tab) == code
+  tab.click("Undo")
+  wait(1s)
+  expect year(tab) == "Year {earliest}" and shown_code(tab) == mixed
+}
+
+test "a tab that's tending a year hears of another tab's later piece, and loses neither" {
+  set_time_limit(120s)
+  (first, second) = (open_site("First bath"), open_site("First bath"))
+  for (tab, target) in [(first, 12), (second, 7)] {
+    slide_to(tab, target)
+    tab.press("t")
+  }
+
+  first.press_in(slope, "enter")
+  expect year(second) == "Year 0"
+  slide_to(second, 7)
+  for key in ["t", "enter"] { second.press_in(slope, key) }
+  expect shown_code(first) == "twig-1200-900-0-300-12_twig-1200-940-0-300-7"
+}

@@ -78,6 +78,12 @@ pub fn choose(wanted: Tool) {
   if wanted != :knife { clock.stop_to_tend() }
 }
 
+// Goes to a year with a piece's tool in hand.
+pub fn take_up(kind: Kind, year: LayingYear) {
+  @chosen = :lay(kind)
+  clock.tend(year)
+}
+
 pub fn press(pointer: Int, place: Point) {
   if @drag is some(held) and held.pointer != pointer { return }
   @last_touched = none

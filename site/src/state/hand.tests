@@ -45,8 +45,14 @@ test "a twig that's laid in year 100 keeps the page there, and later years grow 
   slide_to(tab, 300)
   expect figures(tab) == ("Year 300", "8,254,054", "171 cm")
   expect tab.texts(css(`[role="tab"]:has(.tick)`)) == ["First bath ✓"]
+
   tab.reload()
-  expect shown_code(tab) == both
+  expect year(tab) == "Year 0" and tab.count(css(".flags button")) == 1
+  tab.click("Change the pieces of year 100")
+  wait(1s)
+  expect year(tab) == "Year 100"
+  for key in ["n", "right"] { tab.press(key) }
+  expect shown_code(tab) == "{first_twig}_twig-1225-940-0-300-100"
 }
 
 test "keys hold only the year's pieces, and Undo and Redo go to the year that they change" {

@@ -1,8 +1,10 @@
 // The clock's button and slider, the turning points, and the count of the water.
 import icons { Icon }
+import ../rules/flags
 import ../rules/history { last_year }
 import ../state/clock
 import ../state/garden
+import ../state/hand
 
 pub live play_label: Text = if clock.is_playing {
   "Pause"
@@ -29,11 +31,31 @@ pub view Timeline() {
         value={clock.wanted_year}
         on.input={clock.go_to(value)}
       />
+      <Flags/>
       <Milestones/>
     </div>
     <p class="year">"Year {clock.year}"</p>
   </div>
   <Ledger/>
+}
+
+fn percent_along(year: Int) -> F64 { F64(year) * 100.0 / F64(last_year) }
+
+// A mark above the slider for each year with later pieces, which goes there to change them.
+view Flags() {
+  <div class="flags">
+    for flag in flags.of_plan(garden.plan) {
+      label = "Change the pieces of year {flag.year}"
+      <button
+        class="plain"
+        aria-label={label}
+        data-tip={label}
+        style.left="{percent_along(flag.year)}%"
+        style.bottom="{flag.row}em"
+        on.click={hand.take_up(flag.kind, flag.year)}
+      ></button>
+    }
+  </div>
 }
 
 // A dot under the slider for each turning point, which goes to its year.
@@ -45,7 +67,7 @@ view Milestones() {
         class="plain"
         aria-label={label}
         data-tip={label}
-        style.left="{F64(entry.year) * 100.0 / F64(last_year)}%"
+        style.left="{percent_along(entry.year)}%"
         on.click={clock.go_to(entry.year)}
       ></button>
     }

@@ -1,5 +1,5 @@
 import test_tabs { BrowserTab, css, wait }
-import ../visitor { open_link, open_site, slide_to, spares, year }
+import ../visitor { open_link, open_site, shown_code, slide_to, spares, year }
 
 with test_tabs
 
@@ -128,4 +128,34 @@ test "a pebble that falls in a pool says so, and is still used up" {
   tab = open_link("slope=first&pieces=twig-1200-950-0-300_pebble-1200-800-0-300-100")
   expect caption_in(tab, 100) == "Year 100: A pebble falls in a pool, and changes nothing."
   expect spares(tab) == "×1 ×0"
+}
+
+test "a year's mark is above its place on the slider, and a neighbor's doesn't cover it" {
+  set_time_limit(120s)
+  code = "twig-400-900-0-300-30_pebble-400-1200-0-300-31_twig-400-1500-0-300-31"
+  tab = open_site("First bath")
+  tab.visit("/?slope=first&pieces={code}")
+  (width, height) = each((1280, 800), (320, 640))
+  tab.resize(width, height)
+  slide_to(tab, 0)
+  tab.click("Cut")
+  expect tab.count(css(".flags button")) == 2
+  slider = tab.bounding_box("Year")
+  for target in [30, 31] {
+    label = "Change the pieces of year {target}"
+    mark = tab.bounding_box(label)
+    along = (mark.x + mark.width / 2.0 - slider.x - 8.0) / (slider.width - 16.0)
+    expect (along * 300.0).is_near(F64(target), 0.5)
+    expect mark.y + mark.height < slider.y + slider.height / 2.0
+
+    tab.point_at(label, mark.width / 2.0, mark.height / 2.0)
+    tab.pointer_down()
+    tab.pointer_up()
+    wait(1s)
+    expect year(tab) == "Year {target}"
+  }
+
+  // The marks took up a piece's tool in place of Cut, and one goes when its last piece does.
+  for key in ["n", "backspace", "n", "backspace"] { tab.press(key) }
+  expect shown_code(tab) == "twig-400-900-0-300-30" and tab.count(css(".flags button")) == 1
 }

@@ -26,7 +26,7 @@ const commands: List<Command<Order>> = [
   Command { id: :twig, label: "Twig", keys: "t" },
   Command { id: :pebble, label: "Pebble", keys: "p" },
   Command { id: :knife, label: "Cut", keys: "c" },
-  Command { id: :next, label: "Take hold of the next piece", keys: "n" },
+  Command { id: :next, label: "Take hold of the year's next piece", keys: "n" },
   Command { id: :left, label: "Turn the twig or cut left", keys: "[" },
   Command { id: :right, label: "Turn the twig or cut right", keys: "]" },
   Command { id: :shorter, label: "Make it shorter", keys: "-" },
@@ -99,6 +99,12 @@ view Rules() {
     <p>
       <b>"Every unit of water is counted. "</b>
       "The spring gives 10,000 a week, and each one either stays in a pool or leaves the slope."
+    </p>
+    <p>
+      <b>"You can lay a piece in any year before 300. "</b>
+      "Stop there with Twig or Pebble. A later piece lands at the end of its year, and raises only "
+      "ground that holds no water. It can be changed only in that year, so press its mark above the "
+      "slider to go back to it. Your allowance is for all years together."
     </p>
     <p>
       "The same pieces always grow the same terraces, but a small move can change a great deal."

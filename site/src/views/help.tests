@@ -141,6 +141,7 @@ test "the help opens and closes" {
   tab = open_site("First bath")
   tab.press("?")
   expect tab.has_text(css("dialog"), "lowest point of its rim")
+  expect tab.has_text(css("dialog"), "A later piece lands at the end of its year")
   tab.click("Close")
   expect tab.count(css("dialog")) == 0
 }

@@ -45,7 +45,11 @@ pub view Layers() {
         "This is the ground under the dashed line. Start the clock, and it will gain layers."
       </small>
     } else if @crossed.is_empty() {
-      <small class="muted">"This cut crosses no pool's rim. Click on one to read its story."</small>
+      <small class="muted">
+        "This cut crosses no pool's rim. "
+        if hand.tool == :knife { "Click" } else { "Take up Cut, and click" }
+        " on one to read its story."
+      </small>
     }
   </section>
 }

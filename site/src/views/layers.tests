@@ -80,6 +80,9 @@ test "a click or a drag moves the cut, and lays nothing" {
   slide_to(tab, 40)
   expect spares(tab) == "×1 ×1"
   expect tab.is_visible("This cut crosses no pool's rim. Click on one to read its story.")
+  tab.press("t")
+  expect tab.has_text(css("aside"), "Take up Cut, and click on one to read its story.")
+  tab.press("c")
   drag(tab, spot_of(:first, 12.2, 12.0), spot_of(:first, 11.8, 6.0))
   expect tab.has_text(css("ol"), "Grew on a twig.")
 }

@@ -1,13 +1,30 @@
 // The buttons that choose a tool and work on the selected piece.
 import icons { Icon }
+import ../rules/history { last_year }
 import ../rules/piece { Kind }
+import ../state/clock
 import ../state/garden
 import ../state/hand { Tool }
 
 table advice(tool: Tool) -> Str {
   :lay(:twig)   => "Click to lay a twig, or drag to set its slant and length. Drag a piece to move it."
   :lay(:pebble) => "Click to lay a pebble. It parts the stream, and may start a small dam."
-  :knife        => "Click or drag on the slope to cut through it. Twig or Pebble goes back to year 0."
+  :knife        => "Click or drag on the slope to cut through it."
+}
+
+// What the tools have to do with the slider's year.
+fn timing() -> Text {
+  year = clock.wanted_year
+  if year == last_year {
+    return "Twig or Pebble goes back to year 0. Slide to another year first to lay one there."
+  }
+
+  if year == 0 { return "Pieces can be laid in later years too." }
+  if hand.tool == :knife {
+    return "Twig or Pebble stops the clock, to lay a piece in this year."
+  }
+
+  "A piece lands at the end of year {year}, and raises nothing under a pool. Other years' pieces stay put."
 }
 
 pub view Tools() {
@@ -46,7 +63,7 @@ pub view Tools() {
         </Action>
       </div>
     </div>
-    <small class="muted">{advice(hand.tool)}</small>
+    <small class="muted">"{advice(hand.tool)} {timing()}"</small>
   </section>
 }
 

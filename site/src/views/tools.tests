@@ -73,3 +73,25 @@ test "Undo doesn't reach back to another site" {
   tab.click("The stair")
   expect spares(tab) == "×3 ×2" and tab.is_disabled("Undo")
 }
+
+test "the tools' hint says what they would do in the slider's year" {
+  set_time_limit(120s)
+  tab = open_site("First bath")
+  hint = css(".tools + small")
+  expect tab.has_text(hint, "Drag a piece to move it. Pieces can be laid in later years too.")
+  slide_to(tab, 5)
+  expect tab.has_text(
+    hint,
+    "cut through it. Twig or Pebble stops the clock, to lay a piece in this year.",
+  )
+  for key in ["t", "p"] {
+    tab.press(key)
+    expect tab.has_text(
+      hint,
+      "A piece lands at the end of year 5, and raises nothing under a pool.",
+    )
+  }
+
+  slide_to(tab, 300)
+  expect tab.has_text(hint, "cut through it. Twig or Pebble goes back to year 0.")
+}

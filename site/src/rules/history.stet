@@ -193,18 +193,13 @@ pub fn Run.pass_year(edit self) {
     year: latest.year + 1,
     ground: real.land.ground,
     surface: real.land.surface,
-    flow: List.filled_by(cell_count, cell => {
-      u8((Int(latest.flow[cell]) * 3 + eighths(real.runs[cell])) / 4)
-    }),
+    flow: flow_after(latest, real.runs),
     idle_years: [],
     units_fed: [],
     entered: real.entered,
     pooled: real.land.count_pooled(),
     left: real.left,
   }
-
-  // The water of earlier years ran under a new piece, and not over it.
-  for cell, _ in latest.lifts { next.flow[cell] = eighths(real.runs[cell]) / 4 }
 
   is_fed = next.pools_over(weeks.flat_map(inlets => inlets.map(inlet => inlet.cell)))
   next.idle_years = List.filled_by(cell_count, cell => {
@@ -213,6 +208,12 @@ pub fn Run.pass_year(edit self) {
 
   next.units_fed = @marks.map(mark => count_fed(weeks, next.pools_over([mark])))
   next.land_pieces(real.land, @plan.pieces_in(next.year))
+  prove every cell in 0..cell_count {
+    real.land.ground[cell] == latest.ground[cell]
+      or (real.land.ground[cell] > latest.ground[cell] and next.flow[cell] > 0)
+  }
+
+  prove next.has_grown_from(latest.value)
   @years.push(Frozen.of(next))
   @slopes.push(Frozen.of(real))
 }
@@ -242,11 +243,33 @@ pub fn Run.replanned(self, laid: Plan) -> Run {
 
 // Ends the year with these pieces on the land that its water left.
 fn Snapshot.land_pieces(edit self, under: Land, pieces: [Piece]) {
+  claim under.can_take(@lifts) and under.is_lifted_by(pieces, @lifts)
+  claim every cell in 0..cell_count { lift_at(@lifts, cell) >= 0 }
+  claim @lies_on(under) and @has_level_pools()
+  claim identical(self, Snapshot { ..old self, ground: @ground, surface: @surface, lifts: @lifts })
+
   @lifts = under.lifts_from(pieces)
   var raised = under
   raised.lift(@lifts)
   @ground = raised.ground
   @surface = raised.surface
+}
+
+// The water of earlier years ran under a new piece and not over it, so there it's forgotten.
+fn flow_after(latest: Snapshot, runs: Field) -> Tally {
+  claim every cell in 0..cell_count {
+    if runs[cell] > 0 { result[cell] > 0 } else { result[cell] <= latest.flow[cell] * 3 / 4 }
+  }
+
+  List.filled_by(cell_count, cell => {
+    earlier = if latest.flow[cell] > 0 and latest.lifts.has(cell) {
+      0
+    } else {
+      Int(latest.flow[cell])
+    }
+
+    u8((earlier * 3 + eighths(runs[cell])) / 4)
+  })
 }
 
 fn eighths(runs: i32) -> u8 { u8(min(Int(runs) * 8, 255)) }

@@ -122,6 +122,13 @@ pub fn Land.lift(edit self, lifts: Lifts) {
   claim @spare == old @spare and @pooled() == old @pooled()
 
   for cell, height in lifts {
+    invariant every other in 0..cell_count {
+      done = if _rest.has(other) { 0 } else { lift_at(lifts, other) }
+      @ground[other] == old @ground[other] + done and @surface[other] == old @surface[other] + done
+    }
+
+    invariant total(@surface) - total(@ground) == total(old @surface) - total(old @ground)
+
     @ground[cell] += height
     @surface[cell] += height
   }

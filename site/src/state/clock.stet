@@ -55,7 +55,9 @@ pub fn tend(target: LayingYear) {
 }
 
 // A jump that's under way goes on to its year. The last year takes no pieces, so it goes to year 0.
-pub fn stop_to_tend() { tend(LayingYear.of(if @is_playing { @year } else { @wanted_year }) else 0) }
+pub fn stop_to_tend() {
+  tend(LayingYear.of(if @is_playing { @year } else { @wanted_year }) else 0)
+}
 
 pub fn play_or_pause() {
   if @is_playing { return go_to(@year) }

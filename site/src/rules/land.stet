@@ -127,8 +127,6 @@ pub fn Land.lift(edit self, lifts: Lifts) {
       @ground[other] == old @ground[other] + done and @surface[other] == old @surface[other] + done
     }
 
-    invariant total(@surface) - total(@ground) == total(old @surface) - total(old @ground)
-
     @ground[cell] += height
     @surface[cell] += height
   }

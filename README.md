@@ -27,18 +27,20 @@ It's a web page written in Stet, and Stet's pages are experimental. It has only 
 
 The slope is a honeycomb of 9,264 cells. Each week the spring gives 10,000 units of water, which are followed downhill until they've come to rest or gone over an edge. The rates of growth were tuned by eye, so this is a toy and not geology.
 
-[course.stet](site/src/rules/course.stet) says all that water may do in one step. It's proved, for any ground, that the slope changes only by those steps. It's also proved that each year on the slider comes from the one before by them, and never changes afterward.
+[course.stet](site/src/rules/course.stet) says all that water may do in one step. It's proved, for any ground, that the slope changes only by those steps and by pieces landing. It's also proved that each year on the slider comes from the one before by those steps and then that year's pieces, and that running on never changes it.
 
 | Rule | What's proved | Where, in site/src/rules |
 |-|-|-|
 | A pool overflows at the lowest point of its rim. | Standing water is never higher than anything beside it. A pool keeps what it's given until it's up to the lowest point of its rim. Then it passes all of it to a dry lip that's joined to that pool and exactly at its level, and the water goes on from there. | pool, land, course |
-| Stone grows only where water is running, and is never removed. | Water starts at the spring, and moves only to a lower cell that touches its own, or across a pool or dead level ground to its lip. A cell gets higher only as that water runs off it, so never under a pool. No cell gets lower. | course, slope |
+| Stone grows only where water is running, and is never removed. | Water starts at the spring, and moves only to a lower cell that touches its own, or across a pool or dead level ground to its lip. A cell gains stone only as that water runs off it, so never under a pool. No cell gets lower. | course, slope |
 | All the water that enters is pooled or has left. | The whole units that came in equal those that stand on the slope, measured cell by cell, plus those that have left. Water counts as having left only at the slope's border, and as pooled only where it can't run off. | slope, course, land, grid |
+| Laying a piece never moves, adds or loses any water. | When a year's pieces land, every cell keeps its depth, and the counts of water stay the same. They raise each cell that holds no water by their height there, and no other cell. | land, slope, history |
+| A piece changes no year before its own. | A piece lands in its own year and in no other. Changing a plan keeps every year before the first whose pieces differ, exactly as it was. That a fresh start, such as from a link, gives those same years is only tested. | history, plan |
 | Each week's water comes to rest. | Working out a year always ends. | slope, history |
 | Stone grows fastest in thin, quick water. | A steeper drop is never slower, and from 5.7 to 14.7 cm each millimeter more is quicker. Water is as thin as it can be at a lip that has 2 cm of water beside it, and away from any lip it loses a quarter of that thinness at each cell that it runs over. None of that applies on the border. What a cell gains depends on its water's speed, thinness and minerals, and on how often water has already run there that year. With those last two equal, thinner or quicker water never leaves less, and on average leaves more if it has at least 5% of its minerals. | growth, course |
-| The slider's years keep the rules. | In each one the water adds up, no pool is above its rim, and no stone has gone. A cell that has gained stone is marked as having water over it, and that mark fades where none ran. | history |
+| The slider's years keep the rules. | With pieces in any years, in each one the water adds up, no pool is above its rim, and no stone has gone. A cell that has gained stone is marked as having water over it, and that mark fades where none ran. | history |
 | A challenge is won by a bath at every ring. | It's won just when 300 years have passed and every ring is under the site's depth. Each gauge's depth is the one at its ring. | baths |
-| Each site allows only so many pieces. | No plan has more, even one that comes from a link, and a plan with room for a piece never refuses it. Laying, moving or removing one leaves the others alone. | plan |
+| Each site allows only so many pieces. | No plan has more in all its years together, even one that comes from a link, and a plan with room for a piece never refuses it. Laying, moving or removing one leaves the others alone, and one that's moved keeps its year. | plan |
 | Looking at a link doesn't cost you your pieces. | Showing a link's plan leaves your plan as it was. That your plan is the one that's saved, through Undo and Redo too, is only tested. | desk |
 | A tick takes your own pieces. | The pieces on show count as yours just when they're your plan's, in any order, and aren't the example's in any order. That the page gives a tick only for a win with those, and never takes one away, is only tested. | desk, plan |
 
@@ -62,11 +64,11 @@ The ticket for later pieces leaves these open:
 ### Where the proofs stop
 
 - **They don't rule out a number overflowing,** which would stop the clock with an error, and they don't say how long a year takes. The tests run crowded plans for all 300 years, and rough ground for a few.
-- **They take the ground in year 0 as given.** The bare slopes, the shapes of the pieces, and which cell a point falls in are only tested.
+- **They take the bare slopes and the pieces' heights as given.** Those, that one year's pieces don't stack, and which cell a point falls in are only tested.
 - **They don't say how fast stone grows.** The rates, the water's minerals, which of the lower cells it picks, and that a dam does build its rim are only tested. The terraces of each example, and of one pool that spills over the border, are pinned, so that a change can't alter a shared link's unnoticed.
 - **They end at the figures, and don't cover what's drawn.** That the page shows the slider's year is only tested. That its years are those of the plan on show is a `tested claim`, checked after each event of the page tests.
 
-The stream that's shown in year 0, each bath's share of the water, the captions, the turning points, the rims' stories, saving and links are only tested too. The tests compare pools with a plain model of where they should spill, win each challenge with its example, and check that none is won by just waiting. The page tests read back figures and pixels, interrupt drags, try many shapes of window, and compare what's shown and saved with a plain model, in one tab and in two. A browser has no lock on its storage, so if two tabs save within a few milliseconds, one change can be lost.
+The stream that's shown in year 0, each bath's share of the water, the captions, the turning points, the rims' stories, the marks above the slider, the year that a tool or Undo goes to, which pieces can be held, saving and links are only tested too. The tests compare pools with a plain model of where they should spill, win each challenge with its example, and check that none is won by just waiting. The page tests read back figures and pixels, interrupt drags, try many shapes of window, and compare what's shown and saved with a plain model, in one tab and in two. A browser has no lock on its storage, so if two tabs save within a few milliseconds, one change can be lost.
 
 [slow/mistakes.txt](slow/mistakes.txt) lists mistakes, each with the proofs or tests that catch it. `slow/plant_mistakes.py` plants them one at a time in a copy of the project, which takes about half an hour.
 
@@ -78,5 +80,7 @@ The stream that's shown in year 0, each bath's share of the water, the captions,
 | paint/ | The drawings. The land is painted pixel by pixel, as Wasm in a worker, onto a 2D canvas. |
 | state/ | The plan, the clock, the tool in hand, and what's saved. |
 | views/ | The markup and its handlers. |
+
+A run keeps each year's slope as it was before that year's pieces landed, so that a change follows no earlier water again. With all 300 years, the page holds about 130 MB.
 
 The page uses Stet's look, tabs, dialog, toasts, tooltips, shortcuts, icons and extra/undo. It leaves out extra/zoomable, because a drag on the slope already lays a twig or makes a cut, and extra/panes, because the picture has a fixed shape and is sized by the window. The baths are a list of up to five gauges with nothing to sort, so they don't use extra/data_table.

@@ -52,10 +52,10 @@ rules/growth.stet caught by prove
 - const for_thinness = 62
 + const for_thinness = 0
 
-a snapshot shows last year's water
+a snapshot's surface leaves out its year's pieces
 rules/history.stet caught by prove
-- surface: land.surface,
-+ surface: latest.surface,
+- @surface = raised.surface
++ @surface = under.surface
 
 a snapshot doesn't show where the water ran
 rules/history.stet caught by prove
@@ -107,7 +107,7 @@ rules/rims.stet caught by rules/rims.tests
 
 an undo isn't saved
 state/garden.stet caught by state/links.tests
-- if @desk.undo() { save_and_restart() }
+- if @desk.undo() { save_and_regrow() }
 + if @desk.undo() { clock.start_over() }
 
 a gauge's bar has the wrong scale
@@ -154,7 +154,7 @@ rules/history.stet caught by rules/history.tests
 
 a stream bed counts as idle
 rules/history.stet caught by rules/history.tests
-- is_fed[cell] or @slope.runs[cell] > 0
+- is_fed[cell] or real.runs[cell] > 0
 + is_fed[cell]
 
 a pool is called a meter deep too soon
@@ -194,8 +194,8 @@ rules/piece.stet caught by rules/piece.tests
 
 moving a piece moves another
 rules/plan.stet caught by prove
-- @pieces[index] = Piece { ..moved, kind: @pieces[index].kind }
-+ @pieces[min(index, 0)] = Piece { ..moved, kind: @pieces[0].kind }
+- @pieces[index] = Piece { ..moved, kind: @pieces[index].kind,
++ @pieces[min(index, 0)] = Piece { ..moved, kind: @pieces[0].kind,
 
 removing a piece removes another
 rules/plan.stet caught by prove
@@ -204,8 +204,8 @@ rules/plan.stet caught by prove
 
 moving a twig forgets its length
 rules/piece.stet caught by rules/piece.tests
-- angle: @angle, length: @length }
-+ angle: @angle }
+- length: @length,
++ length: usual_twig,
 
 a cut can be moved off the slope
 rules/cut.stet caught by rules/cut.stet
@@ -216,7 +216,7 @@ rules/cut.stet caught by rules/cut.stet
 
 a redo isn't saved
 state/garden.stet caught by state/links.tests
-- if @desk.redo() { save_and_restart() }
+- if @desk.redo() { save_and_regrow() }
 + if @desk.redo() { clock.start_over() }
 
 a link's plan gets the years of the person's own
@@ -296,8 +296,8 @@ views/timeline.stet caught by views/timeline.tests
 
 a turning point's dot is in the wrong place
 views/timeline.stet caught by views/timeline.tests
-- F64(entry.year) * 100.0 / F64(last_year)
-+ F64(entry.year) * 90.0 / F64(last_year)
+- F64(year) * 100.0 / F64(last_year)
++ F64(year) * 90.0 / F64(last_year)
 
 old news stays in the caption
 views/timeline.stet caught by views/timeline.tests
@@ -338,3 +338,40 @@ keys get stuck on two pieces that lie together
 state/hand.stet caught by views/help.tests
 - index > held and pieces.find(laid) == index
 + index > held
+
+# Mistakes in later pieces.
+
+a later piece raises a cell that holds a spare unit
+rules/land.stet caught by prove
+- @is_wet(cell) or @spare[cell] > 0
++ @is_wet(cell)
+
+a later piece lands a year late
+rules/history.stet caught by prove
+- @plan.pieces_in(next.year)
++ @plan.pieces_in(latest.year)
+
+a later piece that's changed keeps its old place in its year
+rules/history.stet caught by prove
+- laid.pieces_in(changed)
++ @plan.pieces_in(changed)
+
+a later piece counts as stone
+rules/rims.stet caught by rules/rims.tests
+- Int(year.ground[cell]) - lifted
++ Int(year.ground[cell]) - min(lifted, 0)
+
+a later piece that sank is credited with a pool
+rules/rims.stet caught by rules/rims.tests
+- then.lifts.any((cell, _) => has_raised(laid, cell, then))
++ then.year > 0
+
+a later piece is a waterfall as it lands
+rules/chronicle.stet caught by rules/chronicle.tests
+- surface[cell] -= lift
++ surface[cell] -= min(lift, 0)
+
+a later piece stays in hand in another year
+state/hand.stet caught by state/hand.tests
+- @open_year != touched.year or
++ @open_year is none or

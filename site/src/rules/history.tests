@@ -210,6 +210,22 @@ test "a year's pieces change no earlier year and no water, and raise just the gr
   }
 }
 
+test "with 24 pieces over the centuries, the water adds up and stone grows only where it ran" {
+  set_time_limit(120s)
+  spread = crowd(each(5..=6)).pieces.map(laid => Piece { ..laid, year: min(laid.year * 43, 299) })
+  years = grow(Plan(:open, spread))
+  for year in 1..=last_year {
+    (before, now) = (years[year - 1].value, years[year].value)
+    seen = now.surface.sum(top => Int(top)) - now.ground.sum(bed => Int(bed))
+    expect now.pooled + now.left == year * 520_000 and 0 <= now.pooled - seen < cell_count
+    for cell in 0..cell_count {
+      stone = now.ground[cell] - (now.lifts.get(cell) else 0) - before.ground[cell]
+      expect stone == 0 or (stone > 0 and now.flow[cell] > 0)
+      expect now.depth(cell) >= before.depth(cell)
+    }
+  }
+}
+
 test "a piece isn't marked as having water over it until some has run there" {
   pebble = Piece { kind: :pebble, x: 1200, y: 400, year: 5 }
   years = grow(Plan(:first, [pebble]), year: 6)

@@ -84,6 +84,6 @@ test "a redo outlasts a reload" {
 
 test "a damaged link says so" {
   set_time_limit(120s)
-  tab = open_tab("/?slope=first&pieces=twig-1200")
+  tab = open_tab("/?slope=first&pieces={each("twig-1200", "twig-1200-950-0-300-300")}")
   expect tab.is_visible("That link is damaged, so here is your own slope.")
 }

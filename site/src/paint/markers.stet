@@ -3,7 +3,7 @@ import browser
 import ../rules/baths { Bath }
 import ../rules/cut { Cut }
 import ../rules/grid { Field }
-import ../rules/history { Snapshot }
+import ../rules/history { Years }
 import ../rules/piece { Piece }
 import ../rules/point { ease }
 import ../rules/rims { Rim }
@@ -33,13 +33,15 @@ fn draw_bather(pen: Pen, middle: Spot) {
   fill_oval(pen, middle.moved(0.5, -12.4), 4.8, 1.9, "#ffffff")
 }
 
-// In its own year, `then`, a piece is seen even on a pool. It fades as stone or water covers it,
-// going by the part nearest to its middle that landed on dry ground.
-pub fn draw_laid(pen: Pen, then: Snapshot, now: Snapshot, laid: Piece) {
+// `since` runs from the piece's own year, in which it's seen even on a pool. It fades as stone or
+// water covers it, going by the part nearest to its middle that landed on dry ground.
+pub fn draw_laid(pen: Pen, since: Years, laid: Piece) {
+  (then, now) = (since[0].value, since[since.size - 1].value)
   dry_parts = laid.spine().filter(part => then.depth(grid.cell_at(part)) == 0)
   cell = grid.cell_at(dry_parts.min_by(part => part.distance_to(laid.middle())) else laid.middle())
-  cover = if now.year == then.year { 0 } else { now.surface[cell] - then.ground[cell] }
-  pen.global_alpha = 1.0 - ease(grid.meters(cover), 0.0, 0.06)
+  stacked = since[1..].sum(year => year.lifts.get(cell) else 0)
+  cover = if since.size == 1 { 0 } else { now.surface[cell] - stacked - then.ground[cell] }
+  pen.global_alpha = 1.0 - ease(grid.meters(i32(cover)), 0.0, 0.06)
   draw_piece(pen, then.surface, laid)
   pen.global_alpha = 1.0
 }

@@ -68,7 +68,7 @@ fn draw_markers(pen: Pen) {
   if hand.selected is some(laid) { markers.draw_halo(pen, surface, laid) }
   for laid in hand.preview.pieces.sorted_by(other => other.year) {
     if laid.year <= clock.year {
-      markers.draw_laid(pen, clock.years[laid.year].value, clock.now.value, laid)
+      markers.draw_laid(pen, clock.years[laid.year..=clock.year], laid)
     }
   }
 

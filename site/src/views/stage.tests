@@ -74,3 +74,13 @@ test "a piece that falls in a pool is seen on it in its year, and has sunk by th
     expect shows_piece(tab, afloat) == (year == 100)
   }
 }
+
+test "a twig doesn't vanish when a later pebble lands on its middle" {
+  set_time_limit(120s)
+  tab = open_site("First bath")
+  tab.visit("/?slope=first&pieces=twig-400-1200-90-400_pebble-400-1200-0-300-5")
+  for year in [4, 5, 6] {
+    slide_to(tab, year)
+    expect shows_piece(tab, spot_of(:first, 4.0, 13.5))
+  }
+}

@@ -52,7 +52,7 @@ The brief leaves these open:
 - A pool covers a ring once its gauge shows 1 cm, and that's the first turning point to speak of that ring. Two rings share a pool only when both are covered.
 - A bath's share of the water is the part of the last ten years' units that reached its pool, rounded up.
 
-The ticket for later pieces leaves these open:
+Later pieces have a few more rules:
 
 - A cell that has only some of those odd units holds water, so a piece doesn't raise it.
 - Clear, an example, and a change from another tab still go to year 0. An Undo or a Redo that changes no year's pieces stays in its year.

@@ -213,6 +213,17 @@ test "a piece is said to change nothing just when, on its own, it leaves the gro
   expect seen.size == 2
 }
 
+test "a pebble that lands on a ledge in the stream doesn't make it a waterfall that year" {
+  var now = copy baths.staged([])[0].value
+  ledge = grid.cell_in(40, 5)
+  now.flow[ledge] = 1
+  now.ground[ledge] += 2500 + 3200
+  now.surface[ledge] += 2500 + 3200
+  expect landmarks(now) == ["A waterfall is half a meter high."]
+  now.lifts[ledge] = 3200
+  expect landmarks(now).is_empty()
+}
+
 test "pebbles that are heaped in the stream aren't a waterfall" {
   pebbles = List.filled_by(3, at => Piece { kind: :pebble, x: 1200, y: 400, year: 5 + at })
   years = history.grow(Plan(:open, pebbles), year: 9)

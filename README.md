@@ -9,12 +9,17 @@ It's a web page written in Stet, and Stet's pages are experimental. It has only 
     stet test           # runs the tests, some of them in Chromium
     stet release        # writes the site to site/dist
 
+## An open question
+
+**What should the line under the slider say when one pool covers several rings,** as it does in Five from three's example? A ring's figure is all the water in its pool, but giving that to each of them would count it twice, and the line would no longer add up. So such a pool is counted once, in the place of its first letter, and names all its rings: "… in A and B + … in C and E + … in D".
+
 ## Using it
 
 - **Lay pieces in year 0.** Click to lay a twig or a pebble, or drag to set a twig's slant and length. Drag a piece to move it. The stream shows where the first year's water will run.
 - **Start the clock,** or drag the slider to any year. The dots under it are turning points, such as a pool losing its water. A challenge is won if every ring is under deep enough water in year 300.
 - **Tend the terraces in any year.** In years 1 to 299, Twig or Pebble pauses the clock and stays in that year, and in year 300 it goes to year 0. A piece belongs to the year that it was laid in, and can be changed only there. A change keeps the page in its year, and later years grow anew with their own pieces. Running the clock, or sliding to any year but 0, takes up Cut again. The allowance is for all years together.
 - **A later piece lands at the end of its year,** on top of whatever ground is there, and raises only the cells that hold no water. Pieces of one year don't stack, and those of different years do. Each is a turning point, and its year has a mark above the slider, which goes there ready to change it.
+- **The line under the slider counts the water** of the year on show. On a challenge it gives each ring, in the order of their letters, all the water in the pool that covers it, deep enough for a bath or not, and 0 while its gauge shows 0 cm. "Other pools" are those that cover no ring, and are shown even when they hold 0. The Open slope has one figure for all that's pooled. The line never wraps between a figure and its words, and the slope and the slider stay still as it grows.
 - **A repair shows as a turning point.** Once half of a bath's water has been stolen, the first year in which its share is nine tenths of its best so far says that it has its water back.
 - **Cut through the layers** by clicking or dragging on the slope once the clock has run. The four rims along the cut that hold the deepest water get their stories. A later piece is drawn between the layers where it lay, and isn't counted as stone. A story names the last one that raised its rim, and never one that changed nothing or is yet to be laid.
 - **Share** copies a link that grows the same terraces. A later piece's code ends in its year, from 1 to 299, as in `twig-1200-940-0-300-100`. Opening a link leaves your own pieces alone, unless you change the link's, and the page warns you if you do.
@@ -50,6 +55,7 @@ The brief leaves these open:
 - If several points of a rim are equally low, the water takes the nearest. That it's the nearest is only tested.
 - Water goes over a border cell as quick and as thin as it came, even at a pool's lip, so such a pool stays shallower than it would elsewhere. Changing that would alter the terraces of links that people have shared.
 - A pool covers a ring once its gauge shows 1 cm, and that's the first turning point to speak of that ring. Two rings share a pool only when both are covered.
+- A pool is all the cells under water that are joined to each other, and its figure includes the odd units on them. Odd units on a cell with no depth count among the other pools.
 - A bath's share of the water is the part of the last ten years' units that reached its pool, rounded up.
 
 Later pieces have a few more rules:
@@ -57,6 +63,7 @@ Later pieces have a few more rules:
 - A cell that has only some of those odd units holds water, so a piece doesn't raise it.
 - Clear, an example, and a change from another tab still go to year 0. An Undo or a Redo that changes no year's pieces stays in its year.
 - While the page is still working its way to the slider's year, Twig and Pebble go by the slider, and nothing can be laid or held until the page gets there.
+- With no twigs left, and none of them in the slider's year, trying to lay one names the earliest year that has one. Pebbles are the same.
 - Where pieces of one year overlap on a rim, the tallest there is the one that raised it.
 - Only a piece from year 0 gives "Grew on a twig." A later one gives "Grew where a twig's pool spilled." only to a rim that has grown since it was laid. A rim with hardly any stone has no opening sentence, but still names a piece that raised it.
 - A piece isn't a waterfall until water has run over it.

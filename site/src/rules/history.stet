@@ -218,6 +218,13 @@ pub fn Run.pass_year(edit self) {
   @slopes.push(Frozen.of(real))
 }
 
+// The units of water on each cell in a year. That year's pieces moved none of them.
+pub fn Run.water_in(self, year: Int) -> Field {
+  require 0 <= year < @years.size
+
+  @slopes[year].land.water()
+}
+
 // The run of a changed plan, as far as the first year that differs. No water is followed again.
 pub fn Run.replanned(self, laid: Plan) -> Run {
   require laid.site == @plan.site

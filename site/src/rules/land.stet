@@ -57,6 +57,11 @@ pub fn Land.count_pooled(self) -> Int {
   @surface.sum(top => Int(top)) - @ground.sum(bed => Int(bed)) + @spare.sum(units => Int(units))
 }
 
+// The units of water on each cell, including those that are too few to raise its pool.
+pub fn Land.water(self) -> Field {
+  List.filled_by(cell_count, cell => @surface[cell] - @ground[cell] + @spare[cell])
+}
+
 // Adds stone to a cell that water can run off, which is never one under a pool.
 pub fn Land.grow(edit self, cell: Cell, stone: Units) {
   proved require has_way_down(@surface, cell)

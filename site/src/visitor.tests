@@ -23,6 +23,14 @@ pub fn open_link(query: Str) -> BrowserTab {
 
 pub fn year(tab: BrowserTab) -> Text { tab.texts(css(".year")).join("") }
 
+// All the standing water that the line under the slider counts, in the baths and elsewhere.
+pub fn pooled(tab: BrowserTab) -> Text {
+  figures = tab.texts(css(".ledger b"))
+  figures[1..figures.size - 1]
+    .sum(figure => figure.replace(",", "").to_int() else panic("{figure} isn't a number"))
+    .with_commas()
+}
+
 pub fn slide_to(tab: BrowserTab, target: Int) {
   tab.type("Year", "{target}")
   wait(1s)

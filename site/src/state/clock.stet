@@ -2,6 +2,7 @@
 import ../rules/baths
 import ../rules/chronicle { Chronicle }
 import ../rules/history { Run, Year, last_year }
+import ../rules/ledger
 import ../rules/piece { LayingYear }
 import ./garden
 
@@ -24,6 +25,7 @@ pub live now = @years[@year]
 pub live seeded = history.seeded_ground(@years[..=@year])
 pub live is_moving = @is_playing or @year < @wanted_year
 pub live spots = baths.measure(garden.plan.site, @years[..=@year])
+pub live water = ledger.of_year(@run, @year)
 pub live is_won = baths.is_won(garden.plan.site, @years[..=@year])
 
 // The years on show never belong to a plan that has since changed, or go past the last.

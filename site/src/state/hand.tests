@@ -14,7 +14,7 @@ const both = "{first_twig}_{later_twig}"
 
 // The year, the pooled units and A's depth.
 fn figures(tab: BrowserTab) -> (Text, Text, Text) {
-  (year(tab), tab.texts(css(".ledger b"))[1], tab.texts(css(".depth"))[0])
+  (year(tab), visitor.pooled(tab), tab.texts(css(".depth"))[0])
 }
 
 fn tool_of(tab: BrowserTab) -> Text {

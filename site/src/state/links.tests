@@ -28,7 +28,7 @@ test "a link grows the same terraces in another browser, where the win earns no 
   friend.set_frame_rate(4)
   wait(1s)
   pooled = history.grow(example(:first))[300].pooled
-  expect friend.texts(css(".ledger b"))[1] == pooled.with_commas()
+  expect visitor.pooled(friend) == pooled.with_commas()
   expect friend.count(css(".verdict.won")) == 1
   friend.reload()
   expect friend.count(css(".tick")) == 0 and tab.count(css(".tick")) == 0

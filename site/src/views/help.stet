@@ -98,7 +98,10 @@ view Rules() {
     </p>
     <p>
       <b>"Every unit of water is counted. "</b>
-      "The spring gives 10,000 a week, and each one either stays in a pool or leaves the slope."
+      "The spring gives 10,000 a week, and each one either stays in a pool or leaves the slope. "
+      "On a challenge, the line under the slider gives each ring all the water in the pool that covers "
+      "it, deep enough for a bath or not, and 0 while its gauge shows 0 cm. Rings in one pool share "
+      "one figure. “Other pools” are those that cover no ring."
     </p>
     <p>
       <b>"You can lay a piece in any year before 300. "</b>

@@ -142,6 +142,8 @@ test "the help opens and closes" {
   tab.press("?")
   expect tab.has_text(css("dialog"), "lowest point of its rim")
   expect tab.has_text(css("dialog"), "A later piece lands at the end of its year")
+  expect tab.has_text(css("dialog"), "gives each ring all the water in the pool that covers it")
+  expect tab.has_text(css("dialog"), "“Other pools” are those that cover no ring.")
   tab.click("Close")
   expect tab.count(css("dialog")) == 0
 }

@@ -2,6 +2,7 @@
 import icons { Icon }
 import ../rules/flags
 import ../rules/history { last_year }
+import ../rules/sites
 import ../state/clock
 import ../state/garden
 import ../state/hand
@@ -92,14 +93,30 @@ fn caption() -> Text {
   "Year {latest.year}: {news.join(" ")}"
 }
 
+// A figure in the count of the water, with the sign or the heading before it and its words after.
+data Term { lead: Text, units: Int, words: Text }
+
+fn terms() -> List<Term> {
+  marks = sites.marks(garden.plan.site)
+  var parts = clock.water.shares.map(share => (share.units, "in {share.letters(marks)}"))
+  parts.push((clock.water.elsewhere, if marks.is_empty() { "pooled" } else { "in other pools" }))
+  parts.push((clock.now.left, "left the slope"))
+
+  var found: List<Term> = [
+    Term { lead: "Units of water:", units: clock.now.entered, words: "came in" },
+  ]
+  for index, (units, words) in parts {
+    found.push(Term { lead: if index == 0 { "=" } else { "+" }, units, words })
+  }
+
+  found
+}
+
 view Ledger() {
   <p class="ledger">
-    "Units of water: "
-    <b>{clock.now.entered.with_commas()}</b>
-    " came in = "
-    <b>{clock.now.pooled.with_commas()}</b>
-    " pooled + "
-    <b>{clock.now.left.with_commas()}</b>
-    " left the slope"
+    for index, term in terms() key index {
+      if index > 0 { " " }
+      <span>"{term.lead} " <b>{term.units.with_commas()}</b> " {term.words}"</span>
+    }
   </p>
 }

@@ -2,7 +2,9 @@
 import icons { Icon }
 import ../rules/flags
 import ../rules/history { last_year }
+import ../rules/ledger { Share }
 import ../rules/sites
+import ../rules/slope { weekly_water, weeks_a_year }
 import ../state/clock
 import ../state/garden
 import ../state/hand
@@ -96,15 +98,13 @@ fn caption() -> Text {
 // A figure in the count of the water, with the sign or the heading before it and its words after.
 data Term { lead: Text, units: Int, words: Text }
 
-fn terms() -> List<Term> {
+fn terms(entered: Int, water: ledger.Ledger, left: Int) -> List<Term> {
   marks = sites.marks(garden.plan.site)
-  var parts = clock.water.shares.map(share => (share.units, "in {share.letters(marks)}"))
-  parts.push((clock.water.elsewhere, if marks.is_empty() { "pooled" } else { "in other pools" }))
-  parts.push((clock.now.left, "left the slope"))
+  var parts = water.shares.map(share => (share.units, "in {share.letters(marks)}"))
+  parts.push((water.elsewhere, if marks.is_empty() { "pooled" } else { "in other pools" }))
+  parts.push((left, "left the slope"))
 
-  var found: List<Term> = [
-    Term { lead: "Units of water:", units: clock.now.entered, words: "came in" },
-  ]
+  var found: List<Term> = [Term { lead: "Units of water:", units: entered, words: "came in" }]
   for index, (units, words) in parts {
     found.push(Term { lead: if index == 0 { "=" } else { "+" }, units, words })
   }
@@ -112,11 +112,23 @@ fn terms() -> List<Term> {
   found
 }
 
+// The line with each ring in a pool of its own, and every figure as long as a figure can be.
+fn longest_line() -> Text {
+  units = last_year * weeks_a_year * weekly_water
+  shares =
+    List.filled_by(sites.marks(garden.plan.site).size, ring => Share { rings: [ring], units })
+  terms(units, ledger.Ledger { shares, elsewhere: units }, units)
+    .map(term => "{term.lead} {term.units.with_commas()} {term.words}".replace(" ", "\u{a0}"))
+    .join(" ")
+}
+
 view Ledger() {
-  <p class="ledger">
-    for index, term in terms() key index {
-      if index > 0 { " " }
-      <span>"{term.lead} " <b>{term.units.with_commas()}</b> " {term.words}"</span>
-    }
-  </p>
+  <div class="ledger-room" data-longest={longest_line()}>
+    <p class="ledger">
+      for index, term in terms(clock.now.entered, clock.water, clock.now.left) key index {
+        if index > 0 { " " }
+        <span>"{term.lead} " <b>{term.units.with_commas()}</b> " {term.words}"</span>
+      }
+    </p>
+  </div>
 }

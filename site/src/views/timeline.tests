@@ -1,4 +1,4 @@
-import test_tabs { BrowserTab, css, wait }
+import test_tabs { BoundingBox, BrowserTab, css, wait }
 import ../visitor { open_link, open_site, shown_code, slide_to, slope, spares, year }
 
 with test_tabs
@@ -262,4 +262,32 @@ test "a pool that covers several rings is counted once, and names them all" {
     == "21,840,000 came in = 506,618 in A and B + 291,792 in C and E + 85,796 in D + 3,936 in other pools + 20,951,858 left the slope"
   expect count_in(tab, 300)
     == "156,000,000 came in = 5,016,988 in A and B + 3,898,747 in C, D and E + 1,106,428 in other pools + 145,977,837 left the slope"
+}
+
+// Checks that all of the line is in view, with each figure beside its words, and returns where the
+// slope and the slider are.
+fn check_layout(tab: BrowserTab, width: Int, height: Int) -> (BoundingBox, BoundingBox) {
+  tab.resize(width, height)
+  (room, panel) = (tab.bounding_box(css(".ledger-room")), tab.bounding_box(css(".site")))
+  for term in tab.bounding_boxes(css(".ledger span")) {
+    expect term.height < 20.0
+    expect room.x <= term.x and term.x + term.width <= room.x + room.width
+    expect room.y <= term.y and term.y + term.height <= room.y + room.height
+  }
+
+  whole = tab.bounding_box(css("main"))
+  expect panel.y <= whole.y and whole.y + whole.height <= panel.y + panel.height
+  expect not tab.overflows_horizontally(css("html"))
+  (tab.bounding_box(slope), tab.bounding_box("Year"))
+}
+
+test "the slope and the slider stay still as the figures grow, and none of the line is cut off" {
+  set_time_limit(300s)
+  tab = open_example(each("The stair", "Five from three"))
+  windows = [(1280, 800), (360, 740), (320, 640), (897, 545), (960, 600), (1280, 720), (844, 340)]
+  places = windows.map(((width, height)) => check_layout(tab, width, height))
+  for target in [1, 42, 300] {
+    slide_to(tab, target)
+    expect windows.map(((width, height)) => check_layout(tab, width, height)) == places
+  }
 }

@@ -14,6 +14,11 @@ canvas {
   font-size: 0.7rem;
 }
 
+.pieces {
+  display: flex;
+  gap: inherit;
+}
+
 .legend span[class]::before {
   content: "";
   display: inline-block;

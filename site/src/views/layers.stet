@@ -26,15 +26,17 @@ pub view Layers() {
       aria-label="A cut through the layers"
       on.mount={await keep_drawn(element)}
     ></canvas>
-    <p class="legend">
+    <div class="legend">
       <span>"Bands of 10 years:"</span>
       <span class="first">"0–100"</span>
       <span class="second">"100–200"</span>
       <span class="third">"200–300"</span>
-      for kind in Kind.all {
-        <span class="piece" style.--swatch={section.piece_color(kind)}>{kind.name}</span>
-      }
-    </p>
+      <div class="pieces">
+        for kind in Kind.all {
+          <span class="piece" style.--swatch={section.piece_color(kind)}>{kind.name}</span>
+        }
+      </div>
+    </div>
     <ol>
       for index, rim in @crossed {
         <li><b>"{index + 1}"</b><span class="story">{rim.story(clock.year)}</span></li>

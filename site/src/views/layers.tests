@@ -71,6 +71,17 @@ test "the legend names each kind of piece, in the color that the cut draws it in
   expect tab.attribute(css(".legend span", text: kind.name), "style") == swatch
 }
 
+test "the legend keeps twig and pebble on one line" {
+  set_time_limit(120s)
+  tab = open_site("The stair")
+  tab.click("Show me a way")
+  for (width, height) in [(1280, 800), (360, 740), (320, 640), (1000, 700), (1920, 1080)] {
+    tab.resize(width, height)
+    [twig, pebble] = tab.bounding_boxes(css(".legend .piece")) else panic("there are two kinds")
+    expect twig.y == pebble.y and twig.x + twig.width < pebble.x
+  }
+}
+
 test "a click or a drag moves the cut, and lays nothing" {
   set_time_limit(120s)
   tab = open_site("First bath")

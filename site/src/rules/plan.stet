@@ -83,6 +83,20 @@ fn Plan.copies_of(self, wanted: Piece) -> Int { @pieces.count(laid => laid == wa
 // One year's pieces, in the order that they were laid.
 pub fn Plan.pieces_in(self, year: Int) -> List<Piece> { @pieces.filter(laid => laid.year == year) }
 
+// The earliest year that has a piece of this kind, unless `year` has one itself.
+pub fn Plan.year_to_visit(self, kind: Kind, year: Int) -> LayingYear? {
+  spec is_here = any laid in @pieces { laid.kind == kind and laid.year == year }
+  claim (result is none) == (is_here or every laid in @pieces { laid.kind != kind })
+  claim if result is some(first) {
+    (any laid in @pieces { laid.kind == kind and laid.year == first })
+      and every laid in @pieces { laid.kind != kind or laid.year >= first }
+  }
+
+  alike = @pieces.filter(laid => laid.kind == kind)
+  if alike.any(laid => laid.year == year) { return none }
+  alike.min_by(laid => laid.year)?.year
+}
+
 // The earliest year whose pieces aren't the same in both plans.
 pub fn Plan.first_change(self, other: Plan) -> LayingYear? {
   claim if result is some(year) { @pieces_in(year) != other.pieces_in(year) }

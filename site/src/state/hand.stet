@@ -147,7 +147,13 @@ fn outcome(held: Drag) -> Plan {
 
 fn check_spare(kind: Kind) -> Bool {
   if garden.plan.spare(kind) > 0 { return true }
-  toasts.show("You have no {kind.name}s left. Drag one that you've laid, or remove it.")
+  advice = if garden.plan.year_to_visit(kind, clock.wanted_year) is some(year) {
+    "Go to year {year} to move or remove one."
+  } else {
+    "Drag one that you've laid, or remove it."
+  }
+
+  toasts.show("You have no {kind.name}s left. {advice}")
   false
 }
 

@@ -181,3 +181,30 @@ test "a tab that's tending a year hears of another tab's later piece, and loses 
   for key in ["t", "enter"] { second.press_in(slope, key) }
   expect shown_code(first) == "twig-1200-900-0-300-12_twig-1200-940-0-300-7"
 }
+
+const used_up = "twig-1200-940-0-300-100_twig-1200-950-0-300-50_pebble-900-400-0-300"
+
+test "with none left, the advice names the earliest year that has one, unless this year has" {
+  set_time_limit(120s)
+  (target, key, advice) = each(
+    (0, "t", "You have no twigs left. Go to year 50 to move or remove one."),
+    (200, "t", "You have no twigs left. Go to year 50 to move or remove one."),
+    (100, "t", "You have no twigs left. Drag one that you've laid, or remove it."),
+    (100, "p", "You have no pebbles left. Go to year 0 to move or remove one."),
+  )
+  tab = open_link("slope=first&pieces={used_up}")
+  slide_to(tab, target)
+  for pressed in [key, "enter"] { tab.press_in(slope, pressed) }
+  expect tab.is_visible(advice) and shown_code(tab) == used_up
+}
+
+test "on the way to the slider's year, a click gets the advice for that year" {
+  set_time_limit(120s)
+  tab = open_site("First bath")
+  tab.visit("/?slope=first&pieces={used_up}")
+  tab.type("Year", "100")
+  tab.press_in(slope, "t")
+  click_at(tab, spot_of(:first, 4.0, 12.0))
+  expect year(tab) != "Year 100"
+  expect tab.is_visible("You have no twigs left. Drag one that you've laid, or remove it.")
+}

@@ -89,6 +89,16 @@ test "the example wins no tick until it's changed, and Undo doesn't take the tic
   expect tab.count(css(".tick")) == 1
 }
 
+test "the example with one more piece wins the tick, even if that piece changes nothing" {
+  set_time_limit(300s)
+  tab = open_site("First bath")
+  tab.click("Show me a way")
+  slide_to(tab, 100)
+  for key in ["p", "enter", "up", "up", "up", "up", "up", "up"] { tab.press_in(visitor.slope, key) }
+  expect tab.texts(css(".caption")) == ["Year 100: A pebble falls in a pool, and changes nothing."]
+  expect ending(tab) == ("170 cm", won, 1)
+}
+
 test "a link's pieces win a tick only while they're changed" {
   set_time_limit(300s)
   tab = open_link("slope=first&pieces=twig-1200-930-0-400")

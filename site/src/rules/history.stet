@@ -48,19 +48,130 @@ pub fn Snapshot.depth(self, cell: Cell) -> i32 { @surface[cell] - @ground[cell] 
 
 pub fn Snapshot.depth_cm(self, cell: Cell) -> Int { Int(@depth(cell)) / grid.units_per_cm }
 
+// Whether two cells are under one pool, so that no border can part them without crossing water.
+pub spec fn Snapshot.are_joined(self, a: Cell, b: Cell) -> Bool {
+  opaque
+
+  @is_wet(a) and @is_wet(b) and every region: List<Bool> {
+    if @keeps_pools_whole(region) { region[a] == region[b] }
+  }
+}
+
+spec fn Snapshot.is_wet(self, cell: Cell) -> Bool { @surface[cell] != @ground[cell] }
+
+// Whether any two wet cells that touch are both in the region, or both outside it.
+spec fn Snapshot.keeps_pools_whole(self, region: [Bool]) -> Bool {
+  opaque
+
+  region.size == cell_count and every cell in 0..cell_count {
+    if @is_wet(cell) and not is_edge(cell) {
+      every side in 0..6 {
+        if @is_wet(neighbor(cell, side)) { region[cell] == region[neighbor(cell, side)] }
+      }
+    }
+  }
+}
+
+pub spec fn Snapshot.has_dry_edges(self) -> Bool {
+  every cell in 0..cell_count { not (is_edge(cell) and @is_wet(cell)) }
+}
+
+// Each wet cell is in just one pool.
+pub proof fn joining_is_mutual(now: Snapshot) {
+  claim every a in 0..cell_count { now.are_joined(a, a) == now.is_wet(a) }
+  claim every a in 0..cell_count {
+    every b in 0..cell_count {
+      if now.are_joined(a, b) {
+        now.is_wet(b)
+          and now.are_joined(b, a)
+          and every c in 0..cell_count { now.are_joined(a, c) == now.are_joined(b, c) }
+      }
+    }
+  }
+}
+
+proof fn neighbors_are_joined(now: Snapshot, start: Cell, cell: Cell, side: grid.Side) {
+  require now.are_joined(start, cell) and not is_edge(cell) and now.is_wet(neighbor(cell, side))
+  claim now.are_joined(start, neighbor(cell, side))
+}
+
+// A region that has a wet cell, and takes in every wet neighbor of its own, has all of that pool.
+proof fn spreads_over_its_pool(now: Snapshot, region: List<Bool>, start: Cell) {
+  require now.has_dry_edges() and region.size == cell_count and region[start] == now.is_wet(start)
+  require every cell in 0..cell_count {
+    if region[cell] and not is_edge(cell) {
+      every side in 0..6 {
+        region[neighbor(cell, side)] or not now.is_wet(neighbor(cell, side))
+      }
+    }
+  }
+
+  claim every cell in 0..cell_count {
+    if now.are_joined(start, cell) { region[cell] }
+  }
+
+  prove every cell in 0..cell_count {
+    every side in 0..6 {
+      if not is_edge(cell) and now.is_wet(neighbor(cell, side)) {
+        neighbor(neighbor(cell, side), 5 - side) == cell
+      }
+    }
+  }
+
+  prove now.keeps_pools_whole(region)
+}
+
 // For each cell, whether it's under the same pool as any of `starts`.
 pub fn Snapshot.pools_over(self, starts: [Cell]) -> List<Bool> {
   claim terminates
+  claim result.size == cell_count
+
+  spec is_one_pool = starts.size == 1 and @has_dry_edges()
+  claim if is_one_pool {
+    every cell in 0..cell_count { result[cell] == @are_joined(starts[0], cell) }
+  }
 
   var is_in_pool = List.filled(cell_count, false), waiting: List<Cell> = starts
+  proof joining_is_mutual(self)
   while waiting.pop() is some(cell) {
+    // All that's been reached is in the pool, and all that's beside it has been reached.
+    invariant if is_one_pool {
+      every other in 0..cell_count {
+        if is_in_pool[other] or (waiting.has(other) and @is_wet(other)) {
+          @is_wet(other) and @are_joined(starts[0], other)
+        }
+      }
+    }
+
+    invariant every start in starts {
+      is_in_pool[start] or not @is_wet(start) or waiting.has(start)
+    }
+
+    invariant every other in 0..cell_count {
+      if is_in_pool[other] and not is_edge(other) {
+        every side in 0..6 {
+          next = neighbor(other, side)
+          is_in_pool[next] or not @is_wet(next) or waiting.has(next)
+        }
+      }
+    }
+
     decreases (is_in_pool.count(is_in => not is_in), waiting.size)
 
     if is_in_pool[cell] or @depth(cell) == 0 { continue }
+    prove every side in 0..6 {
+      if is_one_pool and @is_wet(neighbor(cell, side)) {
+        @are_joined(starts[0], neighbor(cell, side))
+      }
+    } by {
+      neighbors_are_joined(self, starts[0], cell, side)
+    }
+
     is_in_pool[cell] = true
     for side in 0..6 { waiting.push(neighbor(cell, side)) }
   }
 
+  proof if is_one_pool { spreads_over_its_pool(self, is_in_pool, starts[0]) }
   is_in_pool
 }
 
@@ -221,6 +332,10 @@ pub fn Run.pass_year(edit self) {
 // The units of water on each cell in a year. That year's pieces moved none of them.
 pub fn Run.water_in(self, year: Int) -> Field {
   require 0 <= year < @years.size
+  claim land.total(result) == @years[year].pooled
+  claim every cell in 0..cell_count {
+    result[cell] >= @years[year].surface[cell] - @years[year].ground[cell] >= 0
+  }
 
   @slopes[year].land.water()
 }

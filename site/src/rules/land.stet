@@ -40,7 +40,7 @@ pub fn Land.is_wet(self, cell: Cell) -> Bool { @surface[cell] > @ground[cell] }
 
 pub spec fn Land.depth(self, cell: Cell) -> Int { @surface[cell] - @ground[cell] }
 
-spec fn total(field: [i32]) -> Int { field.sum(units => Int(units)) }
+pub spec fn total(field: [i32]) -> Int { field.sum(units => Int(units)) }
 
 // All the water that stands on the slope, measured cell by cell.
 pub spec fn Land.pooled(self) -> Int { total(@surface) - total(@ground) + total(@spare) }
@@ -59,6 +59,10 @@ pub fn Land.count_pooled(self) -> Int {
 
 // The units of water on each cell, including those that are too few to raise its pool.
 pub fn Land.water(self) -> Field {
+  claim total(result) == @pooled()
+  claim every cell in 0..cell_count { result[cell] >= @depth(cell) }
+  claim every cell in 0..cell_count { (result[cell] > 0) == @holds_water(cell) }
+
   List.filled_by(cell_count, cell => @surface[cell] - @ground[cell] + @spare[cell])
 }
 

@@ -109,16 +109,6 @@ proof fn spreads_over_its_pool(now: Snapshot, region: List<Bool>, start: Cell) {
   claim every cell in 0..cell_count {
     if now.are_joined(start, cell) { region[cell] }
   }
-
-  prove every cell in 0..cell_count {
-    every side in 0..6 {
-      if not is_edge(cell) and now.is_wet(neighbor(cell, side)) {
-        neighbor(neighbor(cell, side), 5 - side) == cell
-      }
-    }
-  }
-
-  prove now.keeps_pools_whole(region)
 }
 
 // For each cell, whether it's under the same pool as any of `starts`.

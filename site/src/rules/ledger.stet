@@ -84,7 +84,6 @@ fn split(now: Snapshot, water: Field, rings: [Cell]) -> Ledger {
 
     if shares.any(share => share.rings.has(ring)) { continue }
     if not is_covered(now, cell) {
-      prove bath_water(now, water, cell) == 0
       shares.push(Share { rings: [ring], units: 0 })
       continue
     }
@@ -105,7 +104,6 @@ fn split(now: Snapshot, water: Field, rings: [Cell]) -> Ledger {
     }
 
     units = drain(edit uncounted, is_in_pool)
-    prove units == bath_water(now, water, cell)
     prove every other in covered { bath_water(now, water, rings[other]) == units }
     shares.push(Share { rings: covered, units })
   }

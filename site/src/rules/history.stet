@@ -315,6 +315,9 @@ pub fn Run.pass_year(edit self) {
   }
 
   prove next.has_grown_from(latest.value)
+
+  // Without this step, the proof takes a long search.
+  prove next.comes_from(latest.value, real.scenes, real.spring)
   @years.push(Frozen.of(next))
   @slopes.push(Frozen.of(real))
 }

@@ -39,6 +39,7 @@ The slope is a honeycomb of 9,264 cells. Each week the spring gives 10,000 units
 | A pool overflows at the lowest point of its rim. | Standing water is never higher than anything beside it. A pool keeps what it's given until it's up to the lowest point of its rim. Then it passes all of it to a dry lip that's joined to that pool and exactly at its level, and the water goes on from there. | pool, land, course |
 | Stone grows only where water is running, and is never removed. | Water starts at the spring, and moves only to a lower cell that touches its own, or across a pool or dead level ground to its lip. A cell gains stone only as that water runs off it, so never under a pool. No cell gets lower. | course, slope |
 | All the water that enters is pooled or has left. | The whole units that came in equal those that stand on the slope, measured cell by cell, plus those that have left. Water counts as having left only at the slope's border, and as pooled only where it can't run off. | slope, course, land, grid |
+| A ring's figure is all the water in the pool that covers it. | In every year, each ring is named once, beside all the water on the cells that are joined to it under water, or beside 0 if it's under less than 1 cm. The other pools' figure is the water on all the remaining cells. Those figures and what has left add up to what came in, so a pool that covers several rings is counted once. Their order and the line's words are only tested. | ledger, history, land |
 | Laying a piece never moves, adds or loses any water. | When a year's pieces land, every cell keeps its depth, and the counts of water stay the same. They raise each cell that holds no water by their height there, and no other cell. | land, slope, history |
 | A piece changes no year before its own. | A piece lands in its own year and in no other. Changing a plan keeps every year before the first whose pieces differ, exactly as it was. That a fresh start, such as from a link, gives those same years is only tested. | history, plan |
 | Each week's water comes to rest. | Working out a year always ends. | slope, history |
@@ -75,7 +76,7 @@ Later pieces have a few more rules:
 - **They don't say how fast stone grows.** The rates, the water's minerals, which of the lower cells it picks, and that a dam does build its rim are only tested. The terraces of each example, and of one pool that spills over the border, are pinned, so that a change can't alter a shared link's unnoticed.
 - **They end at the figures, and don't cover what's drawn.** That the page shows the slider's year is only tested. That its years are those of the plan on show is a `tested claim`, checked after each event of the page tests.
 
-The stream that's shown in year 0, each bath's share of the water, the captions, the turning points, the rims' stories, the marks above the slider, the year that a tool or Undo goes to, which pieces can be held, saving and links are only tested too. The tests compare pools with a plain model of where they should spill, win each challenge with its example, and check that none is won by just waiting. The page tests read back figures and pixels, interrupt drags, try many shapes of window, and compare what's shown and saved with a plain model, in one tab and in two. A browser has no lock on its storage, so if two tabs save within a few milliseconds, one change can be lost.
+The stream that's shown in year 0, each bath's share of the water, the captions, the turning points, the rims' stories, the marks above the slider, the year that a tool or Undo goes to, which pieces can be held, the advice when none are left, the layout, saving and links are only tested too. The tests compare pools with plain models of where they should spill and what they hold, win each challenge with its example, and check that none is won by just waiting. The page tests read back figures and pixels, interrupt drags, try many shapes of window, and compare what's shown and saved with a plain model, in one tab and in two. A browser has no lock on its storage, so if two tabs save within a few milliseconds, one change can be lost.
 
 [slow/mistakes.txt](slow/mistakes.txt) lists mistakes, each with the proofs or tests that catch it. `slow/plant_mistakes.py` plants them one at a time in a copy of the project, which takes about half an hour.
 

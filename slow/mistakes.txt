@@ -291,8 +291,8 @@ views/stage.stet caught by views/stage.tests
 
 the ledger shows what left as pooled
 views/timeline.stet caught by views/timeline.tests
-- clock.now.pooled.with_commas()
-+ clock.now.left.with_commas()
+- parts.push((water.elsewhere,
++ parts.push((left,
 
 a turning point's dot is in the wrong place
 views/timeline.stet caught by views/timeline.tests
@@ -375,3 +375,33 @@ a later piece stays in hand in another year
 state/hand.stet caught by state/hand.tests
 - @open_year != touched.year or
 + @open_year is none or
+
+the ledger counts a shared pool once for each ring
+rules/ledger.stet caught by prove
+- share.rings.has(ring)) { continue }
++ share.rings.has(ring + 9)) { continue }
+
+the ledger gives a figure to a ring whose gauge shows none
+rules/ledger.stet caught by prove
+- now.depth_cm(ring) > 0
++ now.depth(ring) > 0
+
+the ledger leaves out a pool's odd units
+rules/land.stet caught by prove
+- @surface[cell] - @ground[cell] + @spare[cell])
++ @surface[cell] - @ground[cell])
+
+the ledger stays in the latest year when the slider goes back
+state/clock.stet caught by views/timeline.tests
+- of_year(@run, @year)
++ of_year(@run, @years.size - 1)
+
+the ledger moves the slope as it wraps
+views/timeline.stet caught by views/timeline.tests
+- data-longest={longest_line()}
++ data-longest={longest_line().first_bytes(9)}
+
+the advice names the latest year that has a twig
+rules/plan.stet caught by prove
+- alike.min_by(
++ alike.max_by(

@@ -59,14 +59,15 @@ main {
   display: grid;
   place-self: center;
   gap: 0.6rem;
-  width: min(100%, (100dvh - var(--bars, 10rem)) * 1000 / 720);
+  width: min(100%, (100dvh - 10rem) * 1000 / 720);
   padding: 0 1.25rem 0.5rem;
 }
 
 /* In a low window the picture is narrow, so a challenge's count of the water can take three lines. */
 @media (max-height: 40rem) {
-  .site:has(.gauge) {
-    --bars: 11rem;
+  main {
+    padding-bottom: 0;
+    line-height: 1.25;
   }
 }
 

@@ -39,16 +39,16 @@ The slope is a honeycomb of 9,264 cells. Each week the spring gives 10,000 units
 | A pool overflows at the lowest point of its rim. | Standing water is never higher than anything beside it. A pool keeps what it's given until it's up to the lowest point of its rim. Then it passes all of it to a dry lip that's joined to that pool and exactly at its level, and the water goes on from there. | pool, land, course |
 | Stone grows only where water is running, and is never removed. | Water starts at the spring, and moves only to a lower cell that touches its own, or across a pool or dead level ground to its lip. A cell gains stone only as that water runs off it, so never under a pool. No cell gets lower. | course, slope |
 | All the water that enters is pooled or has left. | The whole units that came in equal those that stand on the slope, measured cell by cell, plus those that have left. Water counts as having left only at the slope's border, and as pooled only where it can't run off. | slope, course, land, grid |
-| A ring's figure is all the water in the pool that covers it. | In every year, each ring is named once, beside all the water on the cells that are joined to it under water, or beside 0 if it's under less than 1 cm. The other pools' figure is the water on all the remaining cells. Those figures and what has left add up to what came in, so a pool that covers several rings is counted once. Their order and the line's words are only tested. | ledger, history, land |
-| Laying a piece never moves, adds or loses any water. | When a year's pieces land, every cell keeps its depth, and the counts of water stay the same. They raise each cell that holds no water by their height there, and no other cell. | land, slope, history |
-| A piece changes no year before its own. | A piece lands in its own year and in no other. Changing a plan keeps every year before the first whose pieces differ, exactly as it was. That a fresh start, such as from a link, gives those same years is only tested. | history, plan |
+| A ring's figure is all the water in the pool that covers it. | In every year, each ring is counted once. It gets all the water in its pool, or 0 if that's less than 1 cm deep at the ring, and the other pools get the rest. Those figures and what has left add up to what came in, so a pool that covers several rings is counted once. That each figure is taken at the right ring is only tested, as are their order and the line's words. | ledger, history, land |
+| Laying a piece never moves, adds or loses any water. | When later pieces land, every cell keeps its depth of water, and the counts of water stay the same. They raise each cell that holds no water by their height there, and no other cell. | land, slope, history |
+| A piece changes no year before its own. | No piece lands in any year but its own. Changing a plan keeps every year before the first whose pieces differ, exactly as it was. That a fresh start, such as from a link, gives those same years is only tested. | history, plan |
 | Each week's water comes to rest. | Working out a year always ends. | slope, history |
-| Stone grows fastest in thin, quick water. | A steeper drop is never slower, and from 5.7 to 14.7 cm each millimeter more is quicker. Water is as thin as it can be at a lip that has 2 cm of water beside it, and away from any lip it loses a quarter of that thinness at each cell that it runs over. None of that applies on the border. What a cell gains depends on its water's speed, thinness and minerals, and on how often water has already run there that year. With those last two equal, thinner or quicker water never leaves less, and on average leaves more if it has at least 5% of its minerals. | growth, course |
-| The slider's years keep the rules. | With pieces in any years, in each one the water adds up, no pool is above its rim, and no stone has gone. A cell that has gained stone is marked as having water over it, and that mark fades where none ran. | history |
-| A challenge is won by a bath at every ring. | It's won just when 300 years have passed and every ring is under the site's depth. Each gauge's depth is the one at its ring. | baths |
+| Stone grows fastest in thin, quick water. | Water is never slower down a steeper drop to the next cell, and for drops of 5.7 to 14.7 cm each millimeter more makes it quicker. Water is as thin as it can be at a lip that has 2 cm of water beside it, and away from any lip it loses a quarter of that thinness at each cell that it runs over. None of that applies on the border. What a cell gains depends on its water's speed, thinness and minerals, and on how often water has already run there that year. With those last two equal, thinner or quicker water never leaves less, and on average leaves more if it has at least 5% of its minerals. | growth, course |
+| The slider's years keep the rules. | For any plan, in every year the water adds up, no pool is above its rim, and no stone has gone. A cell that has just gained stone counts as part of the stream, and the stream fades where no water ran. | history |
+| A challenge is won by a bath at every ring. | It's won just when 300 years have passed and the water at every ring is at least as deep as the site asks. Each gauge's depth is the one at its ring. | baths |
 | Each site allows only so many pieces. | No plan has more in all its years together, even one that comes from a link, and a plan with room for a piece never refuses it. Laying, moving or removing one leaves the others alone, and one that's moved keeps its year. | plan |
 | Looking at a link doesn't cost you your pieces. | Showing a link's plan leaves your plan as it was. That your plan is the one that's saved, through Undo and Redo too, is only tested. | desk |
-| A tick takes your own pieces. | The pieces on show count as yours just when they're your plan's, in any order, and aren't the example's in any order. That the page gives a tick only for a win with those, and never takes one away, is only tested. | desk, plan |
+| A tick takes your own pieces. | The pieces on show count as yours just when they match your plan and don't match the example, whatever order they were laid in. That the page gives a tick only for a win with those, and never takes one away, is only tested. | desk, plan |
 
 The brief leaves these open:
 
@@ -72,7 +72,8 @@ Later pieces have a few more rules:
 ### Where the proofs stop
 
 - **They don't rule out a number overflowing,** which would stop the clock with an error, and they don't say how long a year takes. The tests run crowded plans for all 300 years, and rough ground for a few.
-- **They take the bare slopes and the pieces' heights as given.** Those, that one year's pieces don't stack, and which cell a point falls in are only tested.
+- **They don't show that every piece you lay is put on the slope.** That none is left out of its year, and that year 0's pieces raise the ground as they should, are only tested.
+- **They take the bare slopes and the pieces' heights as given.** Those are only tested. So is the rule that one year's pieces don't stack, and which cell a point falls in.
 - **They don't say how fast stone grows.** The rates, the water's minerals, which of the lower cells it picks, and that a dam does build its rim are only tested. The terraces of each example, and of one pool that spills over the border, are pinned, so that a change can't alter a shared link's unnoticed.
 - **They end at the figures, and don't cover what's drawn.** That the page shows the slider's year is only tested. That its years are those of the plan on show is a `tested claim`, checked after each event of the page tests.
 

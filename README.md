@@ -9,10 +9,6 @@ It's a web page written in Stet, and Stet's pages are experimental. It has only 
     stet test           # runs the tests, some of them in Chromium
     stet release        # writes the site to site/dist
 
-## An open question
-
-**What should the line under the slider say when one pool covers several rings,** as it does in Five from three's example? A ring's figure is all the water in its pool, but giving that to each of them would count it twice, and the line would no longer add up. So such a pool is counted once, in the place of its first letter, and names all its rings: "… in A and B + … in C and E + … in D".
-
 ## Using it
 
 - **Lay pieces in year 0.** Click to lay a twig or a pebble, or drag to set a twig's slant and length. Drag a piece to move it. The stream shows where the first year's water will run.
@@ -20,6 +16,7 @@ It's a web page written in Stet, and Stet's pages are experimental. It has only 
 - **Tend the terraces in any year.** In years 1 to 299, Twig or Pebble pauses the clock and stays in that year, and in year 300 it goes to year 0. A piece belongs to the year that it was laid in, and can be changed only there. A change keeps the page in its year, and later years grow anew with their own pieces. Running the clock, or sliding to any year but 0, takes up Cut again. The allowance is for all years together.
 - **A later piece lands at the end of its year,** on top of whatever ground is there, and raises only the cells that hold no water. Pieces of one year don't stack, and those of different years do. Each is a turning point, and its year has a mark above the slider, which goes there ready to change it.
 - **The line under the slider counts the water** of the year on show. On a challenge it gives each ring, in the order of their letters, all the water in the pool that covers it, deep enough for a bath or not, and 0 while its gauge shows 0 cm. "Other pools" are those that cover no ring, and are shown even when they hold 0. The Open slope has one figure for all that's pooled. The line never wraps between a figure and its words, and the slope and the slider stay still as it grows.
+- **A pool that covers several rings is counted once,** in the place of its first letter, and names all its rings. That holds even if it puts E before D: "… in A and B + … in C and E + … in D".
 - **A repair shows as a turning point.** Once half of a bath's water has been stolen, the first year in which its share is nine tenths of its best so far says that it has its water back.
 - **Cut through the layers** by clicking or dragging on the slope once the clock has run. The four rims along the cut that hold the deepest water get their stories. A later piece is drawn between the layers where it lay, and isn't counted as stone. A story names the last one that raised its rim, and never one that changed nothing or is yet to be laid.
 - **Share** copies a link that grows the same terraces. A later piece's code ends in its year, from 1 to 299, as in `twig-1200-940-0-300-100`. Opening a link leaves your own pieces alone, unless you change the link's, and the page warns you if you do.

@@ -11,6 +11,20 @@ import ../visitor { click_at, drag, open_link, open_site, slide_to, spares, spot
 
 with test_tabs
 
+fn stories(tab: BrowserTab) -> List<Text> { tab.texts(css(".story")) }
+
+// Each story's figure for its "stone" or its "water", in centimeters.
+fn figures_of(tab: BrowserTab, stuff: Str) -> List<Int> {
+  stories(tab).map(story => {
+    words = story.cut_text(" cm of {stuff}").0.split(' ').list()
+    words.last()?.to_int() else panic("{story} has no figure for its {stuff}")
+  })
+}
+
+fn move_cut(tab: BrowserTab, key: Str, times: Int) {
+  for _ in 0..times { tab.press_in(visitor.slope, key) }
+}
+
 fn color_in_cut(tab: BrowserTab, spot: Spot) -> List<Int> {
   zoom = tab.bounding_box(css("#layers")).width / section.width
   shown = tab.color_at(css("#layers"), spot.x * zoom, spot.y * zoom)

@@ -176,3 +176,36 @@ test "the cut shows a later piece in its own color between the layers, from its 
     expect color_in_cut(tab, at_wall.moved(-2.0, 0.0)) == [58, 196, 208]
   }
 }
+
+test "a cut through the wide part of a bath's dam tells of that dam" {
+  set_time_limit(120s)
+  tab = open_site("Two valleys")
+  tab.click("Show me a way")
+  slide_to(tab, 150)
+  move_cut(tab, "left", 6)
+  expect tab.texts(css("ol b")).first() == "1"
+  expect stories(tab)[0]
+    == "Grew where a twig's pool spilled. It has 71 cm of stone, laid fastest in years 20 to 30. "
+      + "It holds 65 cm of water now. Water has stood there since year 22."
+  slide_to(tab, 300)
+  expect figures_of(tab, "water") == [128, 59, 35, 20] and figures_of(tab, "stone")[0] == 133
+}
+
+test "a dam on two twigs that lie side by side has a story" {
+  set_time_limit(120s)
+  tab = open_link("slope=first&pieces=twig-1200-950-0-300_twig-1200-985-0-300")
+  slide_to(tab, 20)
+  move_cut(tab, "left", 5)
+  expect stories(tab) == [
+    "Grew on a twig. It has 16 cm of stone, laid fastest in years 10 to 20. "
+      + "It holds 25 cm of water now. Water has stood there since year 1.",
+  ]
+}
+
+test "the banks above First bath's pools have no stories" {
+  set_time_limit(120s)
+  tab = open_site("First bath")
+  tab.click("Show me a way")
+  slide_to(tab, 300)
+  expect figures_of(tab, "water") == [185, 48, 24]
+}

@@ -4,14 +4,14 @@ import ./plan { Plan }
 import ./point { Point }
 
 const line: List<Cell> = List.filled_by(7, step => grid.cell_in(40, 40 + step))
+const bare_slope = history.grow(Plan(:open), year: 0)[0].value
 
 // Fifty years of a bank, a hollow of two cells, a rim and a drop. The rim gains 1 cm a year until
 // year 20, then 2 cm a year until year 30, and then nothing. The hollow fills in year 4.
 fn staged() -> List<Frozen<Snapshot>> {
-  blank = history.grow(Plan(:open), year: 0)[0].value
   List.filled_by(51, year => {
     rim = 40 + min(year, 20) + 2 * (year - 20).clamp(0, 10)
-    var now = Snapshot { ..blank, year }
+    var now = Snapshot { ..bare_slope, year }
     for step, centimeters in [200, 150, 35, 30, rim, 20, 10] {
       now.ground[line[step]] = i32(centimeters * 100)
       now.surface[line[step]] =
@@ -65,6 +65,63 @@ test "a puddle has no rim" {
   depth: i32 = each(499, 500)
   for step in 2..=3 { now.ground[line[step]] = now.surface[line[step]] - depth }
   expect along(line, [], [Frozen.of(now)]).size == (if depth == 500 { 1 } else { 0 })
+}
+
+// A place along a cut, in centimeters. `top` is the height of its water, or else of its ground.
+data Place { top: Int, water: Int = 0, stone: Int = 1 }
+
+// The step and the depth of each rim among these places, which are the same from either end.
+fn rims_among(places: [Place]) -> List<(Int, Int)> {
+  cells = List.filled_by(places.size, step => grid.cell_in(40, 1 + step))
+  var start = copy bare_slope, now = Snapshot { ..bare_slope, year: 1 }
+  for step, place in places {
+    cell = cells[step]
+    now.surface[cell] = i32(place.top * 100)
+    now.ground[cell] = i32((place.top - place.water) * 100)
+    start.ground[cell] = i32((place.top - place.water - place.stone) * 100)
+    start.surface[cell] = start.ground[cell]
+  }
+
+  years: List<Frozen<Snapshot>> = [Frozen.of(start), Frozen.of(now)]
+  found = along(cells, [], years)
+  expect along(cells.reversed(), [], years).map(rim => (rim.cell, rim.depth_cm))
+    == found.reversed().map(rim => (rim.cell, rim.depth_cm))
+  found.map(rim => (rim.step, rim.depth_cm))
+}
+
+type Puddle = Int where 0 <= it < 5
+
+// Each place's height above a pool, and the water on it.
+type Top = List<(u8, Puddle)> where it.size <= 80
+
+// A pool that's 50 cm deep at a height of 100, the dry place at step 1, and the ground beyond that.
+fn pool_and(top: Top) -> List<Place> {
+  shore: List<Place> = [Place { top: 100, water: 50 }, Place { top: 100 }]
+  shore + top.map(((above, water)) => Place { top: 100 + Int(above), water })
+}
+
+test "a dam of any width and shape has one rim, at the first dry place beyond the water" (
+  top: Top,
+) {
+  expect rims_among(pool_and(top) + [Place { top: 99, stone: each(0, 1) }]) == [(1, 50)]
+}
+
+test "a dam may be as wide as the slope" {
+  expect rims_among(pool_and(List.filled(80, (u8(0), 0))) + [Place { top: 99 }]) == [(1, 50)]
+}
+
+test "a bank has no rim, if it leads to the cut's end, bare hillside or another pool" (top: Top) {
+  bank = pool_and(top) + [Place { top: 110 }, Place { top: 120 }]
+  fall = Place { top: 99 }
+  expect rims_among(bank).is_empty()
+  expect rims_among(bank + [Place { top: 120, stone: 0 }, fall]).is_empty()
+  expect rims_among(bank + [Place { top: 120, water: 5 }, Place { top: 120 }, fall])
+    == [(bank.size - 1, 5), (bank.size + 1, 5)]
+}
+
+test "a rim with a fall within three cells of it counts, whatever lies between" {
+  between = each(Place { top: 100, stone: 0 }, Place { top: 100, water: 9 })
+  expect rims_among(pool_and([]) + [between, Place { top: 100 }, Place { top: 99 }]).has((1, 50))
 }
 
 test "a rim's story names the kind of piece that it grew on" {

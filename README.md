@@ -66,6 +66,12 @@ Later pieces have a few more rules:
 - Only a piece from year 0 gives "Grew on a twig." A later one gives "Grew where a twig's pool spilled." only to a rim that has grown since it was laid. A rim with hardly any stone has no opening sentence, but still names a piece that raised it.
 - A piece isn't a waterfall until water has run over it.
 
+The rims and their stories go by these rules:
+
+- A rim is the first dry place beyond a pool that's at least 5 cm deep on the cut. Anything shallower is a puddle.
+- It's a dam's rim, however wide the top, if the cut goes on to fall below that pool's level before it meets bare hillside or a pool again. A fall within three cells of the rim always counts. Anything else is a bank, and has no story.
+- That rule sees only what's on the cut, which is its limit. A dam is taken for a bank if the cut ends on its top, or dips into a pool there. A bank is taken for a dam if the cut climbs over its stone and down again, as it can on a crusted ridge or along the face of a higher dam.
+
 ### Where the proofs stop
 
 - **They don't rule out a number overflowing,** which would stop the clock with an error, and they don't say how long a year takes. The tests run crowded plans for all 300 years, and rough ground for a few.

@@ -179,8 +179,8 @@ rules/chronicle.stet caught by rules/chronicle.tests
 
 a puddle has a rim
 rules/rims.stet caught by rules/rims.tests
-- fall < 3 and now.depth_cm(deepest) >= least_depth_cm
-+ fall < 3
+- now.depth_cm(deepest) < least_depth_cm
++ now.depth_cm(deepest) < 1
 
 a rim on a pebble is said to be on a twig
 rules/rims.stet caught by rules/rims.tests

@@ -8,6 +8,9 @@ const most_rims = 4
 // Anything shallower is a puddle.
 const least_depth_cm = 5
 
+// Whatever holds a pool back is a dam if its top is no more than this many cells wide.
+const narrow_top = 3
+
 // A rim stands on a piece from year 0, shares its pool with a piece, lies just below another pool,
 // or stands alone.
 pub type Origin = on(Kind) | beside(Kind) | in_overflow | wild
@@ -36,7 +39,7 @@ pub fn along(cells: [Cell], pieces: [Piece], years: Years) -> List<Rim> {
   now = years[years.size - 1].value
   var dams = List<Dam>()
   for step in 0..cells.size {
-    if dam_at(cells, now, step) is some(dam) { dams.push(dam) }
+    if dam_at(cells, step, pieces, years) is some(dam) { dams.push(dam) }
   }
 
   dams.sort_by(dam => -now.depth(dam.deepest))
@@ -45,18 +48,34 @@ pub fn along(cells: [Cell], pieces: [Piece], years: Years) -> List<Rim> {
   dams.map(dam => read_layers(dam, cells[dam.step], pieces, years))
 }
 
-// A rim is dry, has a pool on one side, and on the other soon falls below that pool's level.
-fn dam_at(cells: [Cell], now: Snapshot, step: Int) -> Dam? {
+// A rim is dry, has a pool on one side, and begins a dam's top, which ends where the cut falls
+// below that pool's level.
+fn dam_at(cells: [Cell], step: Int, pieces: [Piece], years: Years) -> Dam? {
+  now = years[years.size - 1].value
   if now.depth(cells[step]) > 0 { return none }
   sides: List<List<Cell>> = [cells[..step].reversed(), cells[step + 1..]]
   for at, behind in sides {
     pool = behind[..behind.find_where(cell => now.depth(cell) == 0) else behind.size]
     deepest = pool.max_by(cell => now.depth(cell)) else continue
-    fall = sides[1 - at].find_where(cell => now.surface[cell] < now.surface[deepest]) else continue
-    if fall < 3 and now.depth_cm(deepest) >= least_depth_cm { return Dam { step, deepest } }
+    if now.depth_cm(deepest) < least_depth_cm { continue }
+    ahead = [cells[step]] + sides[1 - at]
+    width = ahead.find_where(cell => now.surface[cell] < now.surface[deepest]) else continue
+    if width <= narrow_top or not is_bank(ahead[..width], pieces, years) {
+      return Dam { step, deepest }
+    }
   }
 
   none
+}
+
+// A bank leads to another pool or to bare hillside, where a dam is stone or pieces all the way.
+fn is_bank(top: [Cell], pieces: [Piece], years: Years) -> Bool {
+  now = years[years.size - 1].value
+  seeds = pieces.filter(laid => laid.year == 0)
+  top.any(cell => now.depth_cm(cell) >= least_depth_cm)
+    or top.any(
+      cell => now.ground[cell] == years[0].ground[cell] and piece.joint_lift(seeds, cell) == 0
+    )
 }
 
 fn read_layers(dam: Dam, cell: Cell, pieces: [Piece], years: Years) -> Rim {

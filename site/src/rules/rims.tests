@@ -71,7 +71,7 @@ test "a puddle has no rim" {
 data Place { top: Int, water: Int = 0, stone: Int = 1 }
 
 // The step and the depth of each rim among these places, which are the same from either end.
-fn rims_among(places: [Place]) -> List<(Int, Int)> {
+fn rims_among(places: [Place], pieces: [Piece] = []) -> List<(Int, Int)> {
   cells = List.filled_by(places.size, step => grid.cell_in(40, 1 + step))
   var start = copy bare_slope, now = Snapshot { ..bare_slope, year: 1 }
   for step, place in places {
@@ -83,8 +83,8 @@ fn rims_among(places: [Place]) -> List<(Int, Int)> {
   }
 
   years: List<Frozen<Snapshot>> = [Frozen.of(start), Frozen.of(now)]
-  found = along(cells, [], years)
-  expect along(cells.reversed(), [], years).map(rim => (rim.cell, rim.depth_cm))
+  found = along(cells, pieces, years)
+  expect along(cells.reversed(), pieces, years).map(rim => (rim.cell, rim.depth_cm))
     == found.reversed().map(rim => (rim.cell, rim.depth_cm))
   found.map(rim => (rim.step, rim.depth_cm))
 }
@@ -108,6 +108,14 @@ test "a dam of any width and shape has one rim, at the first dry place beyond th
 
 test "a dam may be as wide as the slope" {
   expect rims_among(pool_and(List.filled(80, (u8(0), 0))) + [Place { top: 99 }]) == [(1, 50)]
+}
+
+test "a wide dam of pieces counts before it has any stone" {
+  across = Piece(:twig, grid.center(grid.cell_in(40, 5)))
+  places = [Place { top: 100, water: 50 }]
+    + List.filled(5, Place { top: 100, stone: 0 })
+    + [Place { top: 99 }]
+  expect rims_among(places, pieces: [across]) == [(1, 50)] and rims_among(places).is_empty()
 }
 
 test "a bank has no rim, if it leads to the cut's end, bare hillside or another pool" (top: Top) {

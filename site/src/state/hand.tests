@@ -153,6 +153,38 @@ test "a pebble that fell in a pool can be dragged out of it in its year" {
   expect tab.texts(css(".caption")) == ["Year 100: A pebble is laid."] and spares(tab) == "×1 ×0"
 }
 
+// Drags between two points that are given in the window's pixels.
+fn drag_in_window(tab: BrowserTab, from: (F64, F64), to: (F64, F64)) {
+  picture = tab.bounding_box(slope)
+  tab.point_at(slope, from.0 - picture.x, from.1 - picture.y)
+  tab.pointer_down()
+  tab.point_at(slope, to.0 - picture.x, to.1 - picture.y)
+  tab.pointer_up()
+}
+
+test "a pebble on a pool is moved by its lower half, and no other is laid" {
+  set_time_limit(120s)
+  tab = open_link("")
+  tab.resize(1280, 800)
+  slide_to(tab, 200)
+  tab.click(css("#pebble"))
+  drag_in_window(tab, (600.0, 400.0), (600.0, 400.0))
+  expect tab.has_text(css(".caption"), "A pebble falls in a pool")
+  drag_in_window(tab, (600.0, 413.0), (400.0, 560.0))
+  expect spares(tab) == "×5 ×10"
+  expect tab.texts(css(".caption")) == ["Year 200: A pebble is laid."]
+}
+
+test "with none to spare, a pebble on a pool is moved by either half" {
+  set_time_limit(120s)
+  tab = open_link("slope=first&pieces={first_twig}_pebble-1080-640-0-300-200")
+  tab.resize(1280, 800)
+  tab.click("Change the pieces of year 200")
+  drag_in_window(tab, (409.0, each(253.0, 262.0)), (300.0, 500.0))
+  expect not tab.has_text(css("body"), "You have no pebbles left.")
+  expect tab.texts(css(".caption")) == ["Year 200: A pebble is laid."]
+}
+
 test "Clear and an example replace every year's pieces, and Undo goes to the earliest" {
   set_time_limit(120s)
   (button, code, earliest) = each(("Clear", "", 0), ("Show me a way", first_twig, 9))

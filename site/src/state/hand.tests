@@ -185,6 +185,54 @@ test "with none to spare, a pebble on a pool is moved by either half" {
   expect tab.texts(css(".caption")) == ["Year 200: A pebble is laid."]
 }
 
+// Every fourth pixel near a spot that shows a piece, since nothing else there is solid and dark.
+fn pixels_of_piece(tab: BrowserTab, near: camera.Spot) -> List<(F64, F64)> {
+  wait(300ms)
+  zoom = tab.bounding_box(slope).width / camera.width
+  (left, top) = ((near.x * zoom).floor() - 19.5, (near.y * zoom).floor() - 13.5)
+  List.filled_by(110, at => (left + F64(at % 11 * 4), top + F64(at / 11 * 4))).filter(((x, y)) => {
+    shown = tab.color_at(slope, x, y)
+    shown.a == 255 and shown.g < 180
+  })
+}
+
+test "a mouse or a finger on any pixel of a piece holds it, on water, turf or over the edge" {
+  set_time_limit(300s)
+  (code, x, y) = each(
+    ("pebble-1040-780-0-300-60", 10.4, 7.8),
+    ("twig-1040-780-0-100-60", 10.4, 7.8),
+    ("pebble-400-1200-0-300", 4.0, 12.0),
+    ("pebble-700-2000-0-300", 7.0, 20.0),
+    ("twig-50-1200-0-400", -0.8, 11.7),
+    ("twig-700-2000-90-400", 7.0, 21.0),
+  )
+  laid = history.coded(:first, "{first_twig}_{code}")
+  target = laid.pieces[1]
+  tab = open_site("First bath")
+  tab.visit("/?slope=first&pieces={laid.code()}")
+  slide_to(tab, target.year)
+
+  // There's one of the other kind to spare, which a miss would lay.
+  tab.press(if target.kind == :twig { "p" } else { "t" })
+  surface = history.grow(laid, year: target.year)[target.year].surface
+  pixels = pixels_of_piece(tab, camera.on_surface(surface, Point { x, y }))
+  expect pixels.size >= 10
+  for at, (across, down) in pixels {
+    if at % 2 == 0 {
+      tab.point_at(slope, across, down)
+      tab.pointer_down()
+      tab.pointer_up()
+    } else {
+      tab.finger_down(slope, across, down)
+      tab.finger_up()
+    }
+
+    expect tab.is_enabled("Remove")
+  }
+
+  expect shown_code(tab) == laid.code()
+}
+
 test "Clear and an example replace every year's pieces, and Undo goes to the earliest" {
   set_time_limit(120s)
   (button, code, earliest) = each(("Clear", "", 0), ("Show me a way", first_twig, 9))

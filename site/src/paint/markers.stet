@@ -8,6 +8,7 @@ import ../rules/piece { Piece }
 import ../rules/point { ease }
 import ../rules/rims { Rim }
 import ./camera { Spot, on_surface }
+import ./figure
 import ./strokes { Pen, draw_badge, fill_oval, outline, stroke }
 
 const amber = "#ffb547"
@@ -48,7 +49,7 @@ pub fn draw_laid(pen: Pen, since: Years, laid: Piece) {
 
 // The glow behind the piece that's selected.
 pub fn draw_halo(pen: Pen, ground: Field, laid: Piece) {
-  spots = spots_of(ground, laid)
+  spots = figure.spots_of(ground, laid)
   if laid.kind == :pebble {
     return fill_oval(pen, spots[0].moved(1.0, 8.0), 25.0, 21.0, glow)
   }
@@ -58,40 +59,15 @@ pub fn draw_halo(pen: Pen, ground: Field, laid: Piece) {
 }
 
 fn draw_piece(pen: Pen, ground: Field, laid: Piece) {
-  spots = spots_of(ground, laid)
-  zoom = camera.scale(laid.middle().y)
-  match laid.kind {
-    :twig => draw_twig(pen, spots)
-    :pebble => draw_pebble(pen, spots[0], piece.pebble_radius * zoom)
+  for shape in figure.shapes_of(ground, laid) {
+    match shape {
+      :oval(middle, wide, high, color) => fill_oval(pen, middle, wide, high, color)
+      :line(spots, thickness, color) => {
+        outline(pen, spots)
+        stroke(pen, color, thickness)
+      }
+    }
   }
-}
-
-// A twig is stiff, so it's drawn at the ground's average height round each of its parts.
-fn spots_of(ground: Field, laid: Piece) -> List<Spot> {
-  spine = laid.spine()
-  heights = spine.map(part => grid.meters(ground[grid.cell_at(part)]))
-  List.filled_by(spine.size, at => {
-    nearby = heights[max(at - 6, 0)..min(at + 7, spine.size)]
-    camera.project(spine[at], nearby.sum() / F64(nearby.size))
-  })
-}
-
-fn draw_twig(pen: Pen, spots: [Spot]) {
-  for (at, across, down) in [(9, -9.0, -10.0), (22, 8.0, 9.0), (31, 10.0, -10.0)] {
-    outline(pen, [spots[at], spots[at].moved(across, down)])
-    stroke(pen, "#4a2e1c", 3.0)
-  }
-
-  outline(pen, spots)
-  stroke(pen, "#3a2315", 8.0)
-  outline(pen, spots.map(spot => spot.moved(-0.5, -1.2)))
-  stroke(pen, "#9a6a40", 3.5)
-}
-
-fn draw_pebble(pen: Pen, top: Spot, radius: F64) {
-  fill_oval(pen, top.moved(1.0, radius * 0.5), radius * 1.05, radius * 0.82, "#464b52")
-  fill_oval(pen, top.moved(-1.0, radius * 0.33), radius * 0.9, radius * 0.64, "#7d848c")
-  fill_oval(pen, top.moved(-4.0, radius * 0.14), radius * 0.48, radius * 0.3, "#a3aab0")
 }
 
 // A dashed line that lies on the surface, with the number of each rim that it crosses. The dot is

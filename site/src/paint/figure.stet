@@ -1,7 +1,10 @@
-// The shapes that a twig or a pebble has in the picture.
+// The shapes that a twig or a pebble has in the picture, which are both drawn and pointed at.
 import ../rules/grid { Field }
 import ../rules/piece { Piece }
 import ./camera { Spot }
+
+// A drawing's edge is blurred over a pixel, which on a phone is this many of the picture's units.
+const blur = 3.0
 
 pub type Shape =
   | oval(middle: Spot, wide: F64, high: F64, color: Literal)
@@ -43,4 +46,35 @@ fn pebble(top: Spot, radius: F64) -> List<Shape> {
     :oval(top.moved(-1.0, radius * 0.33), radius * 0.9, radius * 0.64, "#7d848c"),
     :oval(top.moved(-4.0, radius * 0.14), radius * 0.48, radius * 0.3, "#a3aab0"),
   ]
+}
+
+// The piece that's seen at a spot, when these are drawn in order.
+pub fn piece_seen(ground: Field, pieces: [Piece], spot: Spot) -> Piece? {
+  for margin in [0.0, blur] {
+    for laid in reverse pieces {
+      if shapes_of(ground, laid).any(shape => shape.covers(spot, margin)) { return laid }
+    }
+  }
+
+  none
+}
+
+fn Shape.covers(self, spot: Spot, margin: F64) -> Bool {
+  match self {
+    :oval(middle, wide, high, _) =>
+      ((spot.x - middle.x) / (wide + margin)).hypot((spot.y - middle.y) / (high + margin)) <= 1.0
+    :line(spots, thickness, _) => distance_to_line(spot, spots) <= thickness / 2.0 + margin
+  }
+}
+
+fn distance_to_line(spot: Spot, line: [Spot]) -> F64 {
+  List.filled_by(line.size - 1, at => distance_to_segment(spot, line[at], line[at + 1])).min()
+    else panic("a line has two ends")
+}
+
+fn distance_to_segment(spot: Spot, from: Spot, to: Spot) -> F64 {
+  (across, down) = (to.x - from.x, to.y - from.y)
+  along = (spot.x - from.x) * across + (spot.y - from.y) * down
+  share = if along <= 0.0 { 0.0 } else { min(along / (across * across + down * down), 1.0) }
+  (from.x + share * across - spot.x).hypot(from.y + share * down - spot.y)
 }

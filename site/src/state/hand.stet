@@ -84,11 +84,18 @@ pub fn take_up(kind: Kind, year: LayingYear) {
   clock.tend(year)
 }
 
-pub fn press(pointer: Int, place: Point) {
+// `seen` is the year's piece that's drawn under the pointer, and `place` is the ground behind it.
+pub fn press(pointer: Int, place: Point, seen: Piece?) {
   if @drag is some(held) and held.pointer != pointer { return }
   @last_touched = none
-  if not grid.covers(place) { return }
-  holding = garden.plan.piece_at(clock.year, place)
+  holding = if seen is some(laid) and laid.year == @open_year {
+    garden.plan.pieces.find(laid)
+  } else if grid.covers(place) {
+    garden.plan.piece_at(clock.year, place)
+  } else {
+    return
+  }
+
   if holding is none and @tool is :lay(kind) and not check_spare(kind) { return }
   @last_drag = Drag {
     pointer,

@@ -1,6 +1,7 @@
 // The slope, with a second canvas over it for all that moves or can be moved.
 import browser
 import ../paint/camera { Spot }
+import ../paint/figure
 import ../paint/markers
 import ../paint/ripples
 import ../paint/scenery
@@ -24,7 +25,7 @@ pub view Stage() {
       tabindex="0"
       aria-label="The slope. Enter lays a piece, and the arrows move it or the cut."
       on.mount={await animate(element)}
-      on.pointerdown={if event.button == 0 { hand.press(event.id, place_of(event)) }}
+      on.pointerdown={if event.button == 0 { press(event) }}
       on.pointermove={hand.move(event.id, place_of(event))}
       on.pointerup={hand.release(event.id)}
       on.pointercancel={hand.let_go()}
@@ -38,9 +39,16 @@ pub view Stage() {
   </div>
 }
 
-fn place_of(event: PointerEvent) -> Point {
+fn spot_under(event: PointerEvent) -> Spot {
   zoom = camera.width / event.width
-  camera.pick(clock.now.surface, Spot { x: event.x * zoom, y: event.y * zoom })
+  Spot { x: event.x * zoom, y: event.y * zoom }
+}
+
+fn place_of(event: PointerEvent) -> Point { camera.pick(clock.now.surface, spot_under(event)) }
+
+fn press(event: PointerEvent) {
+  seen = figure.piece_seen(clock.now.surface, garden.plan.pieces_in(clock.year), spot_under(event))
+  hand.press(event.id, place_of(event), seen)
 }
 
 fn animate(canvas: HTMLCanvasElement) {

@@ -52,6 +52,47 @@ test "a turning point's dot goes to the very year that it happened" {
   expect tab.count(css(".milestones button")) == 0
 }
 
+// A turning point's year, and where the middle of its dot is in the window.
+data Dot { year: Int, x: F64, y: F64 }
+
+fn dots_of(tab: BrowserTab) -> List<Dot> {
+  boxes = tab.bounding_boxes(css(".milestones button"))
+  List.filled_by(boxes.size, at => {
+    label = tab.name_of(css(".milestones button:nth-child({at + 1})"))
+    Dot {
+      year: label.cut(':').0.replace("Year ", "").to_int() else panic("{label} has no year"),
+      x: boxes[at].x + boxes[at].width / 2.0,
+      y: boxes[at].y + boxes[at].height / 2.0,
+    }
+  })
+}
+
+// Points at a place in the window, whichever element is on top there.
+fn point_in_window(tab: BrowserTab, x: F64, y: F64) {
+  whole = tab.bounding_box(css("main"))
+  tab.point_at(css("main"), x - whole.x, y - whole.y)
+}
+
+fn click_in_window(tab: BrowserTab, x: F64, y: F64) {
+  point_in_window(tab, x, y)
+  tab.pointer_down()
+  tab.pointer_up()
+}
+
+test "a click on the middle of a dot doesn't go to its later neighbor's year" {
+  set_time_limit(120s)
+  (title, target) = each(("Five from three", 38), ("The stair", 71))
+  tab = open_example(title)
+  tab.resize(1280, 800)
+  slide_to(tab, 300)
+  dot = dots_of(tab).first_where(other => other.year == target) else panic("that year has no dot")
+  click_in_window(tab, dot.x, dot.y)
+  expect year(tab) == "Year {target}"
+  if target == 38 {
+    expect tab.texts(css(".caption")) == ["Year 38: A waterfall is half a meter high."]
+  }
+}
+
 test "a dot sits at its year along the slider, and its news lasts forty years" {
   set_time_limit(120s)
   tab = open_site("First bath")

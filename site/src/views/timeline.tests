@@ -1,4 +1,4 @@
-import test_tabs { BoundingBox, BrowserTab, css, wait }
+import test_tabs { BoundingBox, BrowserTab, css, role, wait }
 import ../visitor { open_link, open_site, shown_code, slide_to, slope, spares, year }
 
 with test_tabs
@@ -90,6 +90,69 @@ test "a click on the middle of a dot doesn't go to its later neighbor's year" {
   expect year(tab) == "Year {target}"
   if target == 38 {
     expect tab.texts(css(".caption")) == ["Year 38: A waterfall is half a meter high."]
+  }
+}
+
+fn tap_in_window(tab: BrowserTab, x: F64, y: F64) {
+  whole = tab.bounding_box(css("main"))
+  tab.finger_down(css("main"), x - whole.x, y - whole.y)
+  tab.finger_up()
+}
+
+test "every dot of every example goes to its own year, by a click, a tap or the keys" {
+  set_time_limit(300s)
+  site = each(sites.Site.all)
+  tab = open_site(site.title)
+  tab.click(if site == :open { "Lay an example" } else { "Show me a way" })
+  tab.resize(1280, 800)
+  slide_to(tab, 300)
+  expect dots_of(tab).size > 2
+  for dot in dots_of(tab) {
+    click_in_window(tab, dot.x, dot.y)
+    expect year(tab) == "Year {dot.year}"
+  }
+
+  // The mouse still rests on the last dot.
+  tab.focus("Year")
+  for dot in dots_of(tab) {
+    for key in ["tab", "enter"] { tab.press(key) }
+    expect year(tab) == "Year {dot.year}"
+  }
+
+  tab.resize(390, 740)
+  for dot in dots_of(tab) {
+    tap_in_window(tab, dot.x, dot.y)
+    expect year(tab) == "Year {dot.year}"
+  }
+}
+
+test "anywhere among close dots, the tooltip, a click and a tap are all for the nearest" {
+  set_time_limit(300s)
+  (width, height) = each((1280, 800), (390, 740))
+  tab = open_example("Five from three")
+  tab.resize(width, height)
+  slide_to(tab, 60)
+  dots = dots_of(tab)
+  close = dots.filter(dot => 38 <= dot.year <= 45)
+  expect close.size >= 3
+  (left, right) = (close[0].x - 4.0, close[close.size - 1].x + 4.0)
+
+  // This hops back and forth, so that the pointer comes from both sides.
+  places = List.filled_by(17, hop => {
+    x = left + (right - left) * F64(hop * 7 % 17) / 16.3
+    nearest = dots.min_by(dot => (dot.x - x).abs()) else panic("there are dots")
+    (x, nearest.y + F64(hop % 3), "Year {nearest.year}")
+  })
+
+  for (x, y, nearest) in places {
+    point_in_window(tab, x, y)
+    wait(1s)
+    expect tab.texts(role(:tooltip)).map(tip => tip.cut(':').0) == [nearest]
+  }
+
+  for hop, (x, y, nearest) in places {
+    if hop % 2 == 0 { click_in_window(tab, x, y) } else { tap_in_window(tab, x, y) }
+    expect year(tab) == nearest
   }
 }
 

@@ -14,6 +14,7 @@ It's a web page written in Stet, and Stet's pages are experimental. It has only 
 - **Lay pieces in year 0.** Click to lay a twig or a pebble, or drag to set a twig's slant and length. Drag a piece to move it. The stream shows where the first year's water will run.
 - **A press anywhere on a piece takes hold of it,** with Twig or Pebble in hand in that piece's year, even on a pool or where it sticks out past the slope. Where pieces overlap, it's the one on top. A press that's on none takes the nearest within 60 cm on the ground.
 - **Start the clock,** or drag the slider to any year. The dots under it are turning points, such as a pool losing its water. A challenge is won if every ring is under deep enough water in year 300.
+- **A dot goes to its year.** Dots may overlap, and then a click, a tap and the tooltip all go by the one whose middle is nearest. Tab reaches each of them.
 - **Tend the terraces in any year.** In years 1 to 299, Twig or Pebble pauses the clock and stays in that year, and in year 300 it goes to year 0. A piece belongs to the year that it was laid in, and can be changed only there. A change keeps the page in its year, and later years grow anew with their own pieces. Running the clock, or sliding to any year but 0, takes up Cut again. The allowance is for all years together.
 - **A later piece lands at the end of its year,** on top of whatever ground is there, and raises only the cells that hold no water. Pieces of one year don't stack, and those of different years do. Each is a turning point, and its year has a mark above the slider, which goes there ready to change it.
 - **The line under the slider counts the water** of the year on show. On a challenge it gives each ring, in the order of their letters, all the water in the pool that covers it, deep enough for a bath or not, and 0 while its gauge shows 0 cm. "Other pools" are those that cover no ring, and are shown even when they hold 0. The Open slope has one figure for all that's pooled. The line never wraps between a figure and its words, and the slope and the slider stay still as it grows.

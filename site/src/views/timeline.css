@@ -24,6 +24,7 @@
 .milestones {
   position: absolute;
   inset: calc(50% + 0.5rem) 0.5rem auto;
+  container-type: inline-size;
 }
 
 .milestones button {
@@ -34,6 +35,15 @@
   padding: 0;
   background: radial-gradient(circle, #ecc88c 3px, transparent 4px);
   translate: -50%;
+  pointer-events: none;
+}
+
+/* Dots may overlap, so a pointer meets only the part of each that's nearest to its own middle. */
+.milestones span {
+  position: absolute;
+  inset: 0;
+  clip-path: inset(0 calc(50% - var(--right-reach)) 0 calc(50% - var(--left-reach)));
+  pointer-events: auto;
 }
 
 .flags {

@@ -61,9 +61,36 @@ view Flags() {
   </div>
 }
 
-// A dot under the slider for each turning point, which goes to its year.
+// How far a year's dot can be pointed at, as a share of the slider. That's halfway to the next dot
+// on one side, which is -1 for the left and 1 for the right.
+fn percent_reach(year: Int, side: Int) -> F64 {
+  gaps = clock.news.entries.map(entry => (entry.year - year) * side).filter(gap => gap > 0)
+  percent_along(gaps.min() else last_year) / 2.0
+}
+
+// The year of the dot whose middle is nearest to an event on the row of dots.
+fn nearest_year(event: PointerEvent) -> Int? {
+  years = clock.news.entries.map(entry => entry.year)
+  years.min_by(year => (event.width * percent_along(year) / 100.0 - event.x).abs())
+}
+
+// A dot under the slider for each turning point, which goes to its year. A press can slip from one
+// dot to the next, so the row takes a pointer's clicks, and a dot takes those of the keys.
 view Milestones() {
-  <div class="milestones">
+  // A browser shifts a tap's click toward a button, so this goes by where the pointer lifted.
+  var lifted_at: Int? = none
+
+  fn follow_click(event: PointerEvent) {
+    nearest = @lifted_at.take() else nearest_year(event) else return
+    if event.click_count > 0 { clock.go_to(nearest) }
+  }
+
+  <div
+    class="milestones"
+    role="presentation"
+    on.pointerup={@lifted_at = nearest_year(event)}
+    on.click={follow_click(event)}
+  >
     for index, entry in clock.news.entries key index {
       label = "Year {entry.year}: {entry.text}"
       <button
@@ -71,8 +98,13 @@ view Milestones() {
         aria-label={label}
         data-tip={label}
         style.left="{percent_along(entry.year)}%"
-        on.click={clock.go_to(entry.year)}
-      ></button>
+        on.click={if event.click_count == 0 { clock.go_to(entry.year) }}
+      >
+        <span
+          style.--left-reach="{percent_reach(entry.year, -1)}cqw"
+          style.--right-reach="{percent_reach(entry.year, 1)}cqw"
+        ></span>
+      </button>
     }
   </div>
 }

@@ -150,10 +150,27 @@ test "anywhere among close dots, the tooltip, a click and a tap are all for the 
     expect tab.texts(role(:tooltip)).map(tip => tip.cut(':').0) == [nearest]
   }
 
-  for hop, (x, y, nearest) in places {
-    if hop % 2 == 0 { click_in_window(tab, x, y) } else { tap_in_window(tab, x, y) }
+  for (x, y, nearest) in places {
+    click_in_window(tab, x, y)
     expect year(tab) == nearest
   }
+
+  // A mouse that rested on a dot would bring up that one's tooltip.
+  tab.hover(css("h1"))
+  for (x, y, nearest) in places {
+    tap_in_window(tab, x, y)
+    expect year(tab) == nearest
+    wait(1s)
+    expect tab.texts(role(:tooltip)).all(tip => tip.starts_with("{nearest}:"))
+  }
+
+  // A press that slips onto a neighbor isn't lost.
+  slide_to(tab, 60)
+  point_in_window(tab, close[1].x, close[1].y)
+  tab.pointer_down()
+  point_in_window(tab, close[0].x, close[0].y)
+  tab.pointer_up()
+  expect year(tab) == "Year 38"
 }
 
 test "a dot sits at its year along the slider, and its news lasts forty years" {

@@ -209,3 +209,27 @@ test "the banks above First bath's pools have no stories" {
   slide_to(tab, 300)
   expect figures_of(tab, "water") == [185, 48, 24]
 }
+
+// The stories in each of these years, which don't depend on the order of First bath's two pieces.
+fn stories_either_way(first: Str, second: Str, steps_right: Int, years: [Int]) -> List<List<Text>> {
+  told = ["{first}_{second}", "{second}_{first}"].map(code => {
+    tab = open_link("slope=first&pieces={code}")
+    move_cut(tab, "right", steps_right)
+    years.map(year => {
+      slide_to(tab, year)
+      stories(tab)
+    })
+  })
+
+  expect told[0] == told[1]
+  told[0]
+}
+
+test "a twig's pool isn't put down to a pebble that it drowned later" {
+  set_time_limit(300s)
+  told = stories_either_way("pebble-950-560-0-300", "twig-1200-950-0-300", 8, [50, 100, 300])
+  for at, (stone, water) in [(38, 33), (78, 73), (152, 148)] {
+    expect told[at][0].starts_with("Grew where a twig's pool spilled. It has {stone} cm of stone")
+    expect told[at][0].contains("It holds {water} cm of water")
+  }
+}

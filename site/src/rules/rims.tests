@@ -303,3 +303,79 @@ test "a later twig's pool is credited only with a rim that has grown since the t
   expect along(line, [later], years).map(rim => rim.origin)
     == [if year == 29 and not is_sunk { Origin.beside(:twig) } else { :wild }]
 }
+
+type Early = Int where 0 <= it <= 5
+
+// A piece by an inlet of a pool. These are the year that it's laid, the last in which the ground
+// above it is dry, and the last in which that's cut off from the pool.
+data Inlet { kind: Kind, laid: Early, dry_until: Early, apart_until: Early }
+type Inlets = List<Inlet> where 1 <= it.size <= 4
+
+fn flood(edit now: Snapshot, cell: Cell, centimeters: i32) {
+  now.surface[cell] = 90_000
+  now.ground[cell] = 90_000 - centimeters * 100
+}
+
+// The origin of a rim that grows for seven years at the end of a long pool with these inlets.
+fn origin_among(inlets: [Inlet], shore_dry_until: Int) -> Origin {
+  var pieces = List<Piece>(), years: List<Frozen<Snapshot>> = [Frozen.of(bare_slope)]
+  for at, inlet in inlets {
+    middle = grid.center(grid.cell_in(38, 5 + at * 8)).moved(0.0, 0.6)
+    pieces.push(Piece { ..Piece(inlet.kind, middle), length: 100, year: inlet.laid })
+  }
+
+  for year in 1..=7 {
+    var now = Snapshot { ..bare_slope, year }
+    now.ground[line[4]] = i32(90_000 + year)
+    now.surface[line[4]] = now.ground[line[4]]
+    for column in 2..43 { flood(edit now, grid.cell_in(40, column), 50) }
+    if year > shore_dry_until { flood(edit now, line[3], 10) }
+    for at, inlet in inlets {
+      if year > inlet.dry_until { flood(edit now, grid.cell_in(38, 5 + at * 8), 10) }
+      if year > inlet.apart_until { flood(edit now, grid.cell_in(39, 5 + at * 8), 10) }
+      under = grid.cell_at(pieces[at].middle())
+      if year == inlet.laid { now.lifts[under] = pieces[at].lift(under) }
+    }
+
+    years.push(Frozen.of(now))
+  }
+
+  [rim] = along(line[3..], pieces, years) else panic("there's one rim")
+  rim.origin
+}
+
+test "a pool is named for the piece that it reached first, or a twig in a tie, in any order" (
+  inlets: Inlets,
+  shore_dry_until: Early,
+) {
+  reached =
+    inlets.map(inlet => (max(inlet.laid, 1 + max(inlet.dry_until, inlet.apart_until)), inlet.kind))
+  first = reached.map(((year, _)) => year).min() else panic("there's a piece")
+  expect origin_among(inlets, shore_dry_until)
+    == :beside(if reached.has((first, :twig)) { :twig } else { :pebble })
+}
+
+test "as pools rise over other pieces and join, no rim is put down to another kind's pool" {
+  set_time_limit(120s)
+  laid = history.coded(
+    :open,
+    each(
+      "pebble-950-560-0-300_twig-1200-950-0-300",
+      "pebble-1200-600-0-300_twig-1200-950-0-300-10",
+      "twig-1000-400-0-100_pebble-1160-680-0-300_pebble-1240-680-0-300",
+    ),
+  )
+  years = history.grow(laid)
+  var named = Map<(Int, Cell), Kind>()
+  for year in 20..=300 by 20 {
+    for column in 16..=32 {
+      cells = cut.through(Point { x: F64(column) / 2.0, y: 7.0 }).cells()
+      for rim in along(cells, laid.pieces, years[..=year]) {
+        :beside(kind) = rim.origin else continue
+        expect named.get_or_insert((column, rim.cell), kind) == kind
+      }
+    }
+  }
+
+  expect named.size > 5
+}

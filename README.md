@@ -73,6 +73,8 @@ The rims and their stories go by these rules:
 - A rim is the first dry place beyond a pool that's at least 5 cm deep on the cut. Anything shallower is a puddle.
 - It's a dam's rim, however wide the top, if the cut goes on to fall below that pool's level before it meets bare hillside or a pool again. A fall within three cells of the rim always counts. Anything else is a bank, and has no story.
 - That rule sees only what's on the cut, which is its limit. A dam is taken for a bank if the cut ends on its top, or dips into a pool there. A bank is taken for a dam if the cut climbs over its stone and down again, as it can on a crusted ridge or along the face of a higher dam.
+- Where several pieces could be named for a pool, it's the one that the pool reached first, and a twig in a tie. This goes by what the pool has reached, which may not be what made it. A pool has reached a piece once that's laid, and the pool covers ground 60 cm uphill of it.
+- When pools join, their rims keep the pieces that they named. A rim that the water comes to afterward goes by the pool's deepest part.
 
 ### Where the proofs stop
 

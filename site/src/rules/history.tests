@@ -33,6 +33,18 @@ test "in every year the water adds up, and stone is only added, where water was 
   }
 }
 
+// The rims' stories search the years on the strength of this.
+test "year 0 has no pool, and no pool ever shrinks" {
+  set_time_limit(120s)
+  later = Piece { kind: :pebble, x: 1200, y: 470, year: 40 }
+  years = grow(Plan(:open, examples.example(:open).pieces + [later]))
+  expect years[0].surface == years[0].ground
+  for year in 1..=last_year {
+    (before, now) = (years[year - 1].value, years[year].value)
+    for cell in 0..cell_count { expect now.depth(cell) >= before.depth(cell) }
+  }
+}
+
 test "the same plan always has the same history" {
   expect grow(dammed, year: 10) == grow(dammed, year: 10)
 }

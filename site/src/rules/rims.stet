@@ -31,8 +31,8 @@ pub data Rim {
   last_grew: Int,
 }
 
-// A rim at `step`, and the deepest cell of the pool behind it.
-type Dam { step: Int, deepest: Cell }
+// A rim at `step`, and the nearest and the deepest cells of the pool behind it.
+type Dam { step: Int, nearest: Cell, deepest: Cell }
 
 // The rims of the deepest pools along a cut, in order, as they are in the last of `years`.
 pub fn along(cells: [Cell], pieces: [Piece], years: Years) -> List<Rim> {
@@ -61,7 +61,7 @@ fn dam_at(cells: [Cell], step: Int, pieces: [Piece], years: Years) -> Dam? {
     ahead = [cells[step]] + sides[1 - at]
     width = ahead.find_where(cell => now.surface[cell] < now.surface[deepest]) else continue
     if width <= narrow_top or not is_bank(ahead[..width], pieces, years) {
-      return Dam { step, deepest }
+      return Dam { step, nearest: pool[0], deepest }
     }
   }
 
@@ -86,7 +86,7 @@ fn read_layers(dam: Dam, cell: Cell, pieces: [Piece], years: Years) -> Rim {
   Rim {
     step: dam.step,
     cell,
-    origin: origin(cell, dam.deepest, causes(pieces, years, last_grew), years[last].value),
+    origin: origin(cell, dam.nearest, causes(pieces, years, last_grew), years),
     raised_by: last_to_raise(cell, pieces, years),
     stone_cm: (heights[last] - heights[0]) / units_per_cm,
     depth_cm: years[last].value.depth_cm(dam.deepest),
@@ -120,10 +120,10 @@ fn last_to_raise(cell: Cell, pieces: [Piece], years: Years) -> Piece? {
   none
 }
 
-// The pieces that a rim could owe its stone to, earliest first. A later one has to have raised some
-// ground before the rim last grew.
+// The pieces that a rim could owe its stone to. A later one has to have raised some ground before
+// the rim last grew.
 fn causes(pieces: [Piece], years: Years, last_grew: Int) -> List<Piece> {
-  pieces.sorted_by(laid => laid.year).filter(laid => {
+  pieces.filter(laid => {
     if laid.year == 0 { return true }
     if laid.year >= last_grew { return false }
     then = years[laid.year].value
@@ -136,19 +136,14 @@ fn yearly_gain(heights: [Int]) -> F64 {
   F64(heights[span] - heights[0]) / F64(span)
 }
 
-fn origin(cell: Cell, deepest: Cell, pieces: [Piece], now: Snapshot) -> Origin {
+fn origin(cell: Cell, water: Cell, pieces: [Piece], years: Years) -> Origin {
   if pieces.first_where(laid => laid.year == 0 and laid.is_under(grid.center(cell))) is some(seed) {
     return :on(seed.kind)
   }
 
-  // A piece on the rim is itself dry, so this looks just uphill of it.
-  is_in_pool = now.pools_over([deepest])
-  for laid in pieces {
-    if laid.spine().any(part => is_in_pool[grid.cell_at(part.moved(0.0, -0.6))]) {
-      return :beside(laid.kind)
-    }
-  }
+  if first_reached(water, pieces, years) is some(kind) { return :beside(kind) }
 
+  now = years[years.size - 1].value
   uphill = List.filled_by(
     8,
     rows => grid.cell_at(grid.center(cell).moved(0.0, -F64(rows) * grid.row_spacing)),
@@ -157,6 +152,38 @@ fn origin(cell: Cell, deepest: Cell, pieces: [Piece], now: Snapshot) -> Origin {
     above => now.depth_cm(above) >= least_depth_cm and now.surface[above] > now.surface[cell]
   )
   if is_below_pool { :in_overflow } else { :wild }
+}
+
+// The kind of piece that the pool over `water` reached first, or a twig in a tie.
+fn first_reached(water: Cell, pieces: [Piece], years: Years) -> Kind? {
+  kinds = kinds_reached(water, pieces, years[years.size - 1].value)
+  if kinds.size < 2 { return kinds.first() }
+
+  // A pool never shrinks, so it keeps all that it has reached.
+  year = years.partition_point(then => kinds_reached(water, pieces, then.value).is_empty())
+  if kinds_reached(water, pieces, years[year].value) is [only] { return only }
+
+  // This water may have only just joined a pool that had reached one already. So look further back
+  // from the part that was deepest the year before.
+  is_in_pool = years[year].value.pools_over([water])
+  before = years[year - 1].value
+  var deepest = water
+  for cell in 0..grid.cell_count {
+    if is_in_pool[cell] and before.depth(cell) > before.depth(deepest) { deepest = cell }
+  }
+
+  first_reached(deepest, pieces, years[..year]) else :twig
+}
+
+// A piece on the rim is itself dry, so this looks for the pool just uphill of it.
+fn kinds_reached(water: Cell, pieces: [Piece], now: Snapshot) -> List<Kind> {
+  is_in_pool = now.pools_over([water])
+  reached = pieces.filter(laid => {
+    laid.year <= now.year
+      and laid.spine().any(part => is_in_pool[grid.cell_at(part.moved(0.0, -0.6))])
+  })
+
+  Kind.all.filter(kind => reached.any(laid => laid.kind == kind))
 }
 
 pub fn Rim.story(self, year: Int) -> Text {

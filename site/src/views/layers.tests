@@ -233,3 +233,13 @@ test "a twig's pool isn't put down to a pebble that it drowned later" {
     expect told[at][0].contains("It holds {water} cm of water")
   }
 }
+
+test "a rim on a pebble isn't said to have grown on the twig under that" {
+  set_time_limit(300s)
+  told = stories_either_way("twig-1200-950-0-300", "pebble-1200-950-0-300", 0, [20, 100, 300])
+  expect told[0] == [
+    "Grew on a pebble. It has 13 cm of stone, laid fastest in years 10 to 20. "
+      + "It holds 29 cm of water now. Water has stood there since year 1.",
+  ]
+  expect told.all(in_year => in_year[0].starts_with("Grew on a pebble. "))
+}

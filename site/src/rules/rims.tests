@@ -379,3 +379,57 @@ test "as pools rise over other pieces and join, no rim is put down to another ki
 
   expect named.size > 5
 }
+
+// Centimeters from the staged rim.
+type Offset = Int where -70 <= it <= 70
+type Pile = List<(Kind, Offset, Bool)> where it.size <= 4
+
+fn near_rim(kind: Kind, across: Offset, down: Offset, year: piece.LayingYear) -> Piece {
+  on_rim(kind, year).moved(F64(across) / 100.0, F64(down) / 100.0)
+}
+
+test "a rim grew on the kind of piece that gave it its height, whatever the order of laying" (
+  pile: Pile,
+) {
+  set_time_limit(120s)
+  pieces =
+    pile.map(((kind, across, is_later)) => near_rim(kind, across, 0, if is_later { 9 } else { 0 }))
+  story = staged_story(pieces, 50)
+  expect staged_story(pieces.reversed(), 50) == story
+
+  seeds = pieces.filter(laid => laid.year == 0)
+  for kind in Kind.all {
+    others = seeds.filter(laid => laid.kind != kind)
+    if piece.joint_lift(others, line[4]) < piece.joint_lift(seeds, line[4]) {
+      expect story.starts_with("Grew on a {kind.name}. ")
+    }
+  }
+}
+
+// A cell, and a pebble that raises it by just the 14 cm of a twig. Only some rows have one.
+fn level_with_twig() -> (Cell, Piece) {
+  for row in 10..90 {
+    cell = grid.cell_in(row, 40)
+    for at in 0..50 * 50 {
+      pebble = Piece(:pebble, grid.center(cell).moved(F64(at % 50) / 100.0, F64(at / 50) / 100.0))
+      if pebble.lift(cell) == 1400 { return (cell, pebble) }
+    }
+  }
+
+  panic("no pebble is level with a twig")
+}
+
+test "where a later pebble's edge is just as tall as a twig, the twig raised the rim" {
+  (cell, level) = level_with_twig()
+  (twig, pebble) =
+    (Piece { ..Piece(:twig, grid.center(cell)), year: 1 }, Piece { ..level, year: 1 })
+  var now = Snapshot { ..bare_slope, year: 1 }
+  now.lifts[cell] = 1400
+  expect last_to_raise(cell, each([twig, pebble], [pebble, twig]), [Frozen.of(now)]) == twig
+}
+
+test "a rim that's at the very edge of both a twig and a pebble grew on the twig" {
+  (twig, pebble) = (near_rim(:twig, 25, 0, 0), near_rim(:pebble, 55, 0, 0))
+  expect staged_story([pebble], 50).starts_with("Grew on a pebble. ")
+  expect staged_story(each([twig, pebble], [pebble, twig]), 50).starts_with("Grew on a twig. ")
+}

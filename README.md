@@ -64,7 +64,6 @@ Later pieces have a few more rules:
 - Clear, an example, and a change from another tab still go to year 0. An Undo or a Redo that changes no year's pieces stays in its year.
 - While the page is still working its way to the slider's year, Twig and Pebble go by the slider, and nothing can be laid or held until the page gets there.
 - With no twigs left, and none of them in the slider's year, trying to lay one names the earliest year that has one. Pebbles are the same.
-- Where pieces of one year overlap on a rim, the tallest there is the one that raised it.
 - Only a piece from year 0 gives "Grew on a twig." A later one gives "Grew where a twig's pool spilled." only to a rim that has grown since it was laid. A rim with hardly any stone has no opening sentence, but still names a piece that raised it.
 - A piece isn't a waterfall until water has run over it.
 
@@ -73,6 +72,7 @@ The rims and their stories go by these rules:
 - A rim is the first dry place beyond a pool that's at least 5 cm deep on the cut. Anything shallower is a puddle.
 - It's a dam's rim, however wide the top, if the cut goes on to fall below that pool's level before it meets bare hillside or a pool again. A fall within three cells of the rim always counts. Anything else is a bank, and has no story.
 - That rule sees only what's on the cut, which is its limit. A dam is taken for a bank if the cut ends on its top, or dips into a pool there. A bank is taken for a dam if the cut climbs over its stone and down again, as it can on a crusted ridge or along the face of a higher dam.
+- No story depends on the order in which one year's pieces were laid. Where they overlap on a rim, in year 0 or later, it names the tallest there, and a twig in a tie.
 - Where several pieces could be named for a pool, it's the one that the pool reached first, and a twig in a tie. This goes by what the pool has reached, which may not be what made it. A pool has reached a piece once that's laid, and the pool covers ground 60 cm uphill of it.
 - When pools join, their rims keep the pieces that they named. A rim that the water comes to afterward goes by the pool's deepest part.
 
@@ -84,7 +84,7 @@ The rims and their stories go by these rules:
 - **They don't say how fast stone grows.** The rates, the water's minerals, which of the lower cells it picks, and that a dam does build its rim are only tested. The terraces of each example, and of one pool that spills over the border, are pinned, so that a change can't alter a shared link's unnoticed.
 - **They end at the figures, and don't cover what's drawn.** That the page shows the slider's year is only tested. That its years are those of the plan on show is a `tested claim`, checked after each event of the page tests.
 
-The stream that's shown in year 0, each bath's share of the water, the captions, the turning points, the rims' stories, the marks above the slider, the year that a tool or Undo goes to, which pieces can be held, the advice when none are left, the layout, saving and links are only tested too. The tests compare pools with plain models of where they should spill and what they hold, win each challenge with its example, and check that none is won by just waiting. The page tests read back figures and pixels, interrupt drags, try many shapes of window, and compare what's shown and saved with a plain model, in one tab and in two. A browser has no lock on its storage, so if two tabs save within a few milliseconds, one change can be lost.
+The stream that's shown in year 0, each bath's share of the water, the captions, the turning points, the rims' stories, the marks above the slider, the year that a dot, a tool or Undo goes to, which pieces can be held, the advice when none are left, the layout, saving and links are only tested too. The tests compare pools with plain models of where they should spill and what they hold, win each challenge with its example, and check that none is won by just waiting. The page tests read back figures and pixels, interrupt drags, try many shapes of window, and compare what's shown and saved with a plain model, in one tab and in two. A browser has no lock on its storage, so if two tabs save within a few milliseconds, one change can be lost.
 
 [slow/mistakes.txt](slow/mistakes.txt) lists mistakes, each with the proofs or tests that catch it. `slow/plant_mistakes.py` plants them one at a time in a copy of the project, which takes about half an hour.
 

@@ -112,9 +112,15 @@ fn has_raised(laid: Piece, cell: Cell, now: Snapshot) -> Bool {
   laid.year == now.year and laid.lift(cell) == lift
 }
 
+// The piece that stands highest on a cell, or a twig in a tie.
+fn tallest(pieces: [Piece], cell: Cell) -> Piece? {
+  pieces.max_by(laid => (laid.lift(cell), laid.kind == :twig))
+}
+
 fn last_to_raise(cell: Cell, pieces: [Piece], years: Years) -> Piece? {
   for year in reverse years {
-    if pieces.last_where(laid => has_raised(laid, cell, year.value)) is some(found) { return found }
+    landed = pieces.filter(laid => has_raised(laid, cell, year.value))
+    if tallest(landed, cell) is some(found) { return found }
   }
 
   none
@@ -137,10 +143,8 @@ fn yearly_gain(heights: [Int]) -> F64 {
 }
 
 fn origin(cell: Cell, water: Cell, pieces: [Piece], years: Years) -> Origin {
-  if pieces.first_where(laid => laid.year == 0 and laid.is_under(grid.center(cell))) is some(seed) {
-    return :on(seed.kind)
-  }
-
+  seeds = pieces.filter(laid => laid.year == 0 and laid.is_under(grid.center(cell)))
+  if tallest(seeds, cell) is some(seed) { return :on(seed.kind) }
   if first_reached(water, pieces, years) is some(kind) { return :beside(kind) }
 
   now = years[years.size - 1].value

@@ -405,3 +405,25 @@ the advice names the latest year that has a twig
 rules/plan.stet caught by prove
 - alike.min_by(
 + alike.max_by(
+
+# Mistakes in the rims' stories, and in what a pointer hits.
+
+a wide dam has no rim
+rules/rims.stet caught by rules/rims.tests
+- width <= narrow_top or not is_bank
++ width <= narrow_top and not is_bank
+
+a pool reaches a piece before that's laid
+rules/rims.stet caught by rules/rims.tests
+- laid.year <= now.year
++ laid.year <= now.year + 9
+
+the lowest piece on a rim is named
+rules/rims.stet caught by rules/rims.tests
+- (laid.lift(cell), laid.kind == :twig)
++ (-laid.lift(cell), laid.kind == :twig)
+
+a press holds the piece underneath
+paint/figure.stet caught by paint/figure.tests
+- for laid in reverse pieces
++ for laid in pieces

@@ -22,18 +22,27 @@ def read_mistakes():
             yield title, SOURCE / file, right[2:], wrong[2:], check
 
 
-def run(check, folder):
+def run_in_copy(check, changed_files):
+    """Even a check with no mistake runs in a copy, since `stet prove` rewrites proofs/found."""
     command = ["prove"] if check == "prove" else ["test", str(SOURCE / check)]
-    return subprocess.run(["stet", *command], cwd=folder, capture_output=True, text=True)
+    with tempfile.TemporaryDirectory() as folder:
+        for name in subprocess.check_output(["git", "ls-files"], text=True).splitlines():
+            # Git still lists a file that an earlier proof has deleted.
+            if Path(name).exists():
+                Path(folder, name).parent.mkdir(parents=True, exist_ok=True)
+                shutil.copy(name, Path(folder, name))
+        for file, code in changed_files.items():
+            Path(folder, file).write_text(code)
+        ran = subprocess.run(["stet", *command], cwd=folder, capture_output=True, text=True)
+
+    return ran.returncode, ran.stdout + ran.stderr
 
 
-def is_caught(check, folder):
-    ran = run(check, folder)
-    report = ran.stdout + ran.stderr
+def is_caught(check, exit_code, report):
     # Other exit codes, such as for code that doesn't compile, show nothing about the check.
     if check == "prove":
-        return ran.returncode in (3, 7), report
-    return ran.returncode == 1 and ": failed: " in report, report
+        return exit_code in (3, 7)
+    return exit_code == 1 and ": failed: " in report
 
 
 def plant(mistake):
@@ -42,13 +51,8 @@ def plant(mistake):
     if code.count(right) != 1:
         return f"STALE   {title}: {file} has that text {code.count(right)} times"
 
-    with tempfile.TemporaryDirectory() as folder:
-        for name in subprocess.check_output(["git", "ls-files"], text=True).splitlines():
-            Path(folder, name).parent.mkdir(parents=True, exist_ok=True)
-            shutil.copy(name, Path(folder, name))
-        Path(folder, file).write_text(code.replace(right, wrong))
-        caught, report = is_caught(check, folder)
-
+    exit_code, report = run_in_copy(check, {file: code.replace(right, wrong)})
+    caught = is_caught(check, exit_code, report)
     verdict = report.strip().splitlines()[-1]
     return f"{'caught' if caught else 'MISSED'}  {title}\n        {verdict}"
 
@@ -58,7 +62,8 @@ chosen = [found for found in read_mistakes() if not words or any(word in found[0
 
 # A check that already fails would seem to catch everything.
 for check in sorted({found[-1] for found in chosen}):
-    if run(check, ".").returncode != 0:
+    exit_code, _ = run_in_copy(check, {})
+    if exit_code != 0:
         sys.exit(f"{check} fails with no mistake planted.")
 
 failures = 0

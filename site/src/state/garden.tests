@@ -2,7 +2,7 @@ import random
 import test_tabs { BrowserTab, css }
 import ../rules/piece { Piece }
 import ../visitor {
-  click_at, nudge_first, open_link, open_site, shown_code, slope, spares, spot_of,
+  click_at, nudge_first, open_link, open_site, press_on_slope, shown_code, spares, spot_of,
 }
 
 with test_tabs
@@ -123,7 +123,7 @@ fn Model.hear(edit self, kept: Plan) {
 
 fn perform(tab: BrowserTab, step: Step) {
   match step {
-    :lay => for key in ["t", "enter"] { tab.press_in(slope, key) }
+    :lay => press_on_slope(tab, ["t", "enter"])
     :clear => if tab.is_enabled("Clear") { tab.click("Clear") }
     :example => tab.click("Show me a way")
     :follow_link => tab.visit("/?slope=stair&pieces={linked.code()}")

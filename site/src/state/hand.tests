@@ -2,7 +2,8 @@ import test_tabs { BrowserTab, css, wait }
 import ../paint/camera
 import ../rules/history
 import ../visitor {
-  begin_drag, click_at, drag, open_link, open_site, shown_code, slide_to, slope, spares, spot_of,
+  begin_drag, click_at, click_in_window, drag, drag_in_window, is_piece_color, open_example,
+  open_link, open_site, press_keys, press_on_slope, shown_code, slide_to, slope, spares, spot_of,
   year,
 }
 
@@ -23,8 +24,7 @@ fn tool_of(tab: BrowserTab) -> Text {
 
 // First bath's example, with a second twig just laid in year 100.
 fn tended() -> BrowserTab {
-  tab = open_site("First bath")
-  tab.click("Show me a way")
+  tab = open_example("First bath")
   slide_to(tab, 100)
   expect figures(tab) == ("Year 100", "2,009,003", "95 cm")
   tab.click(css("#twig"))
@@ -51,7 +51,7 @@ test "a twig that's laid in year 100 keeps the page there, and later years grow 
   tab.click("Change the pieces of year 100")
   wait(1s)
   expect year(tab) == "Year 100"
-  for key in ["n", "right"] { tab.press(key) }
+  press_keys(tab, ["n", "right"])
   expect shown_code(tab) == "{first_twig}_twig-1225-940-0-300-100"
 }
 
@@ -61,7 +61,7 @@ test "keys hold only the year's pieces, and Undo and Redo go to the year that th
   slide_to(tab, 0)
   tab.press_in(slope, "right")
   expect shown_code(tab) == both
-  for key in ["n", "n", "right"] { tab.press_in(slope, key) }
+  press_on_slope(tab, ["n", "n", "right"])
   expect shown_code(tab) == "twig-1225-950-0-300_{later_twig}"
   slide_to(tab, 300)
   expect figures(tab).2 == "184 cm"
@@ -103,7 +103,7 @@ test "a piece can be laid in year 299, and in year 300 the tools go to year 0" {
   set_time_limit(120s)
   tab = open_link("slope=first&pieces=")
   slide_to(tab, 299)
-  for key in ["t", "enter"] { tab.press_in(slope, key) }
+  press_on_slope(tab, ["t", "enter"])
   expect year(tab) == "Year 299" and shown_code(tab) == "twig-1200-900-0-300-299"
   slide_to(tab, 300)
   tab.press("p")
@@ -114,7 +114,7 @@ test "nothing is laid in a year that the page is only passing through" {
   set_time_limit(120s)
   tab = open_site("First bath")
   tab.type("Year", "60")
-  for key in ["t", "enter"] { tab.press_in(slope, key) }
+  press_on_slope(tab, ["t", "enter"])
   click_at(tab, spot_of(:first, 4.0, 12.0))
   expect year(tab) != "Year 60" and shown_code(tab) == ""
   wait(1s)
@@ -153,22 +153,13 @@ test "a pebble that fell in a pool can be dragged out of it in its year" {
   expect tab.texts(css(".caption")) == ["Year 100: A pebble is laid."] and spares(tab) == "×1 ×0"
 }
 
-// Drags between two points that are given in the window's pixels.
-fn drag_in_window(tab: BrowserTab, from: (F64, F64), to: (F64, F64)) {
-  picture = tab.bounding_box(slope)
-  tab.point_at(slope, from.0 - picture.x, from.1 - picture.y)
-  tab.pointer_down()
-  tab.point_at(slope, to.0 - picture.x, to.1 - picture.y)
-  tab.pointer_up()
-}
-
 test "a pebble on a pool is moved by its lower half, and no other is laid" {
   set_time_limit(120s)
   tab = open_link("")
   tab.resize(1280, 800)
   slide_to(tab, 200)
   tab.click(css("#pebble"))
-  drag_in_window(tab, (600.0, 400.0), (600.0, 400.0))
+  click_in_window(tab, 600.0, 400.0)
   expect tab.has_text(css(".caption"), "A pebble falls in a pool")
   drag_in_window(tab, (600.0, 413.0), (400.0, 560.0))
   expect spares(tab) == "×5 ×10"
@@ -185,15 +176,14 @@ test "with none to spare, a pebble on a pool is moved by either half" {
   expect tab.texts(css(".caption")) == ["Year 200: A pebble is laid."]
 }
 
-// Every fourth pixel near a spot that shows a piece, since nothing else there is solid and dark.
+// Every fourth pixel near a spot that shows a piece.
 fn pixels_of_piece(tab: BrowserTab, near: camera.Spot) -> List<(F64, F64)> {
   wait(300ms)
   zoom = tab.bounding_box(slope).width / camera.width
   (left, top) = ((near.x * zoom).floor() - 19.5, (near.y * zoom).floor() - 13.5)
-  List.filled_by(110, at => (left + F64(at % 11 * 4), top + F64(at / 11 * 4))).filter(((x, y)) => {
-    shown = tab.color_at(slope, x, y)
-    shown.a == 255 and shown.g < 180
-  })
+  List
+    .filled_by(110, at => (left + F64(at % 11 * 4), top + F64(at / 11 * 4)))
+    .filter(((x, y)) => is_piece_color(tab.color_at(slope, x, y)))
 }
 
 test "a mouse or a finger on any pixel of a piece holds it, on water, turf or over the edge" {
@@ -258,7 +248,7 @@ test "a tab that's tending a year hears of another tab's later piece, and loses 
   first.press_in(slope, "enter")
   expect year(second) == "Year 0"
   slide_to(second, 7)
-  for key in ["t", "enter"] { second.press_in(slope, key) }
+  press_on_slope(second, ["t", "enter"])
   expect shown_code(first) == "twig-1200-900-0-300-12_twig-1200-940-0-300-7"
 }
 
@@ -274,7 +264,7 @@ test "with none left, the advice names the earliest year that has one, unless th
   )
   tab = open_link("slope=first&pieces={used_up}")
   slide_to(tab, target)
-  for pressed in [key, "enter"] { tab.press_in(slope, pressed) }
+  press_on_slope(tab, [key, "enter"])
   expect tab.is_visible(advice) and shown_code(tab) == used_up
 }
 

@@ -1,5 +1,5 @@
 import test_tabs { css, open_tab, wait }
-import ../visitor { click_at, open_site, spares, spot_of, year }
+import ../visitor { click_at, open_example, open_site, press_on_slope, spares, spot_of, year }
 
 with test_tabs
 
@@ -17,8 +17,7 @@ test "a first visit opens on finished terraces" {
 
 test "a link grows the same terraces in another browser, where the win earns no tick" {
   set_time_limit(120s)
-  tab = open_site("First bath")
-  tab.click("Show me a way")
+  tab = open_example("First bath")
   tab.click("Share")
   query = "?slope=first&pieces=twig-1200-950-0-300"
   link = tab.copied() else ""
@@ -67,7 +66,7 @@ test "a change to a friend's pieces says that it replaces one's own, if there ar
   tab = open_site("First bath")
   for has_own in [false, true] {
     tab.visit("/?slope=first&pieces=pebble-900-400-0-300")
-    for key in ["t", "enter"] { tab.press_in(visitor.slope, key) }
+    press_on_slope(tab, ["t", "enter"])
     expect spares(tab) == "×1 ×0" and tab.is_visible(warning) == has_own
   }
 }

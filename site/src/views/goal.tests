@@ -2,14 +2,16 @@ import test_tabs { BrowserTab, css, wait }
 import ../paint/camera
 import ../rules/examples { example }
 import ../rules/grid
-import ../visitor { color_of, nudge_first, open_link, open_site, shown_code, slide_to, year }
+import ../visitor {
+  color_of, nudge_first, open_example, open_link, open_site, press_on_slope, shown_code, slide_to,
+  year,
+}
 
 with test_tabs
 
 test "the example wins the stair, and the gauges and the picture show each bath" {
   set_time_limit(120s)
-  tab = open_site("The stair")
-  tab.click("Show me a way")
+  tab = open_example("The stair")
   slide_to(tab, 299)
   expect tab.count(css(".verdict")) == 0
   slide_to(tab, 300)
@@ -46,8 +48,7 @@ test "a pool that's too shallow counts toward its ring's depth" {
 
 test "partway through, a gauge shows how full its bath is and how much water it gets" {
   set_time_limit(120s)
-  tab = open_site("The stair")
-  tab.click("Show me a way")
+  tab = open_example("The stair")
   slide_to(tab, 40)
 
   years = history.grow(example(:stair), year: 40)
@@ -73,8 +74,7 @@ fn ending(tab: BrowserTab) -> (Text, Text, Int) {
 
 test "the example wins no tick until it's changed, and Undo doesn't take the tick back" {
   set_time_limit(300s)
-  tab = open_site("First bath")
-  tab.click("Show me a way")
+  tab = open_example("First bath")
   expect ending(tab) == ("170 cm", won_without_tick, 0) and tab.is_visible("Next: The stair")
   tab.reload()
   expect ending(tab) == ("170 cm", won_without_tick, 0)
@@ -91,10 +91,9 @@ test "the example wins no tick until it's changed, and Undo doesn't take the tic
 
 test "the example with one more piece wins the tick, even if that piece changes nothing" {
   set_time_limit(300s)
-  tab = open_site("First bath")
-  tab.click("Show me a way")
+  tab = open_example("First bath")
   slide_to(tab, 100)
-  for key in ["p", "enter", "up", "up", "up", "up", "up", "up"] { tab.press_in(visitor.slope, key) }
+  press_on_slope(tab, ["p", "enter", "up", "up", "up", "up", "up", "up"])
   expect tab.texts(css(".caption")) == ["Year 100: A pebble falls in a pool, and changes nothing."]
   expect ending(tab) == ("170 cm", won, 1)
 }

@@ -1,10 +1,10 @@
 import random
-import test_tabs { BrowserTab, css, wait }
+import test_tabs { css, wait }
 import ../rules/piece { Piece }
 import ../rules/plan { Plan }
 import ../visitor {
-  begin_drag, click_at, color_of, open_site, point_to, shown_code, shows_piece, slide_to, slope,
-  spares, spot_of,
+  begin_drag, click_at, color_of, open_example, open_site, point_to, press_keys, press_on_slope,
+  shown_code, shows_piece, slide_to, slope, spares, spot_of,
 }
 
 with test_tabs
@@ -12,17 +12,10 @@ with test_tabs
 const here = spot_of(:first, 6.0, 12.0)
 const there = spot_of(:first, 18.0, 15.0)
 
-// `press("+")` doesn't reach the page as that key, though these two steps do.
-fn strike(tab: BrowserTab, key: Str) {
-  tab.key_down(key)
-  tab.key_up(key)
-}
-
 test "a twig can be laid, moved, turned and removed by keys alone" {
   set_time_limit(120s)
   tab = open_site("First bath")
-  tab.focus(slope)
-  for key in ["enter", "down", "down", "left", "]"] { tab.press(key) }
+  press_on_slope(tab, ["enter", "down", "down", "left", "]"])
   tab.click("Share")
   expect (tab.copied() else "").ends_with("=twig-1175-950-10-300")
   tab.press("backspace")
@@ -33,27 +26,22 @@ test "a twig can be laid, moved, turned and removed by keys alone" {
 test "keys can take hold of an earlier twig, and change its length" {
   set_time_limit(120s)
   tab = open_site("First bath")
-  tab.focus(slope)
-  for key in ["enter", "enter", "n", "left", "+"] { strike(tab, key) }
+  press_on_slope(tab, ["enter", "enter", "n", "left", "+"])
   expect shown_code(tab) == "twig-1175-900-0-325_twig-1200-940-0-300"
 }
 
 test "keys can turn the cut to run across a pool" {
   set_time_limit(120s)
-  tab = open_site("First bath")
-  tab.click("Show me a way")
+  tab = open_example("First bath")
   slide_to(tab, 40)
-  tab.focus(slope)
   expect tab.count(css(".story")) == 1
-  for _ in 0..9 { tab.press("]") }
+  press_on_slope(tab, ["]"], times: 9)
   expect tab.count(css(".story")) == 2
 }
 
-// Presses `more` that many times, or `less` for a negative number.
-fn press_times(tab: BrowserTab, times: Int, less: Str, more: Str) {
-  for _ in 0..times.abs() {
-    strike(tab, if times < 0 { less } else { more })
-  }
+// `more` that many times, or `less` for a negative number.
+fn keys_for(steps: Int, less: Str, more: Str) -> List<Str> {
+  List.filled(steps.abs(), if steps < 0 { less } else { more })
 }
 
 test "keys can give any piece another place, slant and length, even where two lie together" {
@@ -72,15 +60,15 @@ test "keys can give any piece another place, slant and length, even where two li
   tab.press("t")
 
   // The key goes round every piece that can be told apart, and then begins again.
-  for _ in 0..3 { tab.press("n") }
+  press_keys(tab, ["n"], times: 3)
   for edit laid in pieces {
     (across, down) = (1 + rng.below(4), rng.below(9) - 4)
     (turns, stretches) = (rng.below(17) - 8, rng.below(13) - 6)
     tab.press("n")
-    press_times(tab, across, "left", "right")
-    press_times(tab, down, "up", "down")
-    press_times(tab, turns, "[", "]")
-    press_times(tab, stretches, "-", "+")
+    press_keys(tab, keys_for(across, "left", "right"))
+    press_keys(tab, keys_for(down, "up", "down"))
+    press_keys(tab, keys_for(turns, "[", "]"))
+    press_keys(tab, keys_for(stretches, "-", "+"))
     laid.x += 25 * across
     laid.y += 25 * down
     if laid.kind == :twig {
@@ -99,8 +87,8 @@ test "keys can give the cut any slant and length" {
   var rng = random.new(1), degrees = 90, meters = 6.5
   for _ in 0..5 {
     (turns, stretches) = (rng.below(25) - 12, rng.below(9) - 2)
-    press_times(tab, turns, "[", "]")
-    press_times(tab, stretches, "-", "+")
+    press_keys(tab, keys_for(turns, "[", "]"))
+    press_keys(tab, keys_for(stretches, "-", "+"))
     degrees += 10 * turns
     meters += 0.25 * F64(stretches)
 

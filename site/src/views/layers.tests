@@ -7,7 +7,9 @@ import ../rules/history
 import ../rules/piece { Kind, Piece }
 import ../rules/plan { Plan }
 import ../rules/point { Point }
-import ../visitor { click_at, drag, open_link, open_site, slide_to, spares, spot_of }
+import ../visitor {
+  click_at, drag, open_example, open_link, open_site, press_on_slope, slide_to, spares, spot_of,
+}
 
 with test_tabs
 
@@ -21,10 +23,6 @@ fn figures_of(tab: BrowserTab, stuff: Str) -> List<Int> {
   })
 }
 
-fn move_cut(tab: BrowserTab, key: Str, times: Int) {
-  for _ in 0..times { tab.press_in(visitor.slope, key) }
-}
-
 fn color_in_cut(tab: BrowserTab, spot: Spot) -> List<Int> {
   zoom = tab.bounding_box(css("#layers")).width / section.width
   shown = tab.color_at(css("#layers"), spot.x * zoom, spot.y * zoom)
@@ -33,8 +31,7 @@ fn color_in_cut(tab: BrowserTab, spot: Spot) -> List<Int> {
 
 test "the cut shows the twig, its stone and its pool, as they were in the slider's year" {
   set_time_limit(120s)
-  tab = open_site("First bath")
-  tab.click("Show me a way")
+  tab = open_example("First bath")
   years = history.grow(example(:first))
   bare = sites.bedrock(:first)
   line = cut.through(Point { x: 12.0, y: 8.6 }).cells()
@@ -59,8 +56,7 @@ test "the cut shows the twig, its stone and its pool, as they were in the slider
 
 test "a rim's story gives its pool's depth as today's, apart from how long it has been wet" {
   set_time_limit(120s)
-  tab = open_site("First bath")
-  tab.click("Show me a way")
+  tab = open_example("First bath")
   slide_to(tab, 300)
   expect tab.texts(css(".story"))[0]
     == "Grew on a twig. It has 177 cm of stone, laid fastest in years 0 to 10. "
@@ -87,8 +83,7 @@ test "the legend names each kind of piece, in the color that the cut draws it in
 
 test "the legend keeps twig and pebble on one line" {
   set_time_limit(120s)
-  tab = open_site("The stair")
-  tab.click("Show me a way")
+  tab = open_example("The stair")
   for (width, height) in [(1280, 800), (360, 740), (320, 640), (1000, 700), (1920, 1080)] {
     tab.resize(width, height)
     [twig, pebble] = tab.bounding_boxes(css(".legend .piece")) else panic("there are two kinds")
@@ -98,8 +93,7 @@ test "the legend keeps twig and pebble on one line" {
 
 test "a click or a drag moves the cut, and lays nothing" {
   set_time_limit(120s)
-  tab = open_site("First bath")
-  tab.click("Show me a way")
+  tab = open_example("First bath")
   tab.click("Cut")
   click_at(tab, spot_of(:first, 2.0, 5.0))
   slide_to(tab, 40)
@@ -114,8 +108,7 @@ test "a click or a drag moves the cut, and lays nothing" {
 
 test "the arrow keys move the cut off a twig, and the drawing follows" {
   set_time_limit(120s)
-  tab = open_site("First bath")
-  tab.click("Show me a way")
+  tab = open_example("First bath")
   tab.click("Cut")
   start = history.grow(example(:first), year: 0)[0].value
   bare = sites.bedrock(:first)
@@ -124,7 +117,7 @@ test "the arrow keys move the cut off a twig, and the drawing follows" {
   wood = Frame(line, bare, start).spot(twig, bare[line[twig]] + 500)
   expect color_in_cut(tab, wood) == [122, 52, 16]
 
-  for _ in 0..8 { tab.press_in(visitor.slope, "right") }
+  press_on_slope(tab, ["right"], times: 8)
   expect color_in_cut(tab, wood) != [122, 52, 16]
   test_tabs.wait(300ms)
   expect visitor.color_of(tab, visitor.slope, spot_of(:first, 14.0, 5.35)).r == 255
@@ -132,8 +125,7 @@ test "the arrow keys move the cut off a twig, and the drawing follows" {
 
 test "the cut has the stone of a decade that isn't over yet" {
   set_time_limit(120s)
-  tab = open_site("First bath")
-  tab.click("Show me a way")
+  tab = open_example("First bath")
   slide_to(tab, 19)
   years = history.grow(example(:first), year: 19)
   line = cut.through(Point { x: 12.0, y: 8.6 }).cells()
@@ -179,10 +171,9 @@ test "the cut shows a later piece in its own color between the layers, from its 
 
 test "a cut through the wide part of a bath's dam tells of that dam" {
   set_time_limit(120s)
-  tab = open_site("Two valleys")
-  tab.click("Show me a way")
+  tab = open_example("Two valleys")
   slide_to(tab, 150)
-  move_cut(tab, "left", 6)
+  press_on_slope(tab, ["left"], times: 6)
   expect tab.texts(css("ol b")).first() == "1"
   expect stories(tab)[0]
     == "Grew where a twig's pool spilled. It has 71 cm of stone, laid fastest in years 20 to 30. "
@@ -195,7 +186,7 @@ test "a dam on two twigs that lie side by side has a story" {
   set_time_limit(120s)
   tab = open_link("slope=first&pieces=twig-1200-950-0-300_twig-1200-985-0-300")
   slide_to(tab, 20)
-  move_cut(tab, "left", 5)
+  press_on_slope(tab, ["left"], times: 5)
   expect stories(tab) == [
     "Grew on a twig. It has 16 cm of stone, laid fastest in years 10 to 20. "
       + "It holds 25 cm of water now. Water has stood there since year 1.",
@@ -204,8 +195,7 @@ test "a dam on two twigs that lie side by side has a story" {
 
 test "the banks above First bath's pools have no stories" {
   set_time_limit(120s)
-  tab = open_site("First bath")
-  tab.click("Show me a way")
+  tab = open_example("First bath")
   slide_to(tab, 300)
   expect figures_of(tab, "water") == [185, 48, 24]
 }
@@ -214,7 +204,7 @@ test "the banks above First bath's pools have no stories" {
 fn stories_either_way(first: Str, second: Str, steps_right: Int, years: [Int]) -> List<List<Text>> {
   told = ["{first}_{second}", "{second}_{first}"].map(code => {
     tab = open_link("slope=first&pieces={code}")
-    move_cut(tab, "right", steps_right)
+    press_on_slope(tab, ["right"], times: steps_right)
     years.map(year => {
       slide_to(tab, year)
       stories(tab)

@@ -1,7 +1,7 @@
 import test_tabs { BrowserTab, TestColor, css, wait }
 import ../rules/history
 import ../visitor {
-  click_at, color_of, open_link, open_site, shows_piece, slide_to, slope, spot_of,
+  click_at, color_of, open_example, open_link, open_site, shows_piece, slide_to, slope, spot_of,
 }
 
 with test_tabs
@@ -34,8 +34,7 @@ test "a slanting twig is seen to steer the stream before the clock starts" {
 
 test "the picture and its glints follow the slider, forward and back" {
   set_time_limit(120s)
-  tab = open_site("First bath")
-  tab.click("Show me a way")
+  tab = open_example("First bath")
   tab.click("Cut")
   click_at(tab, spot_of(:first, 2.0, 5.0))
 

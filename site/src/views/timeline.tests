@@ -1,20 +1,21 @@
 import test_tabs { BoundingBox, BrowserTab, css, role, wait }
-import ../visitor { open_link, open_site, shown_code, slide_to, slope, spares, year }
+import ../visitor {
+  click_in_window, drag_in_window, open_example, open_link, open_site, point_in_window, press_keys,
+  shown_code, slide_to, slope, spares, tap_in_window, year,
+}
 
 with test_tabs
 
 test "the clock starts, pauses, stops at year 300, and can be watched again" {
   set_time_limit(120s)
-  tab = open_site("First bath")
-  tab.click("Show me a way")
+  tab = open_example("First bath")
   tab.click("Start the clock")
   wait(730ms)
   tab.click("Pause")
   wait(1s)
   expect year(tab) == "Year 10"
 
-  tab.type("Year", "298")
-  wait(1s)
+  slide_to(tab, 298)
   tab.click("Go on")
   wait(1s)
   expect year(tab) == "Year 300"
@@ -25,11 +26,9 @@ test "the clock starts, pauses, stops at year 300, and can be watched again" {
 
 test "the water that's shown adds up, going forward or back" {
   set_time_limit(120s)
-  tab = open_site("First bath")
-  tab.click("Show me a way")
+  tab = open_example("First bath")
   for target in [40, 7] {
-    tab.type("Year", "{target}")
-    wait(1s)
+    slide_to(tab, target)
     figures = tab.texts(css(".ledger b")).filter_map(text => text.replace(",", "").to_int())
     [entered, in_bath, elsewhere, left] = figures else panic("the line has four figures")
     expect entered == target * 520_000 and entered == in_bath + elsewhere + left
@@ -39,8 +38,7 @@ test "the water that's shown adds up, going forward or back" {
 
 test "a turning point's dot goes to the very year that it happened" {
   set_time_limit(120s)
-  tab = open_site("First bath")
-  tab.click("Show me a way")
+  tab = open_example("First bath")
   slide_to(tab, 100)
   tab.click(css(`.milestones [aria-label$="for a bath."]`))
   expect tab.texts(css(".caption")) == ["{year(tab)}: A is deep enough for a bath."]
@@ -67,18 +65,6 @@ fn dots_of(tab: BrowserTab) -> List<Dot> {
   })
 }
 
-// Points at a place in the window, whichever element is on top there.
-fn point_in_window(tab: BrowserTab, x: F64, y: F64) {
-  whole = tab.bounding_box(css("main"))
-  tab.point_at(css("main"), x - whole.x, y - whole.y)
-}
-
-fn click_in_window(tab: BrowserTab, x: F64, y: F64) {
-  point_in_window(tab, x, y)
-  tab.pointer_down()
-  tab.pointer_up()
-}
-
 test "a click on the middle of a dot doesn't go to its later neighbor's year" {
   set_time_limit(120s)
   (title, target) = each(("Five from three", 38), ("The stair", 71))
@@ -93,17 +79,10 @@ test "a click on the middle of a dot doesn't go to its later neighbor's year" {
   }
 }
 
-fn tap_in_window(tab: BrowserTab, x: F64, y: F64) {
-  whole = tab.bounding_box(css("main"))
-  tab.finger_down(css("main"), x - whole.x, y - whole.y)
-  tab.finger_up()
-}
-
 test "every dot of every example goes to its own year, by a click, a tap or the keys" {
   set_time_limit(300s)
   site = each(sites.Site.all)
-  tab = open_site(site.title)
-  tab.click(if site == :open { "Lay an example" } else { "Show me a way" })
+  tab = open_example(site.title)
   tab.resize(1280, 800)
   slide_to(tab, 300)
   expect dots_of(tab).size > 2
@@ -115,7 +94,7 @@ test "every dot of every example goes to its own year, by a click, a tap or the 
   // The mouse still rests on the last dot.
   tab.focus("Year")
   for dot in dots_of(tab) {
-    for key in ["tab", "enter"] { tab.press(key) }
+    press_keys(tab, ["tab", "enter"])
     expect year(tab) == "Year {dot.year}"
   }
 
@@ -166,17 +145,13 @@ test "anywhere among close dots, the tooltip, a click and a tap are all for the 
 
   // A press that slips onto a neighbor isn't lost.
   slide_to(tab, 60)
-  point_in_window(tab, close[1].x, close[1].y)
-  tab.pointer_down()
-  point_in_window(tab, close[0].x, close[0].y)
-  tab.pointer_up()
+  drag_in_window(tab, (close[1].x, close[1].y), (close[0].x, close[0].y))
   expect year(tab) == "Year 38"
 }
 
 test "a dot sits at its year along the slider, and its news lasts forty years" {
   set_time_limit(120s)
-  tab = open_site("First bath")
-  tab.click("Show me a way")
+  tab = open_example("First bath")
   slide_to(tab, 125)
   dot = css(`.milestones [aria-label="Year 45: A is deep enough for a bath."]`)
   expect tab.attribute(dot, "style") == "left: 15%;"
@@ -187,8 +162,7 @@ test "a dot sits at its year along the slider, and its news lasts forty years" {
 
 test "two rings aren't said to share a pool while one's gauge shows none" {
   set_time_limit(120s)
-  tab = open_site("Five from three")
-  tab.click("Show me a way")
+  tab = open_example("Five from three")
   captions: List<(Int, Text)> = [
     (7, "Year 7: A pool covers B. A and B share one pool."),
     (41, "Year 38: A waterfall is half a meter high."),
@@ -213,8 +187,7 @@ test "terraces that grew from pebbles say so, and the cut's legend explains a pe
 
 test "the last caption names one twig, or else the bare slope" {
   set_time_limit(120s)
-  tab = open_site("First bath")
-  tab.click("Show me a way")
+  tab = open_example("First bath")
   slide_to(tab, 300)
   expect tab.texts(css(".caption")) == ["All this grew from 1 twig. Slide back to see how."]
   tab.click("Dry flank")
@@ -270,15 +243,13 @@ test "a year's mark is above its place on the slider, and a neighbor's doesn't c
     expect (along * 300.0).is_near(F64(target), 0.5)
     expect mark.y + mark.height < slider.y + slider.height / 2.0
 
-    tab.point_at(label, mark.width / 2.0, mark.height / 2.0)
-    tab.pointer_down()
-    tab.pointer_up()
+    click_in_window(tab, mark.x + mark.width / 2.0, mark.y + mark.height / 2.0)
     wait(1s)
     expect year(tab) == "Year {target}"
   }
 
   // The marks took up a piece's tool in place of Cut, and one goes when its last piece does.
-  for key in ["n", "backspace", "n", "backspace"] { tab.press(key) }
+  press_keys(tab, ["n", "backspace", "n", "backspace"])
   expect shown_code(tab) == "twig-400-900-0-300-30" and tab.count(css(".flags button")) == 1
 }
 
@@ -291,12 +262,6 @@ fn count_shown(tab: BrowserTab) -> Text {
 fn count_in(tab: BrowserTab, target: Int) -> Text {
   slide_to(tab, target)
   count_shown(tab)
-}
-
-fn open_example(title: Str) -> BrowserTab {
-  tab = open_site(title)
-  tab.click("Show me a way")
-  tab
 }
 
 const first_bath_at_the_end =
@@ -370,8 +335,7 @@ test "the figures are those of the pieces on show, straight after a change, an U
 
 test "the open slope has one figure for all that's pooled" {
   set_time_limit(120s)
-  tab = open_site("Open slope")
-  tab.click("Lay an example")
+  tab = open_example("Open slope")
   expect count_in(tab, 300)
     == "156,000,000 came in = 22,914,067 pooled + 133,085,933 left the slope"
 }

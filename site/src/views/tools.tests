@@ -1,7 +1,5 @@
 import test_tabs { css }
-import ../visitor {
-  begin_drag, click_at, drag, open_site, shows_piece, slide_to, spares, spot_of, year,
-}
+import ../visitor { click_at, drag, open_site, shows_piece, slide_to, spares, spot_of, year }
 
 with test_tabs
 

@@ -3,11 +3,15 @@ import ./noise
 import ./baths
 import ./land
 
-// Every year of a plan, up to and including `year`.
-pub fn grow(laid: Plan, year: Int = last_year) -> List<Frozen<Snapshot>> {
+pub fn run_to(laid: Plan, year: Int) -> Run {
   var run = Run(laid)
   for _ in 0..year { run.pass_year() }
-  run.years
+  run
+}
+
+// Every year of a plan, up to and including `year`.
+pub fn grow(laid: Plan, year: Int = last_year) -> List<Frozen<Snapshot>> {
+  run_to(laid, year).years
 }
 
 pub fn coded(site: sites.Site, code: Str) -> Plan {
@@ -16,21 +20,28 @@ pub fn coded(site: sites.Site, code: Str) -> Plan {
 
 const dammed = Plan(:first, [Piece { kind: :twig, x: 1200, y: 950 }])
 
-test "in every year the water adds up, and stone is only added, where water was seen to run" {
-  set_time_limit(120s)
-  years = grow(dammed)
+// In every year the water adds up, no pool sinks, and stone is only added, where water ran.
+fn expect_rules_kept(years: Years) {
   for year in 1..=last_year {
-    (before, now) = (years[year - 1], years[year])
+    (before, now) = (years[year - 1].value, years[year].value)
     expect now.year == year and now.pooled + now.left == year * 520_000
 
     // All but the odd units of what's called pooled can be seen on the slope.
     seen = now.surface.sum(top => Int(top)) - now.ground.sum(bed => Int(bed))
     expect 0 <= now.pooled - seen < cell_count
     for cell in 0..cell_count {
-      gain = now.ground[cell] - before.ground[cell]
-      expect gain == 0 or (gain > 0 and now.flow[cell] > 0)
+      stone = now.ground[cell] - (now.lifts.get(cell) else 0) - before.ground[cell]
+      expect stone == 0 or (stone > 0 and now.flow[cell] > 0)
+      expect now.depth(cell) >= before.depth(cell)
     }
   }
+}
+
+test "in every year the water adds up, and stone is only added, where water was seen to run" {
+  set_time_limit(120s)
+  years = grow(dammed)
+  expect years.all(now => now.lifts.is_empty())
+  expect_rules_kept(years)
 }
 
 // The rims' stories search the years on the strength of this.
@@ -225,17 +236,7 @@ test "a year's pieces change no earlier year and no water, and raise just the gr
 test "with 24 pieces over the centuries, the water adds up and stone grows only where it ran" {
   set_time_limit(120s)
   spread = crowd(each(5..=6)).pieces.map(laid => Piece { ..laid, year: min(laid.year * 43, 299) })
-  years = grow(Plan(:open, spread))
-  for year in 1..=last_year {
-    (before, now) = (years[year - 1].value, years[year].value)
-    seen = now.surface.sum(top => Int(top)) - now.ground.sum(bed => Int(bed))
-    expect now.pooled + now.left == year * 520_000 and 0 <= now.pooled - seen < cell_count
-    for cell in 0..cell_count {
-      stone = now.ground[cell] - (now.lifts.get(cell) else 0) - before.ground[cell]
-      expect stone == 0 or (stone > 0 and now.flow[cell] > 0)
-      expect now.depth(cell) >= before.depth(cell)
-    }
-  }
+  expect_rules_kept(grow(Plan(:open, spread)))
 }
 
 test "a piece isn't marked as having water over it until some has run there" {

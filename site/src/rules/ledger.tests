@@ -1,15 +1,9 @@
 import ./examples { example }
-import ./history { coded }
+import ./history { coded, run_to }
 import ./noise
 import ./piece
 import ./plan { Plan }
 import ./sites { Site }
-
-fn run_to(laid: Plan, year: Int) -> Run {
-  var run = Run(laid)
-  for _ in 0..year { run.pass_year() }
-  run
-}
 
 // Each share's units, and then those of the other pools.
 fn figures(run: Run, year: Int) -> List<Int> {

@@ -3,7 +3,7 @@ import ../paint/camera { Spot }
 import ../rules/cut
 import ../rules/examples { example }
 import ../rules/grid
-import ../rules/history
+import ../rules/history { Snapshot }
 import ../rules/piece { Kind, Piece }
 import ../rules/plan { Plan }
 import ../rules/point { Point }
@@ -12,6 +12,16 @@ import ../visitor {
 }
 
 with test_tabs
+
+// First bath's ring, its bare slope, and the cells of the cut that it starts with.
+const ring = Point { x: 12.0, y: 8.6 }
+const bare = sites.bedrock(:first)
+const line = cut.through(ring).cells()
+
+// How many cells along that cut a twig from year 0 is.
+fn step_of_twig(start: Snapshot) -> Int {
+  line.find_where(cell => start.ground[cell] > bare[cell]) else panic("it misses the twig")
+}
 
 fn stories(tab: BrowserTab) -> List<Text> { tab.texts(css(".story")) }
 
@@ -33,10 +43,7 @@ test "the cut shows the twig, its stone and its pool, as they were in the slider
   set_time_limit(120s)
   tab = open_example("First bath")
   years = history.grow(example(:first))
-  bare = sites.bedrock(:first)
-  line = cut.through(Point { x: 12.0, y: 8.6 }).cells()
-  twig =
-    line.find_where(cell => years[0].ground[cell] > bare[cell]) else panic("it misses the twig")
+  twig = step_of_twig(years[0].value)
   (rim, floor) = (line[twig], line[twig - 3])
 
   for year in [300, 80] {
@@ -66,14 +73,11 @@ test "a rim's story gives its pool's depth as today's, apart from how long it ha
 test "the legend names each kind of piece, in the color that the cut draws it in" {
   set_time_limit(120s)
   kind = each(Kind.all)
-  ring = Point { x: 12.0, y: 8.6 }
   tab = open_site("First bath")
   tab.click(css("#{kind.name}"))
   click_at(tab, spot_of(:first, ring.x, ring.y))
 
-  bare = sites.bedrock(:first)
   start = history.grow(Plan(:first, [Piece(kind, ring)]), year: 0)[0].value
-  line = cut.through(ring).cells()
   top = line.find(grid.cell_at(ring)) else panic("the cut goes through the ring")
   drawn = color_in_cut(tab, Frame(line, bare, start).spot(top, bare[line[top]] + 500))
   swatch = "--swatch: #{drawn.map(part => part.hex(2)).join("")};"
@@ -111,9 +115,7 @@ test "the arrow keys move the cut off a twig, and the drawing follows" {
   tab = open_example("First bath")
   tab.click("Cut")
   start = history.grow(example(:first), year: 0)[0].value
-  bare = sites.bedrock(:first)
-  line = cut.through(Point { x: 12.0, y: 8.6 }).cells()
-  twig = line.find_where(cell => start.ground[cell] > bare[cell]) else panic("it misses the twig")
+  twig = step_of_twig(start)
   wood = Frame(line, bare, start).spot(twig, bare[line[twig]] + 500)
   expect color_in_cut(tab, wood) == [122, 52, 16]
 
@@ -128,10 +130,9 @@ test "the cut has the stone of a decade that isn't over yet" {
   tab = open_example("First bath")
   slide_to(tab, 19)
   years = history.grow(example(:first), year: 19)
-  line = cut.through(Point { x: 12.0, y: 8.6 }).cells()
   rim = line.max_by(cell => years[19].ground[cell] - years[10].ground[cell])
     else panic("it's empty")
-  frame = Frame(line, sites.bedrock(:first), years[19].value)
+  frame = Frame(line, bare, years[19].value)
   newest = frame.spot(line.find(rim) else panic("it's on the cut"), years[13].ground[rim])
   expect color_in_cut(tab, newest) == [214, 142, 84]
 }
@@ -145,10 +146,7 @@ test "the cut shows a later piece in its own color between the layers, from its 
   // On so sharp a peak, a twig is only a few pixels wide unless the window is large.
   tab.resize(1700, 950)
   years = history.grow(history.coded(:first, code))
-  bare = sites.bedrock(:first)
-  line = cut.through(Point { x: 12.0, y: 8.6 }).cells()
-  step =
-    line.find_where(cell => years[0].ground[cell] > bare[cell]) else panic("it misses the twig")
+  step = step_of_twig(years[0].value)
   (rim, floor) = (line[step], line[step - 1])
   bed = years[100].ground[rim] - years[100].lifts[rim]
   expect tab.has_text(css("ol"), "Grew on a twig. A {kind.name} raised it in year 100. It has")

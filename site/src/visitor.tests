@@ -29,6 +29,10 @@ pub fn open_link(query: Str) -> BrowserTab {
   tab
 }
 
+pub fn site_shown(tab: BrowserTab) -> Text {
+  tab.texts(css(`[role="tab"][aria-selected="true"]`)).join("")
+}
+
 pub fn year(tab: BrowserTab) -> Text { tab.texts(css(".year")).join("") }
 
 // All the standing water that the line under the slider counts, in the baths and elsewhere.

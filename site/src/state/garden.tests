@@ -2,7 +2,8 @@ import random
 import test_tabs { BrowserTab, css }
 import ../rules/piece { Piece }
 import ../visitor {
-  click_at, nudge_first, open_link, open_site, press_on_slope, shown_code, spares, spot_of,
+  click_at, nudge_first, open_link, open_site, press_on_slope, shown_code, site_shown, spares,
+  spot_of,
 }
 
 with test_tabs
@@ -67,6 +68,17 @@ test "a tick outlasts a save by a tab that hadn't yet heard of it" {
   perform(tab, each(:lay, :example, :look_away))
   tab.reload()
   expect tab.count(css(".tick")) == 2
+}
+
+test "a site whose saved code is cut short loses its pieces, and nothing else is lost" {
+  set_time_limit(120s)
+  tab = open_site("First bath")
+  saved = `{"last_site":"first","codes":{"first":"twig-1200","stair":"twig-500-900-0-300"},"won":["first"]}`
+  tab.store(:local, "terraces", saved, is_heard: false)
+  tab.reload()
+  expect site_shown(tab) == "First bath ✓" and shown_code(tab) == ""
+  tab.click("The stair")
+  expect shown_code(tab) == "twig-500-900-0-300"
 }
 
 const two_ticks = `{"last_site":"stair","codes":{},"won":["stair","ridge"]}`

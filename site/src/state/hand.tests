@@ -2,9 +2,9 @@ import test_tabs { BrowserTab, css, wait }
 import ../paint/camera
 import ../rules/history
 import ../visitor {
-  begin_drag, click_at, click_in_window, drag, drag_in_window, is_piece_color, open_example,
-  open_link, open_site, press_keys, press_on_slope, shown_code, slide_to, slope, spares, spot_of,
-  year,
+  begin_drag, click_at, click_in_window, drag, drag_in_window, is_piece_color, nudge_first,
+  open_example, open_link, open_site, press_keys, press_on_slope, shown_code, slide_to, slope,
+  spares, spot_of, year,
 }
 
 with test_tabs
@@ -277,4 +277,40 @@ test "on the way to the slider's year, a click gets the advice for that year" {
   click_at(tab, spot_of(:first, 4.0, 12.0))
   expect year(tab) != "Year 100"
   expect tab.is_visible("You have no twigs left. Drag one that you've laid, or remove it.")
+}
+
+const turf_twig = "twig-400-1200-0-300"
+const turf_pebble = "pebble-400-1200-0-300"
+
+test "where a twig and a pebble overlap, a click holds the one that was laid last" {
+  set_time_limit(120s)
+  (under, on_top) = each((turf_pebble, turf_twig), (turf_twig, turf_pebble))
+  tab = open_link("slope=first&pieces={under}_{on_top}")
+  tab.click(css("#twig"))
+  click_in_window(tab, 202.0, 395.0)
+  tab.click("Remove")
+  expect shown_code(tab) == under
+}
+
+test "a click on the turf just below a twig holds it, and one a little lower lays another" {
+  set_time_limit(120s)
+  tab = open_link("slope=first&pieces={turf_twig}")
+  tab.click(css("#twig"))
+  click_in_window(tab, 200.0, 417.0)
+  expect tab.is_enabled("Remove") and shown_code(tab) == turf_twig
+  click_in_window(tab, 200.0, 425.0)
+  expect spares(tab) == "×0 ×1" and shown_code(tab).starts_with("{turf_twig}_twig-")
+}
+
+test "an Undo or a Redo that changes only the order of laying stays in its year" {
+  set_time_limit(120s)
+  pebble = "{turf_pebble}-20"
+  tab = open_link("slope=first&pieces=twig-1225-950-0-300_{pebble}")
+  nudge_first(tab, ["left"])
+  tab.visit("/?slope=first&pieces={pebble}_{first_twig}")
+  slide_to(tab, 150)
+  tab.click("Undo")
+  expect year(tab) == "Year 150" and shown_code(tab) == "{first_twig}_{pebble}"
+  tab.click("Redo")
+  expect year(tab) == "Year 150" and shown_code(tab) == "{pebble}_{first_twig}"
 }

@@ -1,5 +1,7 @@
 import test_tabs { css, open_tab, wait }
-import ../visitor { click_at, open_example, open_site, press_on_slope, spares, spot_of, year }
+import ../visitor {
+  click_at, open_example, open_link, open_site, press_on_slope, site_shown, spares, spot_of, year,
+}
 
 with test_tabs
 
@@ -85,4 +87,11 @@ test "a damaged link says so" {
   set_time_limit(120s)
   tab = open_tab("/?slope=first&pieces={each("twig-1200", "twig-1200-950-0-300-300")}")
   expect tab.is_visible("That link is damaged, so here is your own slope.")
+}
+
+test "a link to no such site, or with no pieces named, leaves the open slope in year 0" {
+  set_time_limit(120s)
+  tab = open_link(each("slope=nowhere&pieces=", "slope=first"))
+  expect tab.is_visible("That link is damaged, so here is your own slope.")
+  expect site_shown(tab) == "Open slope" and year(tab) == "Year 0" and spares(tab) == "×5 ×11"
 }

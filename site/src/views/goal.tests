@@ -3,8 +3,8 @@ import ../paint/camera
 import ../rules/examples { example }
 import ../rules/grid
 import ../visitor {
-  color_of, nudge_first, open_example, open_link, open_site, press_on_slope, shown_code, slide_to,
-  year,
+  color_of, nudge_first, open_example, open_link, open_site, press_on_slope, shown_code, site_shown,
+  slide_to, spares, year,
 }
 
 with test_tabs
@@ -138,4 +138,12 @@ test "a tick that was saved along with the example stays, and counts for its own
   tab.click("Next: The stair")
   tab.click("Show me a way")
   expect ending(tab) == ("110 cm, 98 cm, 83 cm", won_without_tick, 1)
+}
+
+test "the last challenge's example fills five baths, and leads on to the open slope" {
+  set_time_limit(120s)
+  tab = open_example("Five from three")
+  expect ending(tab).0 == "139 cm, 131 cm, 85 cm, 83 cm, 131 cm"
+  tab.click("Next: Open slope")
+  expect site_shown(tab) == "Open slope" and year(tab) == "Year 0" and spares(tab) == "×5 ×11"
 }

@@ -231,3 +231,38 @@ test "a rim on a pebble isn't said to have grown on the twig under that" {
   ]
   expect told.all(in_year => in_year[0].starts_with("Grew on a pebble. "))
 }
+
+test "rims are put down to a pebble's pool, an overflow, quick water or a later twig" {
+  set_time_limit(120s)
+  tab = open_link("slope=first&pieces=pebble-1200-760-0-300_twig-1200-950-0-300-20")
+  press_on_slope(tab, ["left"], times: 8)
+  [first, _, third, fourth] = stories(tab) else panic("there are four stories")
+  expect first
+    == "Grew where a pebble's pool spilled. It has 60 cm of stone, laid fastest in years 150 to 160. "
+      + "It holds 45 cm of water now. Water has stood there since year 135."
+  expect third.starts_with("Grew in the overflow of the pool above.")
+  expect third.ends_with("It last grew in year 279.")
+  expect fourth.starts_with("Rose by itself in quick water.")
+
+  press_on_slope(tab, ["right"], times: 4)
+  [_, _, last] = stories(tab) else panic("there are three stories")
+  expect last.starts_with("A twig raised it in year 20. It has 63 cm of stone")
+}
+
+fn only_story_in(tab: BrowserTab, year: Int) -> Text {
+  slide_to(tab, year)
+  [story] = stories(tab) else panic("there's one story")
+  story
+}
+
+test "a site's cut outlasts a look at another site, but not a reload" {
+  set_time_limit(120s)
+  tab = open_example("First bath")
+  slide_to(tab, 60)
+  press_on_slope(tab, ["left"], times: 8)
+  for title in ["The stair", "First bath"] { tab.click(title) }
+  expect only_story_in(tab, 60)
+    .starts_with("Grew where a twig's pool spilled. It has 53 cm of stone")
+  tab.reload()
+  expect only_story_in(tab, 60).starts_with("Grew on a twig. It has 70 cm of stone")
+}

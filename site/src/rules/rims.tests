@@ -2,24 +2,9 @@ import ./cut
 import ./examples { example }
 import ./plan { Plan }
 import ./point { Point }
-
-const line: List<Cell> = List.filled_by(7, step => grid.cell_in(40, 40 + step))
-const bare_slope = history.grow(Plan(:open), year: 0)[0].value
-
-// Fifty years of a bank, a hollow of two cells, a rim and a drop. The rim gains 1 cm a year until
-// year 20, then 2 cm a year until year 30, and then nothing. The hollow fills in year 4.
-fn staged() -> List<Frozen<Snapshot>> {
-  List.filled_by(51, year => {
-    rim = 40 + min(year, 20) + 2 * (year - 20).clamp(0, 10)
-    var now = Snapshot { ..bare_slope, year }
-    for step, centimeters in [200, 150, 35, 30, rim, 20, 10] {
-      now.ground[line[step]] = i32(centimeters * 100)
-      now.surface[line[step]] =
-        i32(100 * (if year >= 4 and 2 <= step <= 3 { rim } else { centimeters }))
-    }
-
-    Frozen.of(now)
-  })
+import ./stagings {
+  Early, Inlet, Offset, Place, bare_slope, line, near_rim, on_rim, only_rim, origin_among,
+  rims_among, staged, staged_story,
 }
 
 test "a rim's story is read from its layers, and a bank isn't a rim" {
@@ -67,28 +52,6 @@ test "a puddle has no rim" {
   expect along(line, [], [Frozen.of(now)]).size == (if depth == 500 { 1 } else { 0 })
 }
 
-// A place along a cut, in centimeters. `top` is the height of its water, or else of its ground.
-data Place { top: Int, water: Int = 0, stone: Int = 1 }
-
-// The step and the depth of each rim among these places, which are the same from either end.
-fn rims_among(places: [Place], pieces: [Piece] = []) -> List<(Int, Int)> {
-  cells = List.filled_by(places.size, step => grid.cell_in(40, 1 + step))
-  var start = copy bare_slope, now = Snapshot { ..bare_slope, year: 1 }
-  for step, place in places {
-    cell = cells[step]
-    now.surface[cell] = i32(place.top * 100)
-    now.ground[cell] = i32((place.top - place.water) * 100)
-    start.ground[cell] = i32((place.top - place.water - place.stone) * 100)
-    start.surface[cell] = start.ground[cell]
-  }
-
-  years: List<Frozen<Snapshot>> = [Frozen.of(start), Frozen.of(now)]
-  found = along(cells, pieces, years)
-  expect along(cells.reversed(), pieces, years).map(rim => (rim.cell, rim.depth_cm))
-    == found.reversed().map(rim => (rim.cell, rim.depth_cm))
-  found.map(rim => (rim.step, rim.depth_cm))
-}
-
 type Puddle = Int where 0 <= it < 5
 
 // Each place's height above a pool, and the water on it.
@@ -134,12 +97,12 @@ test "a rim with a fall within three cells of it counts, whatever lies between" 
 
 test "a rim's story names the kind of piece that it grew on" {
   kind = each(Kind.all)
-  [rim] = along(line, [Piece(kind, grid.center(line[4]))], staged()) else panic("there's one rim")
+  rim = only_rim(staged(), pieces: [Piece(kind, grid.center(line[4]))])
   expect rim.story(50).starts_with("Grew on a {kind.name}. ")
 }
 
 test "a rim that's growing faster than ever isn't said to have grown fastest long ago" {
-  [rim] = along(line, [], staged()[..=23]) else panic("there's one rim")
+  rim = only_rim(staged()[..=23])
   expect rim.story(23).contains("laid fastest in years 20 to 23.")
 }
 
@@ -152,7 +115,7 @@ test "no band of a rim grew faster than the one that its story names" (gains: Li
     years.push(Frozen.of(now))
   }
 
-  [rim] = along(line, [], years) else panic("there's one rim")
+  rim = only_rim(years)
   (from, to) = (rim.best_decade, min(rim.best_decade + 10, gains.size))
   named = gains[from..to].sum(gain => Int(gain))
   expect from < to or gains.is_empty()
@@ -179,7 +142,7 @@ test "what a story says of its pool is true of every year that it speaks of" (
     now.surface[line[4]] += gain
   }
 
-  [rim] = along(line, [], years) else panic("there's one rim")
+  rim = only_rim(years)
   story = rim.story(depths.size - 1)
   expect story.contains(" cm of water") and story.contains("since year ")
   for sentence in story.split('.') {
@@ -196,10 +159,11 @@ fn number_ending(text: Str) -> Int {
   text.split(' ').list().last()?.to_int() else panic("{text} doesn't end in a number")
 }
 
+const first_bath_cut = cut.through(Point { x: 12.0, y: 8.6 }).cells()
+
 // The stories along the cut that First bath starts with.
 fn stories(laid: Plan, years: Years) -> List<Text> {
-  cells = cut.through(Point { x: 12.0, y: 8.6 }).cells()
-  along(cells, laid.pieces, years).map(rim => rim.story(years.size - 1))
+  along(first_bath_cut, laid.pieces, years).map(rim => rim.story(years.size - 1))
 }
 
 test "a later twig on a twig's rim is named after the opening, once it's laid, and isn't stone" {
@@ -234,34 +198,6 @@ test "a piece that changed nothing, or is yet to be laid, is in no story of any 
   }
 }
 
-// The staged years, with these pieces landing wherever there's no water.
-fn staged_with(pieces: [Piece]) -> List<Frozen<Snapshot>> {
-  var lifted = grid.zeros()
-  staged().map(year => {
-    var now = copy year.value
-    landing = pieces.filter(laid => laid.year > 0 and laid.year == now.year)
-    for cell in [line[4], line[5], line[6]] {
-      lift = piece.joint_lift(landing, cell)
-      if lift > 0 { now.lifts[cell] = lift }
-      lifted[cell] += lift
-      now.ground[cell] += lifted[cell]
-      now.surface[cell] += lifted[cell]
-    }
-
-    Frozen.of(now)
-  })
-}
-
-// A piece that raises the staged rim, and reaches no farther than the cell beyond it.
-fn on_rim(kind: Kind, year: piece.LayingYear) -> Piece {
-  Piece { ..Piece(kind, grid.center(line[4])), angle: 90, year }
-}
-
-fn staged_story(pieces: [Piece], year: Int) -> Text {
-  [rim] = along(line, pieces, staged_with(pieces)[..=year]) else panic("there's one rim")
-  rim.story(year)
-}
-
 type Year = Int where 1 <= it <= 50
 type Later = List<(Kind, Year)> where it.size <= 3
 
@@ -284,8 +220,7 @@ test "later pieces change no figure of a story, which names the last one that ra
 test "a rim with hardly any stone still names the piece that raised it" {
   laid = history.coded(:first, "twig-1200-950-0-300-1")
   years = history.grow(laid, year: 2)
-  [rim] = along(cut.through(Point { x: 12.0, y: 8.6 }).cells(), laid.pieces, years)
-    else panic("there's one rim")
+  [rim] = along(first_bath_cut, laid.pieces, years) else panic("there's one rim")
   expect Rim { ..rim, stone_cm: 0 }.story(2)
     .starts_with("A twig raised it in year 1. It has hardly any stone yet. It holds ")
 }
@@ -304,45 +239,7 @@ test "a later twig's pool is credited only with a rim that has grown since the t
     == [if year == 29 and not is_sunk { Origin.beside(:twig) } else { :wild }]
 }
 
-type Early = Int where 0 <= it <= 5
-
-// A piece by an inlet of a pool. These are the year that it's laid, the last in which the ground
-// above it is dry, and the last in which that's cut off from the pool.
-data Inlet { kind: Kind, laid: Early, dry_until: Early, apart_until: Early }
 type Inlets = List<Inlet> where 1 <= it.size <= 4
-
-fn flood(edit now: Snapshot, cell: Cell, centimeters: i32) {
-  now.surface[cell] = 90_000
-  now.ground[cell] = 90_000 - centimeters * 100
-}
-
-// The origin of a rim that grows for seven years at the end of a long pool with these inlets.
-fn origin_among(inlets: [Inlet], shore_dry_until: Int) -> Origin {
-  var pieces = List<Piece>(), years: List<Frozen<Snapshot>> = [Frozen.of(bare_slope)]
-  for at, inlet in inlets {
-    middle = grid.center(grid.cell_in(38, 5 + at * 8)).moved(0.0, 0.6)
-    pieces.push(Piece { ..Piece(inlet.kind, middle), length: 100, year: inlet.laid })
-  }
-
-  for year in 1..=7 {
-    var now = Snapshot { ..bare_slope, year }
-    now.ground[line[4]] = i32(90_000 + year)
-    now.surface[line[4]] = now.ground[line[4]]
-    for column in 2..43 { flood(edit now, grid.cell_in(40, column), 50) }
-    if year > shore_dry_until { flood(edit now, line[3], 10) }
-    for at, inlet in inlets {
-      if year > inlet.dry_until { flood(edit now, grid.cell_in(38, 5 + at * 8), 10) }
-      if year > inlet.apart_until { flood(edit now, grid.cell_in(39, 5 + at * 8), 10) }
-      under = grid.cell_at(pieces[at].middle())
-      if year == inlet.laid { now.lifts[under] = pieces[at].lift(under) }
-    }
-
-    years.push(Frozen.of(now))
-  }
-
-  [rim] = along(line[3..], pieces, years) else panic("there's one rim")
-  rim.origin
-}
 
 test "a pool is named for the piece that it reached first, or a twig in a tie, in any order" (
   inlets: Inlets,
@@ -380,13 +277,7 @@ test "as pools rise over other pieces and join, no rim is put down to another ki
   expect named.size > 5
 }
 
-// Centimeters from the staged rim.
-type Offset = Int where -70 <= it <= 70
 type Pile = List<(Kind, Offset, Bool)> where it.size <= 4
-
-fn near_rim(kind: Kind, across: Offset, down: Offset, year: piece.LayingYear) -> Piece {
-  on_rim(kind, year).moved(F64(across) / 100.0, F64(down) / 100.0)
-}
 
 test "a rim grew on the kind of piece that gave it its height, whatever the order of laying" (
   pile: Pile,

@@ -96,12 +96,12 @@ rules/desk.stet caught by prove
 # these were worked out from those tests.
 
 a cut tells of its shallowest pools
-rules/rims.stet caught by rules/rims.tests
+rules/dams.stet caught by rules/dams.tests
 - dam => -now.depth(dam.deepest)
 + dam => now.depth(dam.deepest)
 
 a cut's rims are out of order
-rules/rims.stet caught by rules/rims.tests
+rules/dams.stet caught by rules/dams.tests
 - dams.sort_by(dam => dam.step)
 + dams.sort_by(dam => -dam.step)
 
@@ -178,7 +178,7 @@ rules/chronicle.stet caught by rules/chronicle.tests
 + if bath.depth_cm == 0 { covered.push(bath); continue }
 
 a puddle has a rim
-rules/rims.stet caught by rules/rims.tests
+rules/dams.stet caught by rules/dams.tests
 - now.depth_cm(deepest) < least_depth_cm
 + now.depth_cm(deepest) < 1
 
@@ -409,7 +409,7 @@ rules/plan.stet caught by prove
 # Mistakes in the rims' stories, and in what a pointer hits.
 
 a wide dam has no rim
-rules/rims.stet caught by rules/rims.tests
+rules/dams.stet caught by rules/dams.tests
 - width <= narrow_top or not is_bank
 + width <= narrow_top and not is_bank
 

@@ -1,15 +1,8 @@
 // Finds the rims that a cut crosses, and reads how each one formed from its layers.
+import ./dams { Dam }
 import ./grid { Cell, units_per_cm }
 import ./history { Snapshot, Years }
 import ./piece { Kind, Piece }
-
-const most_rims = 4
-
-// Anything shallower is a puddle.
-const least_depth_cm = 5
-
-// Whatever holds a pool back is a dam if its top is no more than this many cells wide.
-const narrow_top = 3
 
 // A rim stands on a piece from year 0, shares its pool with a piece, lies just below another pool,
 // or stands alone.
@@ -31,51 +24,9 @@ pub data Rim {
   last_grew: Int,
 }
 
-// A rim at `step`, and the nearest and the deepest cells of the pool behind it.
-type Dam { step: Int, nearest: Cell, deepest: Cell }
-
 // The rims of the deepest pools along a cut, in order, as they are in the last of `years`.
 pub fn along(cells: [Cell], pieces: [Piece], years: Years) -> List<Rim> {
-  now = years[years.size - 1].value
-  var dams = List<Dam>()
-  for step in 0..cells.size {
-    if dam_at(cells, step, pieces, years) is some(dam) { dams.push(dam) }
-  }
-
-  dams.sort_by(dam => -now.depth(dam.deepest))
-  dams.truncate(min(dams.size, most_rims))
-  dams.sort_by(dam => dam.step)
-  dams.map(dam => read_layers(dam, cells[dam.step], pieces, years))
-}
-
-// A rim is dry, has a pool on one side, and begins a dam's top, which ends where the cut falls
-// below that pool's level.
-fn dam_at(cells: [Cell], step: Int, pieces: [Piece], years: Years) -> Dam? {
-  now = years[years.size - 1].value
-  if now.depth(cells[step]) > 0 { return none }
-  sides: List<List<Cell>> = [cells[..step].reversed(), cells[step + 1..]]
-  for at, behind in sides {
-    pool = behind[..behind.find_where(cell => now.depth(cell) == 0) else behind.size]
-    deepest = pool.max_by(cell => now.depth(cell)) else continue
-    if now.depth_cm(deepest) < least_depth_cm { continue }
-    ahead = [cells[step]] + sides[1 - at]
-    width = ahead.find_where(cell => now.surface[cell] < now.surface[deepest]) else continue
-    if width <= narrow_top or not is_bank(ahead[..width], pieces, years) {
-      return Dam { step, nearest: pool[0], deepest }
-    }
-  }
-
-  none
-}
-
-// A bank leads to another pool or to bare hillside, where a dam is stone or pieces all the way.
-fn is_bank(top: [Cell], pieces: [Piece], years: Years) -> Bool {
-  now = years[years.size - 1].value
-  seeds = pieces.filter(laid => laid.year == 0)
-  top.any(cell => now.depth_cm(cell) >= least_depth_cm)
-    or top.any(
-      cell => now.ground[cell] == years[0].ground[cell] and piece.joint_lift(seeds, cell) == 0
-    )
+  dams.along(cells, pieces, years).map(dam => read_layers(dam, cells[dam.step], pieces, years))
 }
 
 fn read_layers(dam: Dam, cell: Cell, pieces: [Piece], years: Years) -> Rim {
@@ -153,7 +104,7 @@ fn origin(cell: Cell, water: Cell, pieces: [Piece], years: Years) -> Origin {
     rows => grid.cell_at(grid.center(cell).moved(0.0, -F64(rows) * grid.row_spacing)),
   )
   is_below_pool = uphill.any(
-    above => now.depth_cm(above) >= least_depth_cm and now.surface[above] > now.surface[cell]
+    above => now.depth_cm(above) >= dams.least_depth_cm and now.surface[above] > now.surface[cell]
   )
   if is_below_pool { :in_overflow } else { :wild }
 }

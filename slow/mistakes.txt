@@ -183,7 +183,7 @@ rules/dams.stet caught by rules/dams.tests
 + now.depth_cm(deepest) < 1
 
 a rim on a pebble is said to be on a twig
-rules/rims.stet caught by rules/rims.tests
+rules/credit.stet caught by rules/credit.tests
 - :on(seed.kind)
 + :on(if seed.x > 0 { :twig } else { seed.kind })
 
@@ -362,9 +362,9 @@ rules/rims.stet caught by rules/rims.tests
 + Int(year.ground[cell]) - min(lifted, 0)
 
 a later piece that sank is credited with a pool
-rules/rims.stet caught by rules/rims.tests
-- then.lifts.any((cell, _) => has_raised(laid, cell, then))
-+ then.year > 0
+rules/credit.stet caught by rules/credit.tests
+- @years[laid.year].lifts.any((cell, lift) => laid.lift(cell) == lift)
++ @years[laid.year].year > 0
 
 a later piece is a waterfall as it lands
 rules/chronicle.stet caught by rules/chronicle.tests
@@ -414,12 +414,12 @@ rules/dams.stet caught by rules/dams.tests
 + width <= narrow_top and not is_bank
 
 a pool reaches a piece before that's laid
-rules/rims.stet caught by rules/rims.tests
-- laid.year <= now.year
-+ laid.year <= now.year + 9
+rules/credit.stet caught by rules/credit.tests
+- laid.year <= then.year
++ laid.year <= then.year + 9
 
 the lowest piece on a rim is named
-rules/rims.stet caught by rules/rims.tests
+rules/credit.stet caught by rules/credit.tests
 - (laid.lift(cell), laid.kind == :twig)
 + (-laid.lift(cell), laid.kind == :twig)
 

@@ -12,8 +12,8 @@ pub const least_depth_cm = 5
 // pool for one cell. That would pass for a bank, so a top of up to this many cells is always a dam.
 const narrow_top = 3
 
-// A rim that's `step` cells along the cut, and the nearest and the deepest cells of its pool.
-pub data Dam { step: Int, nearest: Cell, deepest: Cell }
+// A rim's cell, which is `step` cells along the cut, and the nearest and the deepest of its pool's.
+pub data Dam { step: Int, cell: Cell, nearest: Cell, deepest: Cell }
 
 // The dams of the deepest pools along a cut, in order, as they are in the last of `years`.
 pub fn along(cells: [Cell], pieces: [Piece], years: Years) -> List<Dam> {
@@ -42,7 +42,7 @@ fn dam_at(cells: [Cell], step: Int, pieces: [Piece], years: Years) -> Dam? {
     ahead = [cells[step]] + sides[1 - at]
     width = ahead.find_where(cell => now.surface[cell] < now.surface[deepest]) else continue
     if width <= narrow_top or not is_bank(ahead[..width], pieces, years) {
-      return Dam { step, nearest: pool[0], deepest }
+      return Dam { step, cell: cells[step], nearest: pool[0], deepest }
     }
   }
 

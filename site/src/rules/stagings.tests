@@ -1,9 +1,10 @@
 // Slopes that are set up by hand, for the tests of rims.
+import ./credit { Origin }
 import ./grid { Cell }
 import ./history { Snapshot, Years }
 import ./piece { Kind, Piece }
 import ./plan { Plan }
-import ./rims { Origin, Rim, along }
+import ./rims { Rim, along }
 
 pub const line: List<Cell> = List.filled_by(7, step => grid.cell_in(40, 40 + step))
 pub const bare_slope = history.grow(Plan(:open), year: 0)[0].value

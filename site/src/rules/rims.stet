@@ -1,4 +1,5 @@
-// Finds the rims that a cut crosses, and reads how each one formed from its layers.
+// Measures the layers of each rim that a cut crosses. dams.stet finds the rims, credit.stet decides
+// which pieces they're put down to, and story.stet words the result.
 import ./credit { Origin, Past }
 import ./dams { Dam }
 import ./grid { Cell, units_per_cm }
@@ -58,41 +59,4 @@ fn stone_heights(cell: Cell, years: Years) -> List<Int> {
 fn yearly_gain(heights: [Int]) -> F64 {
   span = heights.size - 1
   F64(heights[span] - heights[0]) / F64(span)
-}
-
-pub fn Rim.story(self, year: Int) -> Text {
-  var sentences = List<Text>()
-  if @stone_cm > 0 and (@origin is :on(_) or @raised_by is none) {
-    sentences.push(opening(@origin))
-  }
-
-  if @raised_by is some(laid) {
-    sentences.push("A {laid.kind.name} raised it in year {laid.year}.")
-  }
-
-  sentences.push(
-    if @stone_cm == 0 {
-      "It has hardly any stone yet."
-    } else {
-      "It has {@stone_cm} cm of stone, laid fastest in years {@best_decade} to {min(@best_decade + 10, year)}."
-    }
-  )
-
-  sentences.push(
-    "It holds {@depth_cm} cm of water now. Water has stood there since year {@wet_since}."
-  )
-  if @stone_cm > 0 and year - @last_grew > 10 {
-    sentences.push("It last grew in year {@last_grew}.")
-  }
-
-  sentences.join(" ")
-}
-
-fn opening(start: Origin) -> Text {
-  match start {
-    :on(kind) => "Grew on a {kind.name}."
-    :beside(kind) => "Grew where a {kind.name}'s pool spilled."
-    :in_overflow => "Grew in the overflow of the pool above."
-    :wild => "Rose by itself in quick water."
-  }
 }

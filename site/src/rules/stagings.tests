@@ -5,6 +5,7 @@ import ./history { Snapshot, Years }
 import ./piece { Kind, Piece }
 import ./plan { Plan }
 import ./rims { Rim, along }
+import ./story
 
 pub const line: List<Cell> = List.filled_by(7, step => grid.cell_in(40, 40 + step))
 pub const bare_slope = history.grow(Plan(:open), year: 0)[0].value
@@ -62,7 +63,7 @@ pub fn only_rim(years: Years, pieces: [Piece] = []) -> Rim {
 }
 
 pub fn staged_story(pieces: [Piece], year: Int) -> Text {
-  only_rim(staged_with(pieces)[..=year], pieces: pieces).story(year)
+  story.of_rim(only_rim(staged_with(pieces)[..=year], pieces: pieces), year)
 }
 
 // A place along a cut, in centimeters. `top` is the height of its water, or else of its ground.

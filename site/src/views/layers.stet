@@ -5,6 +5,7 @@ import ../paint/strokes { Pen }
 import ../rules/piece { Kind }
 import ../rules/rims
 import ../rules/sites
+import ../rules/story
 import ../state/clock
 import ../state/garden
 import ../state/hand
@@ -39,7 +40,7 @@ pub view Layers() {
     </div>
     <ol>
       for index, rim in @crossed {
-        <li><b>"{index + 1}"</b><span class="story">{rim.story(clock.year)}</span></li>
+        <li><b>"{index + 1}"</b><span class="story">{story.of_rim(rim, clock.year)}</span></li>
       }
     </ol>
     if clock.year == 0 {

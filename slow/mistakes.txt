@@ -69,8 +69,8 @@ rules/baths.stet caught by prove
 
 a ring is shown away from where its depth is measured
 rules/baths.stet caught by prove
-- point: mark.point,
-+ point: mark.point.moved(0.0, 2.0),
+- point: ring.point,
++ point: ring.point.moved(0.0, 2.0),
 
 the last pebble that a site allows is refused
 rules/plan.stet caught by prove

@@ -135,7 +135,7 @@ pub fn spares(tab: BrowserTab) -> Text { tab.texts(css(".segmented small")).join
 // Nothing else on the slope's upper canvas is solid and dark.
 pub fn is_piece_color(shown: TestColor) -> Bool { shown.a == 255 and shown.g < 180 }
 
-// Whether a twig or a pebble is drawn just above this spot of the bare slope.
+// Whether a twig or a pebble is drawn just above this spot.
 pub fn shows_piece(tab: BrowserTab, spot: Spot) -> Bool {
   wait(300ms)
   is_piece_color(color_of(tab, slope, spot.moved(0.0, -6.0)))

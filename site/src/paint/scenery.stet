@@ -62,12 +62,12 @@ fn draw_boughs(pen: Pen, foot: Spot, size: F64, side: F64, color: Str) {
   pen.fill()
 }
 
-// Rings well up from the spring, which shows as a dark eye even when a pool has drowned it.
+// Waves well up from the spring, which shows as a dark eye even when a pool has drowned it.
 pub fn draw_spring(pen: Pen, eye: Spot, seconds: F64) {
   fill_oval(pen, eye, 16.0, 8.0, "#3ac4d0")
   fill_oval(pen, eye, 9.0, 4.2, "#0d6f9f")
-  for ring in 0..3 {
-    age = (seconds * 0.35 + F64(ring) / 3.0).floor_mod(1.0)
+  for wave in 0..3 {
+    age = (seconds * 0.35 + F64(wave) / 3.0).floor_mod(1.0)
     fill_oval(pen, eye, 3.0 + 15.0 * age, 1.5 + 7.5 * age, "transparent")
     stroke(pen, "rgb(255 255 255 / {0.8 * (1.0 - age)})", 1.0)
   }

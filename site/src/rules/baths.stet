@@ -1,8 +1,8 @@
-// How each marked spot is doing.
+// How each ring is doing.
 import ./grid
 import ./history { Snapshot, Years }
 import ./point { Point }
-import ./sites { Mark, Site }
+import ./sites { Ring, Site }
 import ./slope { weekly_water, weeks_a_year }
 
 pub data Bath {
@@ -14,31 +14,31 @@ pub data Bath {
   percent_fed: Int,
 }
 
-// How many units of water stand at a marked spot.
-spec fn depth_at(mark: Mark, now: Snapshot) -> Int {
-  cell = grid.cell_at(mark.point)
+// How many units of water stand at a ring.
+spec fn depth_at(ring: Ring, now: Snapshot) -> Int {
+  cell = grid.cell_at(ring.point)
   now.surface[cell] - now.ground[cell]
 }
 
-// The marked spots as they are in the last of `years`.
+// The rings as they are in the last of `years`.
 pub fn measure(site: Site, years: Years) -> List<Bath> {
   require years.size > 0
-  claim result.size == sites.marks(site).size
-  claim every index, mark in sites.marks(site) {
-    depth = depth_at(mark, years[years.size - 1].value)
-    result[index].letter == mark.letter
-      and identical(result[index].point, mark.point)
+  claim result.size == sites.rings(site).size
+  claim every index, ring in sites.rings(site) {
+    depth = depth_at(ring, years[years.size - 1].value)
+    result[index].letter == ring.letter
+      and identical(result[index].point, ring.point)
       and result[index].depth_cm == depth / grid.units_per_cm
       and result[index].is_deep_enough == (depth >= site.bath_cm * grid.units_per_cm)
   }
 
   now = years[years.size - 1].value
   var found = List<Bath>()
-  for index, mark in sites.marks(site) {
-    depth_cm = now.depth_cm(grid.cell_at(mark.point))
+  for index, ring in sites.rings(site) {
+    depth_cm = now.depth_cm(grid.cell_at(ring.point))
     found.push(Bath {
-      letter: mark.letter,
-      point: mark.point,
+      letter: ring.letter,
+      point: ring.point,
       depth_cm,
       is_deep_enough: depth_cm >= site.bath_cm,
       percent_fed: percent_fed(years, index),
@@ -48,26 +48,26 @@ pub fn measure(site: Site, years: Years) -> List<Bath> {
   found
 }
 
-fn percent_fed(years: Years, mark: Int) -> Int {
+fn percent_fed(years: Years, ring: Int) -> Int {
   decade = years[max(years.size - 10, 1)..]
   if decade.is_empty() { return 0 }
-  fed = decade.sum(year => year.units_fed[mark])
+  fed = decade.sum(year => year.units_fed[ring])
   (fed * 100).ceil_div(decade.size * weeks_a_year * weekly_water)
 }
 
-// The largest share of the water that a marked spot has had in any of `years`.
-pub fn best_percent_fed(years: Years, mark: Int) -> Int {
+// The largest share of the water that a ring has had in any of `years`.
+pub fn best_percent_fed(years: Years, ring: Int) -> Int {
   var best = 0
-  for last in 0..years.size { best = max(best, percent_fed(years[..=last], mark)) }
+  for last in 0..years.size { best = max(best, percent_fed(years[..=last], ring)) }
   best
 }
 
-// Whether the three centuries are over, and have left a bath at every marked spot.
+// Whether the three centuries are over, and have left a bath at every ring.
 pub fn is_won(site: Site, years: Years) -> Bool {
   require years.size > 0
   claim result
-    == (site != :open and years.size > history.last_year and every mark in sites.marks(site) {
-      depth_at(mark, years[years.size - 1].value) >= site.bath_cm * grid.units_per_cm
+    == (site != :open and years.size > history.last_year and every ring in sites.rings(site) {
+      depth_at(ring, years[years.size - 1].value) >= site.bath_cm * grid.units_per_cm
     })
 
   found = measure(site, years)

@@ -9,12 +9,12 @@ test "each site is won by its example, and not by waiting" {
   expect not is_won(site, history.grow(Plan(site)))
 }
 
-// A history of the first site, in which its spot has these depths and is fed for this many weeks.
+// A history of the first site, in which its ring has these depths and is fed for this many weeks.
 pub fn staged(readings: [(i32, Int)]) -> List<Frozen<history.Snapshot>> {
   var years = history.grow(Plan(:first), year: 0)
   for (depth, weeks) in readings {
     var next = history.Snapshot { ..years[0].value, year: years.size, units_fed: [weeks * 10_000] }
-    next.ground[grid.cell_at(sites.marks(:first)[0].point)] -= depth
+    next.ground[grid.cell_at(sites.rings(:first)[0].point)] -= depth
     years.push(Frozen.of(next))
   }
 
@@ -37,9 +37,9 @@ test "a bath's share of the water covers just the last ten years" {
 test "one dry ring loses a challenge, and the open slope can't be won" {
   var years = history.grow(Plan(:stair), year: 0)
   var end = copy years[0].value
-  for mark in sites.marks(:stair) {
+  for ring in sites.rings(:stair) {
     expect not is_won(:stair, List.filled(301, Frozen.of(end)))
-    end.ground[grid.cell_at(mark.point)] -= 5000
+    end.ground[grid.cell_at(ring.point)] -= 5000
   }
 
   years = List.filled(301, Frozen.of(end))

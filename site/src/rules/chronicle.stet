@@ -27,9 +27,9 @@ pub fn Chronicle.note_year(edit self, laid: Plan, years: Years) {
 
   var news = landmarks(now)
   var covered = List<Bath>()
-  for mark, bath in baths.measure(laid.site, years) {
+  for ring, bath in baths.measure(laid.site, years) {
     if bath.depth_cm == 0 { continue }
-    best = baths.best_percent_fed(years, mark)
+    best = baths.best_percent_fed(years, ring)
     news.append(news_of(bath, covered, best, @has_told(theft_from(bath)), now))
     covered.push(bath)
   }

@@ -30,7 +30,7 @@ test "a cliff is a waterfall only if water runs over it" {
   expect landmarks(now) == ["A waterfall is half a meter high."]
 }
 
-test "two spots behind one long twig come to share a pool" {
+test "two rings behind one long twig come to share a pool" {
   told = chronicle_of(:thrift, history.grow(examples.example(:thrift), year: 80)).join(" ")
   expect told.contains("A and B share one pool.") and not told.contains("A and C")
 }
@@ -123,7 +123,7 @@ table Water | units: i32 {
 data Reading { water: Water, is_joined: Bool, is_fed: Bool }
 type Readings = List<[Reading; 5]> where it.size <= 5
 
-const rings = sites.marks(:thrift)
+const rings = sites.rings(:thrift)
 const blank = history.grow(Plan(:thrift), year: 0)[0].value
 
 fn staged_rings(readings: Readings) -> List<Frozen<Snapshot>> {

@@ -22,7 +22,7 @@ pub data Snapshot {
   flow: Tally,
   // The years since the spring's water last ran over each cell, or came into its pool.
   idle_years: List<u8>,
-  // For each marked spot, how many units of this year's water reached its pool.
+  // For each ring, how many units of this year's water reached its pool.
   units_fed: List<Int>,
   entered: Int = 0,
   pooled: Int = 0,
@@ -171,7 +171,7 @@ pub type Run {
   pub readonly years: List<Frozen<Snapshot>>,
   // Each year's slope as the water left it, before that year's later pieces landed.
   slopes: List<Frozen<Slope>>,
-  marks: List<Cell>,
+  ring_cells: List<Cell>,
 }
   claim @years.size > 0 and @slopes.size == @years.size
   claim every year, now in @years { now.value.shows(@slopes[year].value) }
@@ -267,7 +267,7 @@ pub fn Run.new(laid: Plan) -> Run {
 
   ground = laid.ground()
   start = Slope(ground, grid.cell_at(sites.spring(laid.site)))
-  marks = sites.marks(laid.site).map(mark => grid.cell_at(mark.point))
+  ring_cells = sites.rings(laid.site).map(ring => grid.cell_at(ring.point))
 
   // Year 0 shows where the first year's water will run, so that a twig can be laid in its way.
   var trial = copy start
@@ -278,10 +278,10 @@ pub fn Run.new(laid: Plan) -> Run {
     surface: ground,
     flow: trial.runs.map(eighths),
     idle_years: List.filled(cell_count, u8(0)),
-    units_fed: marks.map(_ => 0),
+    units_fed: ring_cells.map(_ => 0),
   }
 
-  Run { plan: laid, years: [Frozen.of(first)], slopes: [Frozen.of(start)], marks }
+  Run { plan: laid, years: [Frozen.of(first)], slopes: [Frozen.of(start)], ring_cells }
 }
 
 pub fn Run.pass_year(edit self) {
@@ -307,7 +307,7 @@ pub fn Run.pass_year(edit self) {
     if is_fed[cell] or real.runs[cell] > 0 { u8(0) } else { min(latest.idle_years[cell], 254) + 1 }
   })
 
-  next.units_fed = @marks.map(mark => count_fed(weeks, next.pools_over([mark])))
+  next.units_fed = @ring_cells.map(cell => count_fed(weeks, next.pools_over([cell])))
   next.land_pieces(real.land, @plan.pieces_in(next.year))
   prove every cell in 0..cell_count {
     real.land.ground[cell] == latest.ground[cell]
@@ -352,7 +352,7 @@ pub fn Run.replanned(self, laid: Plan) -> Run {
     plan: laid,
     years: @years[..changed] + [Frozen.of(now)],
     slopes: @slopes[..=changed],
-    marks: @marks,
+    ring_cells: @ring_cells,
   }
 }
 

@@ -60,7 +60,7 @@ test "the same plan always has the same history" {
   expect grow(dammed, year: 10) == grow(dammed, year: 10)
 }
 
-test "a dam across the stream gets most of the water, and a dry spot none" {
+test "a dam across the stream gets most of the water, and a dry ring none" {
   expect grow(dammed, year: 60)[60].units_fed[0] > 260_000
   expect grow(Plan(:flank), year: 3)[3].units_fed == [0]
 }
@@ -152,7 +152,7 @@ test "a stream's bed isn't idle, and dry ground stays idle to the end" {
 // the way, the pits of the rough ground keep some.
 test "a bath's share is the part of the spring's water that can be measured in it" {
   (seed, roughness) = (each(1..=4), each(0, 9000, 40_000))
-  ring = grid.cell_at(sites.marks(:first)[0].point)
+  ring = grid.cell_at(sites.rings(:first)[0].point)
   var ground: Field = List.filled_by(cell_count, cell => {
     rise = (grid.center(cell).distance_to(grid.center(ring)) * 20_000.0).to_int_clamped(0, 999_999)
     i32(rise + noise.roll(cell, seed) * roughness / 1024)
@@ -170,7 +170,7 @@ test "a bath's share is the part of the spring's water that can be measured in i
 }
 
 fn depth_at_a(site: sites.Site, now: Snapshot) -> Int {
-  now.depth_cm(grid.cell_at(sites.marks(site)[0].point))
+  now.depth_cm(grid.cell_at(sites.rings(site)[0].point))
 }
 
 test "a twig in year 50 mends a pool that spilled the wrong way, and water meets it in year 51" {

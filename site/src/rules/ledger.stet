@@ -2,7 +2,7 @@
 import ./grid { Cell, Field, cell_count }
 import ./history { Run, Snapshot }
 import ./land
-import ./sites { Mark, Site }
+import ./sites { Ring, Site }
 
 // The water in one pool, and the positions of the rings that it covers. A ring that no pool covers
 // has a share of its own, with no units.
@@ -23,7 +23,7 @@ pub fn of_year(run: Run, year: Int) -> Ledger {
   split(run.years[year].value, run.water_in(year), ring_cells(run.plan.site))
 }
 
-fn ring_cells(site: Site) -> List<Cell> { sites.marks(site).map(mark => grid.cell_at(mark.point)) }
+fn ring_cells(site: Site) -> List<Cell> { sites.rings(site).map(ring => grid.cell_at(ring.point)) }
 
 // Whether the gauge of the ring at `ring` shows at least 1 cm, and `cell` is in its pool.
 spec fn is_in_bath(now: Snapshot, ring: Cell, cell: Cell) -> Bool {
@@ -133,8 +133,8 @@ fn drain(edit water: Field, is_in_pool: [Bool]) -> Int {
 }
 
 // The letters of its rings, such as "A" or "C, D and E".
-pub fn Share.letters(self, marks: [Mark]) -> Text {
-  named = @rings.map(ring => marks[ring].letter)
+pub fn Share.letters(self, of_site: [Ring]) -> Text {
+  named = @rings.map(ring => of_site[ring].letter)
   last = named.size - 1
   if last == 0 { named[0] } else { "{named[..last].join(", ")} and {named[last]}" }
 }

@@ -13,7 +13,7 @@ fn figures(run: Run, year: Int) -> List<Int> {
 
 test "a ring's pool is among the others until its gauge shows 1 cm" {
   run = run_to(example(:first), 3)
-  expect run.years[2].value.depth(grid.cell_at(sites.marks(:first)[0].point)) > 0
+  expect run.years[2].value.depth(grid.cell_at(sites.rings(:first)[0].point)) > 0
   expect [0, 2, 3].map(year => figures(run, year)) == [[0, 0], [0, 18_256], [23_855, 0]]
 }
 
@@ -59,7 +59,7 @@ test "a ring under less than 1 cm has nothing, even in another ring's pool" {
 
 test "a share names its rings in plain words" {
   groups: List<List<Int>> = [[1], [0, 1], [2, 3, 4]]
-  expect groups.map(rings => Share { rings, units: 0 }.letters(sites.marks(:thrift)))
+  expect groups.map(rings => Share { rings, units: 0 }.letters(sites.rings(:thrift)))
     == ["B", "A and B", "C, D and E"]
 }
 
@@ -90,10 +90,10 @@ fn expect_as_modeled(run: Run, year: Int) {
   numbers = pool_numbers(now)
   var units = Map<Int, Int>(), rings = Map<Int, List<Int>>()
   for cell, number in numbers { units.get_or_insert(number, 0) += water[cell] }
-  for ring, mark in sites.marks(run.plan.site) {
-    cell = grid.cell_at(mark.point)
+  for at, ring in sites.rings(run.plan.site) {
+    cell = grid.cell_at(ring.point)
     is_dry = now.surface[cell] - now.ground[cell] < 100
-    rings.get_or_insert(if is_dry { -1 - ring } else { numbers[cell] }, []).push(ring)
+    rings.get_or_insert(if is_dry { -1 - at } else { numbers[cell] }, []).push(at)
   }
 
   expect found.shares
@@ -111,7 +111,7 @@ test "so are those of twigs that are laid near the rings in any years" {
   set_time_limit(120s)
   seed = each(1..=4)
   pieces = List.filled_by(3, at => {
-    ring = sites.marks(:thrift)[noise.roll(seed, at) % 5].point
+    ring = sites.rings(:thrift)[noise.roll(seed, at) % 5].point
     laid = piece.Piece(:twig, ring.moved(noise.fraction(at, seed) - 0.5, 0.9))
     piece.Piece { ..laid, length: 400, year: at * 20 }
   })

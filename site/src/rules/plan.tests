@@ -1,5 +1,5 @@
-const spot = Point { x: 12.0, y: 9.0 }
-const twig = Piece(:twig, spot)
+const place = Point { x: 12.0, y: 9.0 }
+const twig = Piece(:twig, place)
 
 test "twigs and pebbles are counted apart, and one that's picked up can be laid again" {
   var plan = Plan(:first, [twig, twig, twig])
@@ -9,19 +9,19 @@ test "twigs and pebbles are counted apart, and one that's picked up can be laid 
 }
 
 test "the nearest piece is the one that's taken hold of" {
-  plan = Plan(:open, [twig, Piece(:pebble, spot.moved(0.0, 0.7))])
-  expect plan.piece_at(0, spot.moved(0.0, 0.2)) == 0
-  expect plan.piece_at(0, spot.moved(0.0, 0.5)) == 1
-  expect plan.piece_at(0, spot.moved(0.0, 2.0)) is none
+  plan = Plan(:open, [twig, Piece(:pebble, place.moved(0.0, 0.7))])
+  expect plan.piece_at(0, place.moved(0.0, 0.2)) == 0
+  expect plan.piece_at(0, place.moved(0.0, 0.5)) == 1
+  expect plan.piece_at(0, place.moved(0.0, 2.0)) is none
 }
 
 test "only a piece of the given year is taken hold of, even if another is nearer" {
   plan = Plan(:open, [twig, Piece { ..twig, y: 940, year: 100 }])
-  expect [0, 99, 100, 101].map(year => plan.piece_at(year, spot)) == [0, none, 1, none]
+  expect [0, 99, 100, 101].map(year => plan.piece_at(year, place)) == [0, none, 1, none]
 }
 
 test "crossed twigs are no higher than one" {
-  cell = grid.cell_at(spot)
+  cell = grid.cell_at(place)
   expect Plan(:open, [twig, twig.turned(90)]).ground()[cell] == sites.bedrock(:open)[cell] + 1400
 }
 
@@ -61,7 +61,7 @@ test "a later piece is no part of the ground in year 0" {
 test "a plan's words account for every piece, twigs first, and name nothing else" (
   kinds: List<Kind>,
 ) {
-  plan = Plan(:open, kinds.map(kind => Piece(kind, spot)))
+  plan = Plan(:open, kinds.map(kind => Piece(kind, place)))
   expect (plan.in_words() == "the bare slope") == kinds.is_empty()
   if kinds.is_empty() { return }
 

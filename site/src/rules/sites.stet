@@ -1,9 +1,9 @@
-// The slopes that there are to seed, each with its spring, its marked spots and its allowance.
+// The slopes that there are to seed, each with its spring, its rings and its allowance.
 import ./grid { Field }
 import ./noise
 import ./point { Point, ease }
 
-// A pool counts as a bath once it's `bath_cm` deep at the marked spot.
+// A pool counts as a bath once it's `bath_cm` deep at the ring.
 pub table Site | title: Str        | twigs: Size | pebbles: Size | bath_cm: Size {
   open         | "Open slope"      | 12          | 12            | 50
   first        | "First bath"      | 2           | 1             | 50
@@ -22,10 +22,10 @@ pub table brief(site: Site) -> Str {
   :thrift => "There are more spots than twigs. Let a pool cover two, or let one rim seed another."
 }
 
-// A spot where a bath is wanted.
-pub data Mark { key letter: Text, point: Point }
+// A place where a bath is wanted.
+pub data Ring { key letter: Text, point: Point }
 
-pub fn marks(site: Site) -> List<Mark> {
+pub fn rings(site: Site) -> List<Ring> {
   places: List<(F64, F64)> = match site {
     :open => []
     :first => [(12.0, 8.6)]
@@ -36,7 +36,7 @@ pub fn marks(site: Site) -> List<Mark> {
   }
 
   List.filled_by(places.size, at => {
-    Mark { letter: "ABCDE"[at..=at], point: Point { x: places[at].0, y: places[at].1 } }
+    Ring { letter: "ABCDE"[at..=at], point: Point { x: places[at].0, y: places[at].1 } }
   })
 }
 

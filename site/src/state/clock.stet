@@ -24,7 +24,7 @@ pub live year = min(@wanted_year, @years.size - 1)
 pub live now = @years[@year]
 pub live seeded = history.seeded_ground(@years[..=@year])
 pub live is_moving = @is_playing or @year < @wanted_year
-pub live spots = baths.measure(garden.plan.site, @years[..=@year])
+pub live baths = baths.measure(garden.plan.site, @years[..=@year])
 pub live water = ledger.of_year(@run, @year)
 pub live is_won = baths.is_won(garden.plan.site, @years[..=@year])
 

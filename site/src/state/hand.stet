@@ -63,7 +63,7 @@ fn valid_drag() -> Drag? {
 }
 
 fn first_cut(site: Site) -> Cut {
-  cut.through(sites.marks(site).first()?.point else Point { x: 11.5, y: 14.6 })
+  cut.through(sites.rings(site).first()?.point else Point { x: 11.5, y: 14.6 })
 }
 
 fn find_selected() -> Int? {

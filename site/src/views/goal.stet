@@ -27,16 +27,16 @@ pub view SiteTabs() {
 pub view Goal() {
   <section>
     <h2>
-      match clock.spots.size {
+      match clock.baths.size {
         0 => "Three centuries from a few twigs"
         1 => "Leave a bath {@site.bath_cm} cm deep at the ring"
         else => "Leave a bath {@site.bath_cm} cm deep at each ring"
       }
     </h2>
     <p class="muted">{sites.brief(@site)}</p>
-    if not clock.spots.is_empty() {
+    if not clock.baths.is_empty() {
       <ul>
-        for bath in clock.spots { <Gauge bath={bath}/> }
+        for bath in clock.baths { <Gauge bath={bath}/> }
       </ul>
       <div role="status">
         if clock.year == last_year { <Verdict/> }
@@ -66,7 +66,7 @@ view Gauge(bath: Bath) {
 }
 
 view Verdict() {
-  live missing = clock.spots.filter(bath => not bath.is_deep_enough)
+  live missing = clock.baths.filter(bath => not bath.is_deep_enough)
 
   <p class="verdict" class.won={clock.is_won}>
     if clock.is_won {

@@ -18,10 +18,10 @@ test "the example wins the stair, and the gauges and the picture show each bath"
   expect tab.count(css(".verdict.won")) == 1 and tab.count(css(".gauge.full")) == 3
 
   end = history.grow(example(:stair))[300]
-  for at, mark in sites.marks(:stair) {
-    cell = grid.cell_at(mark.point)
+  for at, ring in sites.rings(:stair) {
+    cell = grid.cell_at(ring.point)
     expect tab.texts(css(".depth"))[at] == "{(end.surface[cell] - end.ground[cell]) / 100} cm"
-    shown = color_of(tab, css(".backdrop"), camera.on_surface(end.surface, mark.point))
+    shown = color_of(tab, css(".backdrop"), camera.on_surface(end.surface, ring.point))
     expect Int(shown.b) > Int(shown.r) + 100
   }
 
@@ -52,7 +52,7 @@ test "partway through, a gauge shows how full its bath is and how much water it 
   slide_to(tab, 40)
 
   years = history.grow(example(:stair), year: 40)
-  depth = years[40].value.depth_cm(grid.cell_at(sites.marks(:stair)[1].point))
+  depth = years[40].value.depth_cm(grid.cell_at(sites.rings(:stair)[1].point))
   units = years[31..].sum(past => past.units_fed[1])
   expect 0 < depth < 50 and 0 < units < 5_200_000
   expect tab.attribute(css(".gauge:nth-child(2) .bar span"), "style") == "width: {depth * 2}%;"

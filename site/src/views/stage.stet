@@ -2,7 +2,7 @@
 import browser
 import ../paint/camera { Spot }
 import ../paint/figure
-import ../paint/markers
+import ../paint/overlay
 import ../paint/ripples
 import ../paint/scenery
 import ../paint/strokes { Pen }
@@ -58,7 +58,7 @@ fn animate(canvas: HTMLCanvasElement) {
     is_calm = Window.matches_media("(prefers-reduced-motion: reduce)")
     strokes.begin_picture(pen, camera.width)
     draw_scenery(pen, if is_calm { 0.0 } else { milliseconds / 1000.0 })
-    draw_markers(pen)
+    draw_overlay(pen)
   }
 }
 
@@ -70,15 +70,15 @@ fn draw_scenery(pen: Pen, seconds: F64) {
   scenery.draw_pool_steam(pen, now.value, seconds)
 }
 
-fn draw_markers(pen: Pen) {
+fn draw_overlay(pen: Pen) {
   surface = clock.now.surface
-  markers.draw_cut(pen, surface, hand.cut_line, layers.crossed)
-  if hand.selected is some(laid) { markers.draw_halo(pen, surface, laid) }
+  overlay.draw_cut(pen, surface, hand.cut_line, layers.crossed)
+  if hand.selected is some(laid) { overlay.draw_halo(pen, surface, laid) }
   for laid in hand.preview.pieces.sorted_by(other => other.year) {
     if laid.year <= clock.year {
-      markers.draw_laid(pen, clock.years[laid.year..=clock.year], laid)
+      overlay.draw_laid(pen, clock.years[laid.year..=clock.year], laid)
     }
   }
 
-  for bath in clock.spots { markers.draw_mark(pen, surface, bath) }
+  for bath in clock.baths { overlay.draw_ring(pen, surface, bath) }
 }

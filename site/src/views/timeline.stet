@@ -131,9 +131,9 @@ fn caption() -> Text {
 data Term { lead: Text, units: Int, words: Text }
 
 fn terms(entered: Int, water: ledger.Ledger, left: Int) -> List<Term> {
-  marks = sites.marks(garden.plan.site)
-  var parts = water.shares.map(share => (share.units, "in {share.letters(marks)}"))
-  parts.push((water.elsewhere, if marks.is_empty() { "pooled" } else { "in other pools" }))
+  rings = sites.rings(garden.plan.site)
+  var parts = water.shares.map(share => (share.units, "in {share.letters(rings)}"))
+  parts.push((water.elsewhere, if rings.is_empty() { "pooled" } else { "in other pools" }))
   parts.push((left, "left the slope"))
 
   var found: List<Term> = [Term { lead: "Units of water:", units: entered, words: "came in" }]
@@ -148,7 +148,7 @@ fn terms(entered: Int, water: ledger.Ledger, left: Int) -> List<Term> {
 fn longest_line() -> Text {
   units = last_year * weeks_a_year * weekly_water
   shares =
-    List.filled_by(sites.marks(garden.plan.site).size, ring => Share { rings: [ring], units })
+    List.filled_by(sites.rings(garden.plan.site).size, ring => Share { rings: [ring], units })
   terms(units, ledger.Ledger { shares, elsewhere: units }, units)
     .map(term => "{term.lead} {term.units.with_commas()} {term.words}".replace(" ", "\u{a0}"))
     .join(" ")

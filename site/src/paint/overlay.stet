@@ -1,4 +1,4 @@
-// What's drawn over the slope to guide the person: the marked spots, and their twigs and pebbles.
+// What's drawn over the slope to guide the person: the rings, the pieces and the cut.
 import browser
 import ../rules/baths { Bath }
 import ../rules/cut { Cut }
@@ -15,7 +15,7 @@ const amber = "#ffb547"
 const glow = "#fff2bdb0"
 const mint = "#8ff0c0"
 
-pub fn draw_mark(pen: Pen, surface: Field, bath: Bath) {
+pub fn draw_ring(pen: Pen, surface: Field, bath: Bath) {
   middle = on_surface(surface, bath.point)
   color = if bath.is_deep_enough { mint } else { amber }
   fill_oval(pen, middle, 21.0, 11.0, "#ffffff22")

@@ -167,7 +167,7 @@ rules/chronicle.stet caught by rules/chronicle.tests
 - tallest >= 100
 + tallest >= 90
 
-the loss of a trickle is news
+the loss of a trickle is a turning point
 rules/chronicle.stet caught by rules/chronicle.tests
 - best_percent >= least_percent
 + best_percent >= least_percent / 10
@@ -299,10 +299,10 @@ views/timeline.stet caught by views/timeline.tests
 - F64(year) * 100.0 / F64(last_year)
 + F64(year) * 90.0 / F64(last_year)
 
-old news stays in the caption
+an old turning point stays in the caption
 views/timeline.stet caught by views/timeline.tests
-- entry.year < 40
-+ entry.year < 400
+- turning.year < 40
++ turning.year < 400
 
 the verdict gives the wrong shortfall
 views/goal.stet caught by views/goal.tests

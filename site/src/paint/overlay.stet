@@ -70,7 +70,7 @@ fn draw_piece(pen: Pen, ground: Field, laid: Piece) {
   }
 }
 
-// A dashed line that lies on the surface, with the number of each rim that it crosses. The dot is
+// A dashed line that lies on the surface, with the number of each rim that it crosses. The knob is
 // at the end that's on the left in the drawing of the layers.
 pub fn draw_cut(pen: Pen, surface: Field, line: Cut, crossed: [Rim]) {
   spots = List.filled_by(121, step => on_surface(surface, line.at(F64(step) / 120.0)))

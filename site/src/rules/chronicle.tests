@@ -7,7 +7,7 @@ import ./sites { Site }
 fn chronicle_of(site: Site, years: Years, pieces: [Piece] = []) -> List<Text> {
   var kept = Chronicle()
   for year in 1..years.size { kept.note_year(Plan(site, pieces), years[..=year]) }
-  kept.entries.map(entry => "{entry.year}: {entry.text}")
+  kept.turning_points.map(turning => "{turning.year}: {turning.text}")
 }
 
 test "each turning point is noted once, in the year that it came" {
@@ -25,9 +25,9 @@ test "a cliff is a waterfall only if water runs over it" {
   cliff = grid.cell_in(40, 5)
   now.ground[cliff] += 6000
   now.surface[cliff] += 6000
-  expect landmarks(now).is_empty()
+  expect about_slope(now).is_empty()
   now.flow[cliff] = 1
-  expect landmarks(now) == ["A waterfall is half a meter high."]
+  expect about_slope(now) == ["A waterfall is half a meter high."]
 }
 
 test "two rings behind one long twig come to share a pool" {
@@ -44,13 +44,13 @@ test "a pool or a waterfall isn't called a meter until it is one" {
   now.flow[cliff] = 1
   now.surface[cliff] = now.surface[slope.steepest(now.surface, cliff)] + 9999
   now.ground[cliff] = now.surface[cliff]
-  expect landmarks(now) == ["A waterfall is half a meter high."]
+  expect about_slope(now) == ["A waterfall is half a meter high."]
   now.surface[cliff] += 1
   now.ground[cliff] += 1
-  expect landmarks(now).last() == "A waterfall is a meter high."
+  expect about_slope(now).last() == "A waterfall is a meter high."
 }
 
-test "the loss of a trickle isn't news" {
+test "the loss of a trickle isn't a turning point" {
   weeks = each(9, 10)
   readings: List<(i32, Int)> = [(100, weeks), (100, 0), (100, 0)]
   told = chronicle_of(:first, baths.staged(readings)).join(" ")
@@ -60,7 +60,7 @@ test "the loss of a trickle isn't news" {
 type Weeks = Int where 0 <= it <= 52
 type Decades = List<Weeks> where it.size <= 6
 
-// The news of A's water, when it's fed for so many weeks a year in each decade.
+// The turning points of A's water, when it's fed for so many weeks a year in each decade.
 fn expect_thefts_and_returns(decades: [Weeks]) -> List<Text> {
   years = baths.staged(decades.flat_map(weeks => List.filled(10, (i32(100), Int(weeks)))))
   var expected = List<Text>(), best = 0
@@ -153,7 +153,7 @@ fn speaks_of(text: Str, letter: Str) -> Bool {
   words.any(word => word == letter or word == "{letter}." or word == "{letter}'s")
 }
 
-test "the first news of a ring is that a pool covers it, in the year that its gauge shows 1 cm" (
+test "a ring is first told of as covered by a pool, in the year that its gauge shows 1 cm" (
   readings: Readings,
 ) {
   told = chronicle_of(:thrift, staged_rings(readings))
@@ -171,8 +171,8 @@ test "rings are said to share a pool as soon as it covers both, and no sooner" (
   for index, row in readings {
     sharing = [0, 1, 2, 3, 4].filter(at => row[at].is_joined and row[at].water.units >= 100)
     for later in 1..sharing.size {
-      news = "{rings[sharing[0]].letter} and {rings[sharing[later]].letter} share one pool."
-      if not expected.any(text => text.ends_with(news)) { expected.push("{index + 1}: {news}") }
+      said = "{rings[sharing[0]].letter} and {rings[sharing[later]].letter} share one pool."
+      if not expected.any(text => text.ends_with(said)) { expected.push("{index + 1}: {said}") }
     }
   }
 
@@ -180,7 +180,7 @@ test "rings are said to share a pool as soon as it covers both, and no sooner" (
   expect told.filter(text => text.contains("share")) == expected
 }
 
-fn news_on_first_bath(code: Str, year: Int) -> List<Text> {
+fn told_on_first_bath(code: Str, year: Int) -> List<Text> {
   laid = history.coded(:first, code)
   chronicle_of(:first, history.grow(laid, year: year), pieces: laid.pieces)
 }
@@ -188,12 +188,12 @@ fn news_on_first_bath(code: Str, year: Int) -> List<Text> {
 test "each later piece is told first in its year, in the order laid, however alike they are" {
   (dry, sunk) = ("twig-400-950-0-300-45", "pebble-1200-800-0-300-45")
   (laid, lost) = ("45: A twig is laid.", "45: A pebble falls in a pool, and changes nothing.")
-  plain = news_on_first_bath("twig-1200-950-0-300", 45)
+  plain = told_on_first_bath("twig-1200-950-0-300", 45)
   (earlier, bath) = (plain[..plain.size - 1], "45: A is deep enough for a bath.")
   expect plain.last() == bath
-  expect news_on_first_bath("{dry}_twig-1200-950-0-300_{sunk}", 45) == earlier + [laid, lost, bath]
-  expect news_on_first_bath("{sunk}_twig-1200-950-0-300_{dry}", 45) == earlier + [lost, laid, bath]
-  expect news_on_first_bath("{dry}_{dry}", 45).count(text => text == laid) == 2
+  expect told_on_first_bath("{dry}_twig-1200-950-0-300_{sunk}", 45) == earlier + [laid, lost, bath]
+  expect told_on_first_bath("{sunk}_twig-1200-950-0-300_{dry}", 45) == earlier + [lost, laid, bath]
+  expect told_on_first_bath("{dry}_{dry}", 45).count(text => text == laid) == 2
 }
 
 test "a piece is said to change nothing just when, on its own, it leaves the ground as it was" {
@@ -219,9 +219,9 @@ test "a pebble that lands on a ledge in the stream doesn't make it a waterfall t
   now.flow[ledge] = 1
   now.ground[ledge] += 2500 + 3200
   now.surface[ledge] += 2500 + 3200
-  expect landmarks(now) == ["A waterfall is half a meter high."]
+  expect about_slope(now) == ["A waterfall is half a meter high."]
   now.lifts[ledge] = 3200
-  expect landmarks(now).is_empty()
+  expect about_slope(now).is_empty()
 }
 
 test "pebbles that are heaped in the stream aren't a waterfall" {
@@ -244,7 +244,7 @@ fn changed_at_random(laid: Plan, edit rng: random.Rng) -> Plan {
   Plan(laid.site, pieces)
 }
 
-test "however a plan is changed along the way, its years and news are those of a fresh start" {
+test "however a plan is changed, its years and turning points are those of a fresh start" {
   set_time_limit(120s)
   seed = each(1..=3)
   var rng = random.new(seed), kept = Chronicle()
@@ -259,18 +259,18 @@ test "however a plan is changed along the way, its years and news are those of a
     kept.note_year(run.plan, run.years)
     fresh = history.grow(run.plan, year: run.years.size - 1)
     expect run.years == fresh
-    expect kept.entries.map(entry => "{entry.year}: {entry.text}")
+    expect kept.turning_points.map(turning => "{turning.year}: {turning.text}")
       == chronicle_of(:open, fresh, pieces: run.plan.pieces)
   }
 }
 
-test "a year that's noted again forgets the news and the best shares of the years after it" {
+test "a year that's noted again forgets the later years' turning points and best shares" {
   var kept = Chronicle()
   rich = baths.staged([(100, 9), (100, 52), (100, 0), (100, 0), (100, 0), (100, 0)])
   for year in 1..rich.size { kept.note_year(Plan(:first), rich[..=year]) }
-  expect kept.entries.any(entry => entry.text.contains("stolen"))
+  expect kept.turning_points.any(turning => turning.text.contains("stolen"))
 
   poor = baths.staged([(100, 9), (100, 0), (100, 0)])
   for year in 1..poor.size { kept.note_year(Plan(:first), poor[..=year]) }
-  expect kept.entries == [Entry { year: 1, text: "A pool covers A." }]
+  expect kept.turning_points == [TurningPoint { year: 1, text: "A pool covers A." }]
 }

@@ -239,7 +239,7 @@ test "with 24 pieces over the centuries, the water adds up and stone grows only 
   expect_rules_kept(grow(Plan(:open, spread)))
 }
 
-test "a piece isn't marked as having water over it until some has run there" {
+test "a piece isn't counted as having water over it until some has run there" {
   pebble = Piece { kind: :pebble, x: 1200, y: 400, year: 5 }
   years = grow(Plan(:first, [pebble]), year: 6)
   top = grid.cell_at(pebble.middle())

@@ -12,7 +12,7 @@ const time_for_a_year = 70ms
 const years_at_once = 4
 
 var run = Run(garden.plan)
-pub var news = Chronicle()
+var chronicle = Chronicle()
 pub var wanted_year: Year = 0
 pub var is_playing = false
 
@@ -25,6 +25,7 @@ pub live now = @years[@year]
 pub live seeded = history.seeded_ground(@years[..=@year])
 pub live is_moving = @is_playing or @year < @wanted_year
 pub live baths = baths.measure(garden.plan.site, @years[..=@year])
+pub live turning_points = @chronicle.turning_points
 pub live water = ledger.of_year(@run, @year)
 pub live is_won = baths.is_won(garden.plan.site, @years[..=@year])
 
@@ -35,14 +36,14 @@ tested claim @run.plan == garden.plan and @run.years.size <= last_year + 1
 pub fn start_over() {
   go_to(0)
   @run = Run(garden.plan)
-  @news = Chronicle()
+  @chronicle = Chronicle()
 }
 
 // Goes to the earliest year whose pieces have changed, and keeps the years before it.
 pub fn follow_change() {
   if @run.plan.first_change(garden.plan) is some(first) { tend(first) }
   @run = @run.replanned(garden.plan)
-  @news.note_year(garden.plan, @run.years)
+  @chronicle.note_year(garden.plan, @run.years)
 }
 
 pub fn go_to(target: Year) {
@@ -84,7 +85,7 @@ task catch_up {
     await until @year < @wanted_year
     for _ in 0..min(years_at_once, @wanted_year - @year) {
       @run.pass_year()
-      @news.note_year(garden.plan, @run.years)
+      @chronicle.note_year(garden.plan, @run.years)
     }
 
     await sleep(5ms)

@@ -47,7 +47,7 @@ test "a twig that's laid in year 100 keeps the page there, and later years grow 
   expect tab.texts(css(`[role="tab"]:has(.tick)`)) == ["First bath ✓"]
 
   tab.reload()
-  expect year(tab) == "Year 0" and tab.count(css(".flags button")) == 1
+  expect year(tab) == "Year 0" and tab.count(css(".marks button")) == 1
   tab.click("Change the pieces of year 100")
   wait(1s)
   expect year(tab) == "Year 100"

@@ -92,12 +92,12 @@ test "keys can give the cut any slant and length" {
     degrees += 10 * turns
     meters += 0.25 * F64(stretches)
 
-    // The cut's middle stays on the ring, and a white dot marks its start.
+    // The cut's middle stays on the ring, and a white knob shows its start.
     radians = F64(degrees).to_radians()
-    dot = spot_of(:first, 12.0 - meters / 2.0 * radians.cos(), 8.6 - meters / 2.0 * radians.sin())
+    knob = spot_of(:first, 12.0 - meters / 2.0 * radians.cos(), 8.6 - meters / 2.0 * radians.sin())
     wait(300ms)
     for (across, down) in [(-1.5, 0.0), (1.5, 0.0), (0.0, -1.5), (0.0, 1.5)] {
-      expect color_of(tab, slope, dot.moved(across, down)).r > 200
+      expect color_of(tab, slope, knob.moved(across, down)).r > 200
     }
   }
 }

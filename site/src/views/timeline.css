@@ -21,13 +21,13 @@
 }
 
 /* The inset is half the slider's thumb, so that a dot is under the thumb in its year. */
-.milestones {
+.turning-points {
   position: absolute;
   inset: calc(50% + 0.5rem) 0.5rem auto;
   container-type: inline-size;
 }
 
-.milestones button {
+.turning-points button {
   position: absolute;
   width: 0.9rem;
   height: 0.9rem;
@@ -39,20 +39,20 @@
 }
 
 /* Dots may overlap, so a pointer meets only the part of each that's nearest to its own middle. */
-.milestones span {
+.turning-points span {
   position: absolute;
   inset: 0;
   clip-path: inset(0 calc(50% - var(--right-reach)) 0 calc(50% - var(--left-reach)));
   pointer-events: auto;
 }
 
-.flags {
+.marks {
   position: absolute;
   inset: auto 0.5rem calc(50% + 0.55rem);
 }
 
-/* A flag is 1em each way, which is also the height of a row of them. */
-.flags button {
+/* A mark is 1em each way, which is also the height of a row of them. */
+.marks button {
   position: absolute;
   width: 1em;
   height: 1em;
@@ -62,7 +62,7 @@
   translate: -50%;
 }
 
-.flags button::before {
+.marks button::before {
   content: "";
   position: absolute;
   inset: 0.15em 0.1em 0.1em;

@@ -1,8 +1,8 @@
 // The clock's button and slider, the turning points, and the count of the water.
 import icons { Icon }
-import ../rules/flags
 import ../rules/history { last_year }
 import ../rules/ledger { Share }
+import ../rules/marks
 import ../rules/sites
 import ../rules/slope { weekly_water, weeks_a_year }
 import ../state/clock
@@ -34,8 +34,8 @@ pub view Timeline() {
         value={clock.wanted_year}
         on.input={clock.go_to(value)}
       />
-      <Flags/>
-      <Milestones/>
+      <Marks/>
+      <TurningPoints/>
     </div>
     <p class="year">"Year {clock.year}"</p>
   </div>
@@ -45,17 +45,17 @@ pub view Timeline() {
 fn percent_along(year: Int) -> F64 { F64(year) * 100.0 / F64(last_year) }
 
 // A mark above the slider for each year with later pieces, which goes there to change them.
-view Flags() {
-  <div class="flags">
-    for flag in flags.of_plan(garden.plan) {
-      label = "Change the pieces of year {flag.year}"
+view Marks() {
+  <div class="marks">
+    for mark in marks.of_plan(garden.plan) {
+      label = "Change the pieces of year {mark.year}"
       <button
         class="plain"
         aria-label={label}
         data-tip={label}
-        style.left="{percent_along(flag.year)}%"
-        style.bottom="{flag.row}em"
-        on.click={hand.take_up(flag.kind, flag.year)}
+        style.left="{percent_along(mark.year)}%"
+        style.bottom="{mark.row}em"
+        on.click={hand.take_up(mark.kind, mark.year)}
       ></button>
     }
   </div>
@@ -64,19 +64,19 @@ view Flags() {
 // How far a year's dot can be pointed at, as a share of the slider. That's halfway to the next dot
 // on one side, which is -1 for the left and 1 for the right.
 fn percent_reach(year: Int, side: Int) -> F64 {
-  gaps = clock.news.entries.map(entry => (entry.year - year) * side).filter(gap => gap > 0)
+  gaps = clock.turning_points.map(turning => (turning.year - year) * side).filter(gap => gap > 0)
   percent_along(gaps.min() else last_year) / 2.0
 }
 
 // The year of the dot whose middle is nearest to an event on the row of dots.
 fn nearest_year(event: PointerEvent) -> Int? {
-  years = clock.news.entries.map(entry => entry.year)
+  years = clock.turning_points.map(turning => turning.year)
   years.min_by(year => (event.width * percent_along(year) / 100.0 - event.x).abs())
 }
 
 // A dot under the slider for each turning point, which goes to its year. A press can slip from one
 // dot to the next, so the row takes a pointer's clicks, and a dot takes those of the keys.
-view Milestones() {
+view TurningPoints() {
   // A browser shifts a tap's click toward a button, so this goes by where the pointer lifted.
   var lifted_at: Int? = none
 
@@ -86,23 +86,23 @@ view Milestones() {
   }
 
   <div
-    class="milestones"
+    class="turning-points"
     role="presentation"
     on.pointerup={@lifted_at = nearest_year(event)}
     on.click={follow_click(event)}
   >
-    for index, entry in clock.news.entries key index {
-      label = "Year {entry.year}: {entry.text}"
+    for index, turning in clock.turning_points key index {
+      label = "Year {turning.year}: {turning.text}"
       <button
         class="plain"
         aria-label={label}
         data-tip={label}
-        style.left="{percent_along(entry.year)}%"
-        on.click={if event.click_count == 0 { clock.go_to(entry.year) }}
+        style.left="{percent_along(turning.year)}%"
+        on.click={if event.click_count == 0 { clock.go_to(turning.year) }}
       >
         <span
-          style.--left-reach="{percent_reach(entry.year, -1)}cqw"
-          style.--right-reach="{percent_reach(entry.year, 1)}cqw"
+          style.--left-reach="{percent_reach(turning.year, -1)}cqw"
+          style.--right-reach="{percent_reach(turning.year, 1)}cqw"
         ></span>
       </button>
     }
@@ -121,10 +121,10 @@ fn caption() -> Text {
     return "All this grew from {garden.plan.in_words()}. Slide back to see how."
   }
 
-  told = clock.news.entries.filter(entry => 0 <= clock.year - entry.year < 40)
+  told = clock.turning_points.filter(turning => 0 <= clock.year - turning.year < 40)
   latest = told.last() else return ""
-  news = told.filter(entry => entry.year == latest.year).map(entry => entry.text)
-  "Year {latest.year}: {news.join(" ")}"
+  texts = told.filter(turning => turning.year == latest.year).map(turning => turning.text)
+  "Year {latest.year}: {texts.join(" ")}"
 }
 
 // A figure in the count of the water, with the sign or the heading before it and its words after.

@@ -40,23 +40,23 @@ test "a turning point's dot goes to the very year that it happened" {
   set_time_limit(120s)
   tab = open_example("First bath")
   slide_to(tab, 100)
-  tab.click(css(`.milestones [aria-label$="for a bath."]`))
+  tab.click(css(`.turning-points [aria-label$="for a bath."]`))
   expect tab.texts(css(".caption")) == ["{year(tab)}: A is deep enough for a bath."]
   expect tab.count(css(".gauge.full")) == 1
   tab.press_in("Year", "left")
   expect tab.count(css(".gauge.full")) == 0 and not tab.has_text(css(".caption"), "deep enough")
 
   tab.click("Clear")
-  expect tab.count(css(".milestones button")) == 0
+  expect tab.count(css(".turning-points button")) == 0
 }
 
 // A turning point's year, and where the middle of its dot is in the window.
 data Dot { year: Int, x: F64, y: F64 }
 
 fn dots_of(tab: BrowserTab) -> List<Dot> {
-  boxes = tab.bounding_boxes(css(".milestones button"))
+  boxes = tab.bounding_boxes(css(".turning-points button"))
   List.filled_by(boxes.size, at => {
-    label = tab.name_of(css(".milestones button:nth-child({at + 1})"))
+    label = tab.name_of(css(".turning-points button:nth-child({at + 1})"))
     Dot {
       year: label.cut(':').0.replace("Year ", "").to_int() else panic("{label} has no year"),
       x: boxes[at].x + boxes[at].width / 2.0,
@@ -149,11 +149,11 @@ test "anywhere among close dots, the tooltip, a click and a tap are all for the 
   expect year(tab) == "Year 38"
 }
 
-test "a dot sits at its year along the slider, and its news lasts forty years" {
+test "a dot sits at its year along the slider, and its caption lasts forty years" {
   set_time_limit(120s)
   tab = open_example("First bath")
   slide_to(tab, 125)
-  dot = css(`.milestones [aria-label="Year 45: A is deep enough for a bath."]`)
+  dot = css(`.turning-points [aria-label="Year 45: A is deep enough for a bath."]`)
   expect tab.attribute(dot, "style") == "left: 15%;"
   expect tab.texts(css(".caption")) == ["Year 86: A pool is a meter deep."]
   slide_to(tab, 126)
@@ -175,7 +175,7 @@ test "two rings aren't said to share a pool while one's gauge shows none" {
     expect (tab.texts(css(".depth"))[2] == "0 cm") == (target < 42)
   }
 
-  expect tab.count(css(`.milestones [aria-label^="Year 41:"]`)) == 0
+  expect tab.count(css(`.turning-points [aria-label^="Year 41:"]`)) == 0
 }
 
 test "terraces that grew from pebbles say so, and the cut's legend explains a pebble" {
@@ -215,7 +215,7 @@ test "two twigs that are just alike are both told of, and each has a dot" {
   set_time_limit(120s)
   tab = open_link("slope=first&pieces=twig-1200-950-0-300-100_twig-1200-950-0-300-100")
   expect caption_in(tab, 100) == "Year 100: A twig is laid. A twig is laid."
-  expect tab.count(css(`.milestones [aria-label="Year 100: A twig is laid."]`)) == 2
+  expect tab.count(css(`.turning-points [aria-label="Year 100: A twig is laid."]`)) == 2
 }
 
 test "a pebble that falls in a pool says so, and is still used up" {
@@ -234,7 +234,7 @@ test "a year's mark is above its place on the slider, and a neighbor's doesn't c
   tab.resize(width, height)
   slide_to(tab, 0)
   tab.click("Cut")
-  expect tab.count(css(".flags button")) == 2
+  expect tab.count(css(".marks button")) == 2
   slider = tab.bounding_box("Year")
   for target in [30, 31] {
     label = "Change the pieces of year {target}"
@@ -250,7 +250,7 @@ test "a year's mark is above its place on the slider, and a neighbor's doesn't c
 
   // The marks took up a piece's tool in place of Cut, and one goes when its last piece does.
   press_keys(tab, ["n", "backspace", "n", "backspace"])
-  expect shown_code(tab) == "twig-400-900-0-300-30" and tab.count(css(".flags button")) == 1
+  expect shown_code(tab) == "twig-400-900-0-300-30" and tab.count(css(".marks button")) == 1
 }
 
 // The line under the slider, after its heading.

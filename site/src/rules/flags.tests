@@ -1,23 +1,0 @@
-import ./piece { Piece }
-
-fn flags_for(years: [LayingYear]) -> List<Flag> {
-  of_plan(Plan(:open, years.map(year => Piece { kind: :twig, x: 500, y: 900, year })))
-}
-
-test "flags that would overlap go in other rows, and the rest stay by the slider" {
-  expect flags_for([115, 0, 101, 100, 100, 200, 114]).map(flag => (flag.year, flag.row))
-    == [(100, 0), (101, 1), (114, 2), (115, 0), (200, 0)]
-}
-
-test "each year with later pieces has one flag, which no other hides" (pieces: List<Piece>) {
-  laid = Plan(:open, pieces)
-  found = of_plan(laid)
-  for year in 0..=300 {
-    expect found.count(flag => flag.year == year)
-      == (if year > 0 and laid.pieces.any(other => other.year == year) { 1 } else { 0 })
-  }
-
-  for flag in found {
-    expect found.count(other => other.row == flag.row and (other.year - flag.year).abs() < 15) == 1
-  }
-}

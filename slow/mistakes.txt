@@ -219,12 +219,12 @@ state/garden.stet caught by state/links.tests
 - if @desk.redo() { save_and_regrow() }
 + if @desk.redo() { clock.start_over() }
 
-a link's plan gets the years of the person's own
+a link's plan gets the years of the kept one
 state/garden.stet caught by state/links.tests
 - @desk.borrow(linked)
 + @desk.borrow(linked); if not linked.pieces.is_empty() { return }
 
-a link overwrites the person's own plan
+a link overwrites the kept plan
 state/garden.stet caught by state/links.tests
 - @desk.borrow(linked)
 + adopt(linked)
@@ -321,7 +321,7 @@ state/hand.stet caught by app.tests
 
 a link's plan is saved by Redo
 state/garden.stet caught by state/garden.tests
-- notebook.note_plan(@desk.own())
+- notebook.note_plan(@desk.kept())
 + notebook.note_plan(@plan)
 
 Undo can erase another tab's pieces
@@ -341,9 +341,9 @@ state/hand.stet caught by views/help.tests
 
 # Mistakes in later pieces.
 
-a later piece raises a cell that holds a spare unit
+a later piece raises a cell that holds an odd unit
 rules/land.stet caught by prove
-- @is_wet(cell) or @spare[cell] > 0
+- @is_wet(cell) or @odd_units[cell] > 0
 + @is_wet(cell)
 
 a later piece lands a year late
@@ -388,7 +388,7 @@ rules/ledger.stet caught by prove
 
 the ledger leaves out a pool's odd units
 rules/land.stet caught by prove
-- @surface[cell] - @ground[cell] + @spare[cell])
+- @surface[cell] - @ground[cell] + @odd_units[cell])
 + @surface[cell] - @ground[cell])
 
 the ledger stays in the latest year when the slider goes back

@@ -1,5 +1,5 @@
 import test_tabs { css }
-import ./visitor { open_site, slide_to, slope, spares }
+import ./visitor { open_site, pieces_left, slide_to, slope }
 
 with test_tabs
 
@@ -11,7 +11,7 @@ test "on a phone the page fits, and a finger lays a twig" {
   tab.finger_move(slope, 195.0, 100.0)
   tab.finger_up()
   slide_to(tab, 30)
-  expect spares(tab) == "×2 ×2" and not tab.overflows_horizontally(css("html"))
+  expect pieces_left(tab) == "×2 ×2" and not tab.overflows_horizontally(css("html"))
 }
 
 test "a large phone on its side has a slider" {
@@ -49,9 +49,9 @@ test "a second finger doesn't take over the first one's drag" {
   tab.finger_down(slope, 150.0, 100.0)
   tab.finger_down(slope, 200.0, 150.0, finger: 2)
   tab.finger_up(finger: 2)
-  expect spares(tab) == "×2 ×1"
+  expect pieces_left(tab) == "×2 ×1"
   tab.finger_up()
-  expect spares(tab) == "×1 ×1"
+  expect pieces_left(tab) == "×1 ×1"
 }
 
 test "clicking about at random breaks nothing" {

@@ -130,7 +130,7 @@ pub fn tap_in_window(tab: BrowserTab, x: F64, y: F64) {
 }
 
 // How many twigs and pebbles are left, such as "×2 ×1".
-pub fn spares(tab: BrowserTab) -> Text { tab.texts(css(".segmented small")).join(" ") }
+pub fn pieces_left(tab: BrowserTab) -> Text { tab.texts(css(".segmented small")).join(" ") }
 
 // Nothing else on the slope's upper canvas is solid and dark.
 pub fn is_piece_color(shown: TestColor) -> Bool { shown.a == 255 and shown.g < 180 }

@@ -11,9 +11,9 @@ pub type Land {
   pub readonly surface: Field,
   // Pooled water that's too little to raise every cell of its pool by a whole unit. It's noted at
   // the cell where it arrived, and counts toward the pool's next rise.
-  spare: Field,
+  odd_units: Field,
 }
-  claim every cell in 0..cell_count { @surface[cell] >= @ground[cell] and @spare[cell] >= 0 }
+  claim every cell in 0..cell_count { @surface[cell] >= @ground[cell] and @odd_units[cell] >= 0 }
   // Water never stands higher than anything beside it. So every pool is dead level, and none is
   // ever above the lowest point of its rim.
   claim every cell in 0..cell_count {
@@ -21,8 +21,8 @@ pub type Land {
       not is_edge(cell) and every side in 0..6 { @surface[neighbor(cell, side)] >= @surface[cell] }
     }
   }
-  // Spare water is only ever where it can't run off, so none is lost in the middle of a stream.
-  claim every cell in 0..cell_count { @spare[cell] == 0 or not has_way_down(@surface, cell) }
+  // Odd units are only ever where they can't run off, so none is lost in the middle of a stream.
+  claim every cell in 0..cell_count { @odd_units[cell] == 0 or not has_way_down(@surface, cell) }
   // No method takes away stone, or water that has come to stand.
   claim every method {
     every cell in 0..cell_count {
@@ -33,7 +33,7 @@ pub type Land {
 pub fn Land.new(ground: Field) -> Land {
   claim result.ground == ground and result.surface == ground and result.pooled() == 0
 
-  Land { ground, surface: ground, spare: grid.zeros() }
+  Land { ground, surface: ground, odd_units: grid.zeros() }
 }
 
 pub fn Land.is_wet(self, cell: Cell) -> Bool { @surface[cell] > @ground[cell] }
@@ -43,18 +43,18 @@ pub spec fn Land.depth(self, cell: Cell) -> Int { @surface[cell] - @ground[cell]
 pub spec fn total(field: [i32]) -> Int { field.sum(units => Int(units)) }
 
 // All the water that stands on the slope, measured cell by cell.
-pub spec fn Land.pooled(self) -> Int { total(@surface) - total(@ground) + total(@spare) }
+pub spec fn Land.pooled(self) -> Int { total(@surface) - total(@ground) + total(@odd_units) }
 
-pub spec fn Land.spare_water(self) -> Int {
+pub spec fn Land.total_odd_units(self) -> Int {
   claim result >= 0
 
-  total(@spare)
+  total(@odd_units)
 }
 
 pub fn Land.count_pooled(self) -> Int {
   claim result == @pooled()
 
-  @surface.sum(top => Int(top)) - @ground.sum(bed => Int(bed)) + @spare.sum(units => Int(units))
+  @surface.sum(top => Int(top)) - @ground.sum(bed => Int(bed)) + @odd_units.sum(units => Int(units))
 }
 
 // The units of water on each cell, including those that are too few to raise its pool.
@@ -63,14 +63,14 @@ pub fn Land.water(self) -> Field {
   claim every cell in 0..cell_count { result[cell] >= @depth(cell) }
   claim every cell in 0..cell_count { (result[cell] > 0) == @holds_water(cell) }
 
-  List.filled_by(cell_count, cell => @surface[cell] - @ground[cell] + @spare[cell])
+  List.filled_by(cell_count, cell => @surface[cell] - @ground[cell] + @odd_units[cell])
 }
 
 // Adds stone to a cell that water can run off, which is never one under a pool.
 pub fn Land.grow(edit self, cell: Cell, stone: Units) {
   proved require has_way_down(@surface, cell)
   claim @has_grown(old self, cell) and @ground[cell] == old @ground[cell] + stone
-  claim @spare_water() == old @spare_water()
+  claim @total_odd_units() == old @total_odd_units()
 
   @ground[cell] += stone
   @surface[cell] += stone
@@ -81,7 +81,7 @@ pub spec fn Land.has_grown(self, before: Land, cell: Cell) -> Bool {
   not before.is_wet(cell)
     and not @is_wet(cell)
     and @ground[cell] >= before.ground[cell]
-    and @spare == before.spare
+    and @odd_units == before.odd_units
     and @pooled() == before.pooled()
     and every other in 0..cell_count {
       other == cell
@@ -90,7 +90,7 @@ pub spec fn Land.has_grown(self, before: Land, cell: Cell) -> Bool {
 }
 
 // Even a unit that's too little to raise its pool is water that a piece mustn't move.
-pub fn Land.holds_water(self, cell: Cell) -> Bool { @is_wet(cell) or @spare[cell] > 0 }
+pub fn Land.holds_water(self, cell: Cell) -> Bool { @is_wet(cell) or @odd_units[cell] > 0 }
 
 // The cells that some pieces raise, and by how much.
 pub type Lifts = Map<Cell, i32>
@@ -128,7 +128,7 @@ pub fn Land.lift(edit self, lifts: Lifts) {
 
   // Laying a piece never moves, adds or loses any water.
   claim every cell in 0..cell_count { @depth(cell) == (old self).depth(cell) }
-  claim @spare == old @spare and @pooled() == old @pooled()
+  claim @odd_units == old @odd_units and @pooled() == old @pooled()
 
   for cell, height in lifts {
     invariant every other in 0..cell_count {
@@ -154,7 +154,7 @@ pub fn Land.receive(edit self, trickle: Trickle) -> Trickle {
   // ever.
   claim result.units == 0
     or (has_way_down(@surface, result.cell) and identical(self, old self))
-    or @spare_water() + result.units < old @spare_water() + trickle.units
+    or @total_odd_units() + result.units < old @total_odd_units() + trickle.units
 
   found = pool.survey(@surface, trickle.cell)
   rim = match found.outlet {
@@ -162,14 +162,14 @@ pub fn Land.receive(edit self, trickle: Trickle) -> Trickle {
     :rim(height) => height
   }
 
-  units = trickle.units + collect(edit @spare, found.cells)
+  units = trickle.units + collect(edit @odd_units, found.cells)
   area = i32(found.cells.size)
   room = rim - @surface[trickle.cell]
   rise = min(room, units / area)
   raise(edit @surface, found.cells, rise)
   rest = units - rise * area
   if rise == room { return Trickle { ..trickle, units: rest } }
-  @spare[trickle.cell] += rest
+  @odd_units[trickle.cell] += rest
   Trickle { ..trickle, units: 0 }
 }
 
@@ -194,9 +194,9 @@ pub spec fn Land.has_received(self, before: Land, given: Trickle, rest: Trickle)
       and every cell in 0..cell_count {
         if found.cells.has(cell) {
           @surface[cell] == level
-            and @spare[cell] < (if cell == given.cell { found.cells.size } else { 1 })
+            and @odd_units[cell] < (if cell == given.cell { found.cells.size } else { 1 })
         } else {
-          @surface[cell] == before.surface[cell] and @spare[cell] == before.spare[cell]
+          @surface[cell] == before.surface[cell] and @odd_units[cell] == before.odd_units[cell]
         }
       }
   }
@@ -213,19 +213,19 @@ pub spec fn Land.is_lowest_of_rim(self, lip: Cell, level: i32) -> Bool {
   }
 }
 
-// Takes all the spare water from these cells.
-fn collect(edit spare: Field, cells: [Cell]) -> Units {
-  proved require every cell in 0..cell_count { spare[cell] >= 0 }
+// Takes all the odd units from these cells.
+fn collect(edit odd_units: Field, cells: [Cell]) -> Units {
+  proved require every cell in 0..cell_count { odd_units[cell] >= 0 }
   claim every cell in 0..cell_count {
-    spare[cell] == (if cells.has(cell) { 0 } else { old spare[cell] })
+    odd_units[cell] == (if cells.has(cell) { 0 } else { old odd_units[cell] })
   }
 
-  claim total(spare) + result == total(old spare)
+  claim total(odd_units) + result == total(old odd_units)
 
   var units: Units = 0
   for cell in cells {
-    units += spare[cell]
-    spare[cell] = 0
+    units += odd_units[cell]
+    odd_units[cell] = 0
   }
 
   units

@@ -26,7 +26,7 @@ pub fn Plan.new(site: Site, pieces: [Piece] = []) -> Plan {
   plan
 }
 
-pub fn Plan.spare(self, kind: Kind) -> Int {
+pub fn Plan.pieces_left(self, kind: Kind) -> Int {
   match kind {
     :twig => @site.twigs - @pieces.count(laid => laid.kind == :twig)
     :pebble => @site.pebbles - @pieces.count(laid => laid.kind == :pebble)
@@ -34,11 +34,11 @@ pub fn Plan.spare(self, kind: Kind) -> Int {
 }
 
 pub fn Plan.lay(edit self, wanted: Piece) -> ignorable Bool {
-  claim result == (old @spare(wanted.kind) > 0)
+  claim result == (old @pieces_left(wanted.kind) > 0)
   claim result == is_allowed(@site, old @pieces + [wanted])
   claim @pieces == if result { old @pieces + [wanted] } else { old @pieces }
 
-  if @spare(wanted.kind) <= 0 { return false }
+  if @pieces_left(wanted.kind) <= 0 { return false }
   @pieces.push(wanted)
   true
 }

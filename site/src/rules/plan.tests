@@ -3,7 +3,7 @@ const twig = Piece(:twig, place)
 
 test "twigs and pebbles are counted apart, and one that's picked up can be laid again" {
   var plan = Plan(:first, [twig, twig, twig])
-  expect plan.pieces.size == 2 and plan.spare(:twig) == 0 and plan.spare(:pebble) == 1
+  expect plan.pieces.size == 2 and plan.pieces_left(:twig) == 0 and plan.pieces_left(:pebble) == 1
   plan.pick_up(0)
   expect plan.lay(twig)
 }
@@ -50,7 +50,8 @@ test "a code is refused unless a sixth part is its last, and from 1 to 299" {
 
 test "the allowance and a plan's words count all years together" {
   code = "twig-1200-950-0-300_twig-900-950-0-300-50"
-  expect from_code(:first, code).map(plan => (plan.spare(:twig), plan.in_words())) == (0, "2 twigs")
+  expect from_code(:first, code).map(plan => (plan.pieces_left(:twig), plan.in_words()))
+    == (0, "2 twigs")
   expect from_code(:first, "{code}_twig-1500-950-0-300-200") is none
 }
 

@@ -112,7 +112,7 @@ fn Slope.pass_week(edit self) -> Inlets {
 
     // Each turn uses up some water, or else takes it lower, or else takes it to a pool's lip.
     decreases (
-      if trickle.units == 0 { 0 } else { @land.spare_water() + trickle.units },
+      if trickle.units == 0 { 0 } else { @land.total_odd_units() + trickle.units },
       @land.surface[trickle.cell] - i32.min_value(),
       if has_way_down(@land.surface, trickle.cell) { 0 } else { 1 },
     )

@@ -25,7 +25,7 @@ pub fn visit(site: Site) {
   @desk.give_back()
   saved = notebook.plan_for(site)
   left = replace(edit @desk, @shelved.swap_remove(site) else Desk(saved))
-  @shelved[left.own().site] = left
+  @shelved[left.kept().site] = left
   @desk.catch_up(saved)
   clock.start_over()
 }
@@ -44,7 +44,7 @@ pub fn adopt(changed: Plan) {
   save_and_regrow()
 }
 
-// Shows someone else's plan. It isn't saved over the person's own unless they change it.
+// Shows someone else's plan. It isn't saved over the kept one unless it's changed.
 pub fn borrow(linked: Plan) {
   visit(linked.site)
   @desk.borrow(linked)
@@ -62,7 +62,7 @@ task follow_other_tabs {
 }
 
 fn save_and_regrow() {
-  notebook.note_plan(@desk.own())
+  notebook.note_plan(@desk.kept())
   clock.follow_change()
 }
 

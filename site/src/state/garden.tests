@@ -2,7 +2,7 @@ import random
 import test_tabs { BrowserTab, css }
 import ../rules/piece { Piece }
 import ../visitor {
-  click_at, nudge_first, open_link, open_site, press_on_slope, shown_code, site_shown, spares,
+  click_at, nudge_first, open_link, open_site, pieces_left, press_on_slope, shown_code, site_shown,
   spot_of,
 }
 
@@ -16,7 +16,7 @@ test "a pebble that's laid in one tab doesn't erase the twigs that were laid in 
   second.press("p")
   click_at(second, spot_of(:stair, 15.0, 15.0))
   first.reload()
-  expect spares(first) == "×1 ×1"
+  expect pieces_left(first) == "×1 ×1"
 }
 
 test "pieces that an example replaced can be brought back after a look at another site" {
@@ -35,7 +35,7 @@ test "a tab that comes back to a site finds what another tab has laid there mean
   first.click("Dry flank")
   click_at(second, spot_of(:stair, 15.0, 9.0))
   first.click("The stair")
-  expect spares(first) == "×1 ×2" and first.is_disabled("Undo")
+  expect pieces_left(first) == "×1 ×2" and first.is_disabled("Undo")
 }
 
 test "a piece is kept along with a save that its tab hadn't yet heard of" {

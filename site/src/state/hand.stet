@@ -12,7 +12,7 @@ import ./garden
 // How many meters a key moves or stretches a piece or the cut.
 pub const key_step = 0.25
 
-pub type Tool = lay(Kind) | knife
+pub type Tool = lay(Kind) | cut
 
 // A drag remembers the plan, the tool and the open year that it began with, and is void once any
 // has changed. `holding` is the position of the piece that it picked up.
@@ -31,20 +31,20 @@ var last_drag: Drag? = none
 var last_touched: Piece? = none
 var cuts = Map<Site, Cut>()
 
-pub live tool: Tool = if clock.is_tending { @chosen } else { :knife }
+pub live tool: Tool = if clock.is_tending { @chosen } else { :cut }
 pub live selected: Piece? = @selected_index.map(index => garden.plan.pieces[index])
 
 // The plan as it would be if the drag ended now.
 pub live preview: Plan = if @drag is some(held) { outcome(held) } else { garden.plan }
 
-pub live cut_line: Cut = if @drag is some(held) and held.tool == :knife {
+pub live cut_line: Cut = if @drag is some(held) and held.tool == :cut {
   cut.between(held.from, held.to)
 } else {
   @cuts.get(garden.plan.site) else first_cut(garden.plan.site)
 }
 
 // The year whose pieces can be changed. There's none until the page has got to it.
-live open_year: LayingYear? = if @tool == :knife or clock.is_moving {
+live open_year: LayingYear? = if @tool == :cut or clock.is_moving {
   none
 } else {
   LayingYear.of(clock.year)
@@ -75,7 +75,7 @@ fn find_selected() -> Int? {
 pub fn choose(wanted: Tool) {
   if wanted == @tool { return }
   @chosen = wanted
-  if wanted != :knife { clock.stop_to_tend() }
+  if wanted != :cut { clock.stop_to_tend() }
 }
 
 // Goes to a year with a piece's tool in hand.
@@ -96,7 +96,7 @@ pub fn press(pointer: Int, place: Point, seen: Piece?) {
     return
   }
 
-  if holding is none and @tool is :lay(kind) and not check_spare(kind) { return }
+  if holding is none and @tool is :lay(kind) and not check_one_is_left(kind) { return }
   @last_drag = Drag {
     pointer,
     from: place,
@@ -117,7 +117,7 @@ pub fn release(pointer: Int) {
   ended = valid_drag()
   @last_drag = none
   held = ended else return
-  if held.tool == :knife { @cuts[held.plan.site] = cut.between(held.from, held.to) }
+  if held.tool == :cut { @cuts[held.plan.site] = cut.between(held.from, held.to) }
   @last_touched = dragged_piece(held)
   garden.adopt(outcome(held))
 }
@@ -152,8 +152,8 @@ fn outcome(held: Drag) -> Plan {
   changed
 }
 
-fn check_spare(kind: Kind) -> Bool {
-  if garden.plan.spare(kind) > 0 { return true }
+fn check_one_is_left(kind: Kind) -> Bool {
+  if garden.plan.pieces_left(kind) > 0 { return true }
   advice = if garden.plan.year_to_visit(kind, clock.wanted_year) is some(year) {
     "Go to year {year} to move or remove one."
   } else {
@@ -168,7 +168,7 @@ fn check_spare(kind: Kind) -> Bool {
 pub fn lay_in_middle() {
   :lay(kind) = @tool else return
   year = @open_year else return
-  if not check_spare(kind) { return }
+  if not check_one_is_left(kind) { return }
   middle = Point { x: 12.0, y: 9.0 + 0.4 * F64(garden.plan.pieces.size) }
   placed = Piece { ..Piece(kind, middle), year }
   garden.adopt(Plan(garden.plan.site, garden.plan.pieces + [placed]))
@@ -191,17 +191,17 @@ pub fn select_next() {
 }
 
 pub fn nudge(across: F64, down: F64) {
-  if @tool == :knife { @cuts[garden.plan.site] = @cut_line.moved(across, down) }
+  if @tool == :cut { @cuts[garden.plan.site] = @cut_line.moved(across, down) }
   change_selected(laid => laid.moved(across, down))
 }
 
 pub fn turn(degrees: Int) {
-  if @tool == :knife { @cuts[garden.plan.site] = @cut_line.turned(degrees) }
+  if @tool == :cut { @cuts[garden.plan.site] = @cut_line.turned(degrees) }
   if @selected?.kind == :twig { change_selected(laid => laid.turned(degrees)) }
 }
 
 pub fn stretch(meters: F64) {
-  if @tool == :knife { @cuts[garden.plan.site] = @cut_line.stretched(meters) }
+  if @tool == :cut { @cuts[garden.plan.site] = @cut_line.stretched(meters) }
   if @selected?.kind == :twig { change_selected(laid => laid.stretched(meters)) }
 }
 

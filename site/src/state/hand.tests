@@ -3,8 +3,8 @@ import ../paint/camera
 import ../rules/history
 import ../visitor {
   begin_drag, click_at, click_in_window, drag, drag_in_window, is_piece_color, nudge_first,
-  open_example, open_link, open_site, press_keys, press_on_slope, shown_code, slide_to, slope,
-  spares, spot_of, year,
+  open_example, open_link, open_site, pieces_left, press_keys, press_on_slope, shown_code, slide_to,
+  slope, spot_of, year,
 }
 
 with test_tabs
@@ -37,9 +37,9 @@ test "a twig that's laid in year 100 keeps the page there, and later years grow 
   tab = tended()
   expect figures(tab) == ("Year 100", "2,009,003", "95 cm")
   expect tab.texts(css(".caption")) == ["Year 100: A twig is laid."]
-  expect shown_code(tab) == both and spares(tab) == "×0 ×1"
+  expect shown_code(tab) == both and pieces_left(tab) == "×0 ×1"
   slide_to(tab, 0)
-  expect spares(tab) == "×0 ×1"
+  expect pieces_left(tab) == "×0 ×1"
   slide_to(tab, 101)
   expect figures(tab).1 == "2,046,719"
   slide_to(tab, 300)
@@ -150,7 +150,8 @@ test "a pebble that fell in a pool can be dragged out of it in its year" {
   slide_to(tab, 100)
   tab.press("p")
   drag(tab, camera.on_surface(surface, Point { x: 12.0, y: 8.0 }), spot_of(:first, 2.0, 8.0))
-  expect tab.texts(css(".caption")) == ["Year 100: A pebble is laid."] and spares(tab) == "×1 ×0"
+  expect tab.texts(css(".caption")) == ["Year 100: A pebble is laid."]
+    and pieces_left(tab) == "×1 ×0"
 }
 
 test "a pebble on a pool is moved by its lower half, and no other is laid" {
@@ -162,11 +163,11 @@ test "a pebble on a pool is moved by its lower half, and no other is laid" {
   click_in_window(tab, 600.0, 400.0)
   expect tab.has_text(css(".caption"), "A pebble falls in a pool")
   drag_in_window(tab, (600.0, 413.0), (400.0, 560.0))
-  expect spares(tab) == "×5 ×10"
+  expect pieces_left(tab) == "×5 ×10"
   expect tab.texts(css(".caption")) == ["Year 200: A pebble is laid."]
 }
 
-test "with none to spare, a pebble on a pool is moved by either half" {
+test "with none left, a pebble on a pool is moved by either half" {
   set_time_limit(120s)
   tab = open_link("slope=first&pieces={first_twig}_pebble-1080-640-0-300-200")
   tab.resize(1280, 800)
@@ -202,7 +203,7 @@ test "a mouse or a finger on any pixel of a piece holds it, on water, turf or ov
   tab.visit("/?slope=first&pieces={laid.code()}")
   slide_to(tab, target.year)
 
-  // There's one of the other kind to spare, which a miss would lay.
+  // There's one of the other kind left, which a miss would lay.
   tab.press(if target.kind == :twig { "p" } else { "t" })
   surface = history.grow(laid, year: target.year)[target.year].surface
   pixels = pixels_of_piece(tab, camera.on_surface(surface, Point { x, y }))
@@ -299,7 +300,7 @@ test "a click on the turf just below a twig holds it, and one a little lower lay
   click_in_window(tab, 200.0, 417.0)
   expect tab.is_enabled("Remove") and shown_code(tab) == turf_twig
   click_in_window(tab, 200.0, 425.0)
-  expect spares(tab) == "×0 ×1" and shown_code(tab).starts_with("{turf_twig}_twig-")
+  expect pieces_left(tab) == "×0 ×1" and shown_code(tab).starts_with("{turf_twig}_twig-")
 }
 
 test "an Undo or a Redo that changes only the order of laying stays in its year" {

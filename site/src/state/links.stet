@@ -12,7 +12,7 @@ import ./garden
 pub action copy_link() {
   skip if running
 
-  link = "{own_address()}?slope={garden.plan.site.name}&pieces={garden.plan.code()}"
+  link = "{page_address()}?slope={garden.plan.site.name}&pieces={garden.plan.code()}"
   if await Clipboard.write(link) {
     toasts.show("Copied a link that grows these very terraces.", kind: :success)
   } else {
@@ -20,7 +20,7 @@ pub action copy_link() {
   }
 }
 
-fn own_address() -> Text { "{window.location.origin}{window.location.pathname}" }
+fn page_address() -> Text { "{window.location.origin}{window.location.pathname}" }
 
 // The page opens on finished terraces if it has a link's to show, or the showpiece.
 pub fn arrive() {

@@ -1,6 +1,7 @@
 import test_tabs { css, open_tab, wait }
 import ../visitor {
-  click_at, open_example, open_link, open_site, press_on_slope, site_shown, spares, spot_of, year,
+  click_at, open_example, open_link, open_site, pieces_left, press_on_slope, site_shown, spot_of,
+  year,
 }
 
 with test_tabs
@@ -14,7 +15,7 @@ test "a first visit opens on finished terraces" {
   expect tab.texts(css(".caption"))
     == ["All this grew from 7 twigs and 1 pebble. Slide back to see how."]
   tab.click("Try a challenge")
-  expect year(tab) == "Year 0" and spares(tab) == "×2 ×1"
+  expect year(tab) == "Year 0" and pieces_left(tab) == "×2 ×1"
 }
 
 test "a link grows the same terraces in another browser, where the win earns no tick" {
@@ -42,12 +43,12 @@ test "each site's pieces outlast a reload, another site, and a friend's link" {
   click_at(tab, spot_of(:first, 15.0, 9.0))
   tab.click("Undo")
   tab.reload()
-  expect spares(tab) == "×1 ×1"
+  expect pieces_left(tab) == "×1 ×1"
   tab.visit("/?slope=first&pieces=pebble-900-400-0-300")
-  expect spares(tab) == "×2 ×0"
+  expect pieces_left(tab) == "×2 ×0"
   tab.click("The stair")
   tab.click("First bath")
-  expect spares(tab) == "×1 ×1"
+  expect pieces_left(tab) == "×1 ×1"
 }
 
 test "going back and forth between a friend's pieces and one's own keeps one's own" {
@@ -57,9 +58,9 @@ test "going back and forth between a friend's pieces and one's own keeps one's o
   tab.visit("/?slope=first&pieces=pebble-900-400-0-300")
   tab.click("Undo")
   tab.click("Redo")
-  expect spares(tab) == "×2 ×0"
+  expect pieces_left(tab) == "×2 ×0"
   tab.reload()
-  expect spares(tab) == "×1 ×1"
+  expect pieces_left(tab) == "×1 ×1"
 }
 
 test "a change to a friend's pieces says that it replaces one's own, if there are any" {
@@ -69,7 +70,7 @@ test "a change to a friend's pieces says that it replaces one's own, if there ar
   for has_own in [false, true] {
     tab.visit("/?slope=first&pieces=pebble-900-400-0-300")
     press_on_slope(tab, ["t", "enter"])
-    expect spares(tab) == "×1 ×0" and tab.is_visible(warning) == has_own
+    expect pieces_left(tab) == "×1 ×0" and tab.is_visible(warning) == has_own
   }
 }
 
@@ -80,7 +81,7 @@ test "a redo outlasts a reload" {
   tab.click("Undo")
   tab.click("Redo")
   tab.reload()
-  expect spares(tab) == "×1 ×1"
+  expect pieces_left(tab) == "×1 ×1"
 }
 
 test "a damaged link says so" {
@@ -93,5 +94,5 @@ test "a link to no such site, or with no pieces named, leaves the open slope in 
   set_time_limit(120s)
   tab = open_link(each("slope=nowhere&pieces=", "slope=first"))
   expect tab.is_visible("That link is damaged, so here is your own slope.")
-  expect site_shown(tab) == "Open slope" and year(tab) == "Year 0" and spares(tab) == "×5 ×11"
+  expect site_shown(tab) == "Open slope" and year(tab) == "Year 0" and pieces_left(tab) == "×5 ×11"
 }

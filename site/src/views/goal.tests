@@ -3,8 +3,8 @@ import ../paint/camera
 import ../rules/examples { example }
 import ../rules/grid
 import ../visitor {
-  color_of, nudge_first, open_example, open_link, open_site, press_on_slope, shown_code, site_shown,
-  slide_to, spares, year,
+  color_of, nudge_first, open_example, open_link, open_site, pieces_left, press_on_slope,
+  shown_code, site_shown, slide_to, year,
 }
 
 with test_tabs
@@ -145,5 +145,5 @@ test "the last challenge's example fills five baths, and leads on to the open sl
   tab = open_example("Five from three")
   expect ending(tab).0 == "139 cm, 131 cm, 85 cm, 83 cm, 131 cm"
   tab.click("Next: Open slope")
-  expect site_shown(tab) == "Open slope" and year(tab) == "Year 0" and spares(tab) == "×5 ×11"
+  expect site_shown(tab) == "Open slope" and year(tab) == "Year 0" and pieces_left(tab) == "×5 ×11"
 }

@@ -9,7 +9,7 @@ type Order =
   | play
   | twig
   | pebble
-  | knife
+  | cut
   | next
   | left
   | right
@@ -25,7 +25,7 @@ const commands: List<Command<Order>> = [
   Command { id: :play, label: "Start or pause the clock", keys: "s" },
   Command { id: :twig, label: "Twig", keys: "t" },
   Command { id: :pebble, label: "Pebble", keys: "p" },
-  Command { id: :knife, label: "Cut", keys: "c" },
+  Command { id: :cut, label: "Cut", keys: "c" },
   Command { id: :next, label: "Take hold of the year's next piece", keys: "n" },
   Command { id: :left, label: "Turn the twig or cut left", keys: "[" },
   Command { id: :right, label: "Turn the twig or cut right", keys: "]" },
@@ -47,7 +47,7 @@ pub fn hear_key(event: KeyEvent) {
     :play => clock.play_or_pause()
     :twig => hand.choose(:lay(:twig))
     :pebble => hand.choose(:lay(:pebble))
-    :knife => hand.choose(:knife)
+    :cut => hand.choose(:cut)
     :next => {
       hand.select_next()
       Window.focus("slope")

@@ -3,8 +3,8 @@ import test_tabs { css, wait }
 import ../rules/piece { Piece }
 import ../rules/plan { Plan }
 import ../visitor {
-  begin_drag, click_at, color_of, open_example, open_site, point_to, press_keys, press_on_slope,
-  shown_code, shows_piece, slide_to, slope, spares, spot_of,
+  begin_drag, click_at, color_of, open_example, open_site, pieces_left, point_to, press_keys,
+  press_on_slope, shown_code, shows_piece, slide_to, slope, spot_of,
 }
 
 with test_tabs
@@ -20,7 +20,7 @@ test "a twig can be laid, moved, turned and removed by keys alone" {
   expect (tab.copied() else "").ends_with("=twig-1175-950-10-300")
   tab.press("backspace")
   tab.press("backspace")
-  expect spares(tab) == "×2 ×1"
+  expect pieces_left(tab) == "×2 ×1"
 }
 
 test "keys can take hold of an earlier twig, and change its length" {
@@ -109,7 +109,7 @@ test "a drag is called off by Escape, another tool or the clock" {
     begin_drag(tab, here, there)
     tab.press(key)
     tab.pointer_up()
-    expect spares(tab) == "×2 ×1"
+    expect pieces_left(tab) == "×2 ×1"
   }
 }
 
@@ -121,7 +121,7 @@ test "undoing a twig while it's being dragged doesn't bring it back" {
   tab.press("ctrl+z")
   point_to(tab, there.moved(1.0, 0.0))
   tab.pointer_up()
-  expect spares(tab) == "×2 ×1" and not shows_piece(tab, there)
+  expect pieces_left(tab) == "×2 ×1" and not shows_piece(tab, there)
 }
 
 test "the help opens and closes" {

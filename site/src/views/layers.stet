@@ -50,7 +50,7 @@ pub view Layers() {
     } else if @crossed.is_empty() {
       <small class="muted">
         "This cut crosses no pool's rim. "
-        if hand.tool == :knife { "Click" } else { "Take up Cut, and click" }
+        if hand.tool == :cut { "Click" } else { "Take up Cut, and click" }
         " on one to read its story."
       </small>
     }

@@ -8,7 +8,8 @@ import ../rules/piece { Kind, Piece }
 import ../rules/plan { Plan }
 import ../rules/point { Point }
 import ../visitor {
-  click_at, drag, open_example, open_link, open_site, press_on_slope, slide_to, spares, spot_of,
+  click_at, drag, open_example, open_link, open_site, pieces_left, press_on_slope, slide_to,
+  spot_of,
 }
 
 with test_tabs
@@ -101,7 +102,7 @@ test "a click or a drag moves the cut, and lays nothing" {
   tab.click("Cut")
   click_at(tab, spot_of(:first, 2.0, 5.0))
   slide_to(tab, 40)
-  expect spares(tab) == "×1 ×1"
+  expect pieces_left(tab) == "×1 ×1"
   expect tab.is_visible("This cut crosses no pool's rim. Click on one to read its story.")
   tab.press("t")
   expect tab.has_text(css("aside"), "Take up Cut, and click on one to read its story.")

@@ -1,7 +1,7 @@
 import test_tabs { BoundingBox, BrowserTab, css, role, wait }
 import ../visitor {
-  click_in_window, drag_in_window, open_example, open_link, open_site, point_in_window, press_keys,
-  shown_code, slide_to, slope, spares, tap_in_window, year,
+  click_in_window, drag_in_window, open_example, open_link, open_site, pieces_left, point_in_window,
+  press_keys, shown_code, slide_to, slope, tap_in_window, year,
 }
 
 with test_tabs
@@ -222,7 +222,7 @@ test "a pebble that falls in a pool says so, and is still used up" {
   set_time_limit(120s)
   tab = open_link("slope=first&pieces=twig-1200-950-0-300_pebble-1200-800-0-300-100")
   expect caption_in(tab, 100) == "Year 100: A pebble falls in a pool, and changes nothing."
-  expect spares(tab) == "×1 ×0"
+  expect pieces_left(tab) == "×1 ×0"
 }
 
 test "a year's mark is above its place on the slider, and a neighbor's doesn't cover it" {
@@ -317,7 +317,7 @@ test "the figures are those of the pieces on show, straight after a change, an U
   expect before.contains("= 1,945,251 in A + 63,752 in other pools +")
   tab.click(css("#twig"))
   tab.press_in(slope, "enter")
-  expect spares(tab) == "×0 ×1" and count_shown(tab) == before
+  expect pieces_left(tab) == "×0 ×1" and count_shown(tab) == before
   expect count_in(tab, 101).contains("= 1,981,653 in A + 65,066 in other pools +")
   expect count_in(tab, 300).contains("= 7,065,873 in A + 1,188,181 in other pools +")
 

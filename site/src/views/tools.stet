@@ -9,7 +9,7 @@ import ../state/hand { Tool }
 table advice(tool: Tool) -> Str {
   :lay(:twig)   => "Click to lay a twig, or drag to set its slant and length. Drag a piece to move it."
   :lay(:pebble) => "Click to lay a pebble. It parts the stream, and may start a small dam."
-  :knife        => "Click or drag on the slope to cut through it."
+  :cut          => "Click or drag on the slope to cut through it."
 }
 
 // What the tools have to do with the slider's year.
@@ -20,7 +20,7 @@ fn timing() -> Text {
   }
 
   if year == 0 { return "Pieces can be laid in later years too." }
-  if hand.tool == :knife {
+  if hand.tool == :cut {
     return "Twig or Pebble stops the clock, to lay a piece in this year."
   }
 
@@ -40,10 +40,10 @@ pub view Tools() {
             on.click={hand.choose(:lay(kind))}
           >
             if kind == :twig { "Twig " } else { "Pebble " }
-            <small>"×{garden.plan.spare(kind)}"</small>
+            <small>"×{garden.plan.pieces_left(kind)}"</small>
           </button>
         }
-        <button aria-pressed={hand.tool == :knife} on.click={hand.choose(:knife)}>"Cut"</button>
+        <button aria-pressed={hand.tool == :cut} on.click={hand.choose(:cut)}>"Cut"</button>
       </div>
       <div>
         <Action label="Turn left" is_on={@can_turn} on.press={hand.turn(-10)}>

@@ -1,5 +1,5 @@
 import test_tabs { css }
-import ../visitor { click_at, drag, open_site, shows_piece, slide_to, spares, spot_of, year }
+import ../visitor { click_at, drag, open_site, pieces_left, shows_piece, slide_to, spot_of, year }
 
 with test_tabs
 
@@ -11,7 +11,7 @@ test "one click below the ring wins the first site, as its brief says" {
   set_time_limit(120s)
   tab = open_site("First bath")
   click_at(tab, below_ring)
-  expect spares(tab) == "×1 ×1" and shows_piece(tab, below_ring)
+  expect pieces_left(tab) == "×1 ×1" and shows_piece(tab, below_ring)
   slide_to(tab, 300)
   expect tab.count(css(".verdict.won")) == 1
 
@@ -35,9 +35,9 @@ test "a piece can be moved, removed, and brought back" {
   tab.click(css("#pebble"))
   click_at(tab, left)
   drag(tab, left, right)
-  expect spares(tab) == "×2 ×0" and shows_piece(tab, right) and not shows_piece(tab, left)
+  expect pieces_left(tab) == "×2 ×0" and shows_piece(tab, right) and not shows_piece(tab, left)
   tab.click("Remove")
-  expect spares(tab) == "×2 ×1" and tab.is_disabled("Remove")
+  expect pieces_left(tab) == "×2 ×1" and tab.is_disabled("Remove")
   tab.click("Undo")
   tab.click("Undo")
   expect shows_piece(tab, left)
@@ -49,10 +49,10 @@ test "a third twig is refused, with a word of advice" {
   set_time_limit(120s)
   tab = open_site("First bath")
   for spot in [left, right, below_ring] { click_at(tab, spot) }
-  expect spares(tab) == "×0 ×1" and not shows_piece(tab, below_ring)
+  expect pieces_left(tab) == "×0 ×1" and not shows_piece(tab, below_ring)
   expect tab.is_visible("You have no twigs left. Drag one that you've laid, or remove it.")
   tab.click("Clear")
-  expect spares(tab) == "×2 ×1"
+  expect pieces_left(tab) == "×2 ×1"
 }
 
 test "nothing is laid by a click on the sky, or once the clock has started" {
@@ -61,7 +61,7 @@ test "nothing is laid by a click on the sky, or once the clock has started" {
   click_at(tab, spot_of(:first, -2.0, 2.0))
   slide_to(tab, 5)
   click_at(tab, left)
-  expect spares(tab) == "×2 ×1" and year(tab) == "Year 5" and tab.is_disabled("Undo")
+  expect pieces_left(tab) == "×2 ×1" and year(tab) == "Year 5" and tab.is_disabled("Undo")
 }
 
 test "Undo doesn't reach back to another site" {
@@ -69,7 +69,7 @@ test "Undo doesn't reach back to another site" {
   tab = open_site("First bath")
   click_at(tab, left)
   tab.click("The stair")
-  expect spares(tab) == "×3 ×2" and tab.is_disabled("Undo")
+  expect pieces_left(tab) == "×3 ×2" and tab.is_disabled("Undo")
 }
 
 test "the tools' hint says what they would do in the slider's year" {

@@ -290,7 +290,7 @@ views/stage.stet caught by views/stage.tests
 + find(clock.years[0].value)
 
 the ledger shows what left as pooled
-views/timeline.stet caught by views/timeline.tests
+views/ledger.stet caught by views/ledger.tests
 - parts.push((water.elsewhere,
 + parts.push((left,
 
@@ -300,9 +300,9 @@ views/timeline.stet caught by views/timeline.tests
 + F64(year) * 90.0 / F64(last_year)
 
 an old turning point stays in the caption
-views/timeline.stet caught by views/timeline.tests
-- turning.year < 40
-+ turning.year < 400
+views/caption.stet caught by views/caption.tests
+- const years_fresh = 40
++ const years_fresh = 400
 
 the verdict gives the wrong shortfall
 views/goal.stet caught by views/goal.tests
@@ -392,12 +392,12 @@ rules/land.stet caught by prove
 + @surface[cell] - @ground[cell])
 
 the ledger stays in the latest year when the slider goes back
-state/clock.stet caught by views/timeline.tests
+state/clock.stet caught by views/ledger.tests
 - of_year(@run, @year)
 + of_year(@run, @years.size - 1)
 
 the ledger moves the slope as it wraps
-views/timeline.stet caught by views/timeline.tests
+views/ledger.stet caught by views/ledger.tests
 - data-longest={longest_line()}
 + data-longest={longest_line().first_bytes(9)}
 

@@ -3,11 +3,13 @@ import widgets/tabs
 import widgets/toasts
 import widgets/tooltips
 import ./state/links
+import ./views/caption { Caption }
 import ./views/goal { Goal, SiteTabs }
 import ./views/help { Help }
 import ./views/layers { Layers }
+import ./views/ledger { Ledger }
 import ./views/stage { Stage }
-import ./views/timeline { Caption, Timeline }
+import ./views/timeline { Timeline }
 import ./views/tools { Tools }
 
 const config = site.Config { wasm: ["site/src/paint/landscape"] }
@@ -29,6 +31,7 @@ view Page() {
         <Stage/>
         <Caption/>
         <Timeline/>
+        <Ledger/>
       </main>
       <aside>
         <Goal/>

@@ -70,16 +70,6 @@
   clip-path: polygon(0 0, 100% 0, 50% 100%);
 }
 
-.caption {
-  position: absolute;
-  inset: 0 1rem auto;
-  margin: 0;
-  color: #f1e3c6;
-  font: italic clamp(0.85rem, 1.4vw, 1.2rem) var(--font-heading);
-  text-align: center;
-  pointer-events: none;
-}
-
 .year {
   flex: none;
   width: 4em;
@@ -87,36 +77,6 @@
   font: 1.4rem var(--font-heading);
   font-variant-numeric: lining-nums tabular-nums;
   white-space: nowrap;
-}
-
-.ledger-room {
-  position: relative;
-  color: var(--muted-foreground);
-  font-size: 0.8rem;
-  font-variant-numeric: tabular-nums;
-  text-align: center;
-}
-
-/* An unseen copy of the longest line sets the height, so nothing moves as the real one wraps. */
-.ledger-room::before {
-  content: attr(data-longest);
-  font-weight: 500;
-  visibility: hidden;
-}
-
-.ledger {
-  position: absolute;
-  inset: 0 0 auto;
-  margin: 0;
-}
-
-.ledger span {
-  white-space: nowrap;
-}
-
-.ledger b {
-  color: var(--foreground);
-  font-weight: 500;
 }
 
 @media (max-width: 34rem) {

@@ -1,10 +1,7 @@
-// The clock's button and slider, the turning points, and the count of the water.
+// The clock's button and slider, with its marks and its turning points.
 import icons { Icon }
 import ../rules/history { last_year }
-import ../rules/ledger { Share }
 import ../rules/marks
-import ../rules/sites
-import ../rules/slope { weekly_water, weeks_a_year }
 import ../state/clock
 import ../state/garden
 import ../state/hand
@@ -39,7 +36,6 @@ pub view Timeline() {
     </div>
     <p class="year">"Year {clock.year}"</p>
   </div>
-  <Ledger/>
 }
 
 fn percent_along(year: Int) -> F64 { F64(year) * 100.0 / F64(last_year) }
@@ -106,61 +102,5 @@ view TurningPoints() {
         ></span>
       </button>
     }
-  </div>
-}
-
-pub view Caption() { <p class="caption">{caption()}</p> }
-
-// Between the first year and the last, this tells of the latest turning point while it's fresh.
-fn caption() -> Text {
-  if clock.year == 0 {
-    return "Lay twigs in the spring's outflow, then start the clock."
-  }
-
-  if clock.year == last_year {
-    return "All this grew from {garden.plan.in_words()}. Slide back to see how."
-  }
-
-  told = clock.turning_points.filter(turning => 0 <= clock.year - turning.year < 40)
-  latest = told.last() else return ""
-  texts = told.filter(turning => turning.year == latest.year).map(turning => turning.text)
-  "Year {latest.year}: {texts.join(" ")}"
-}
-
-// A figure in the count of the water, with the sign or the heading before it and its words after.
-data Term { lead: Text, units: Int, words: Text }
-
-fn terms(entered: Int, water: ledger.Ledger, left: Int) -> List<Term> {
-  rings = sites.rings(garden.plan.site)
-  var parts = water.shares.map(share => (share.units, "in {share.letters(rings)}"))
-  parts.push((water.elsewhere, if rings.is_empty() { "pooled" } else { "in other pools" }))
-  parts.push((left, "left the slope"))
-
-  var found: List<Term> = [Term { lead: "Units of water:", units: entered, words: "came in" }]
-  for index, (units, words) in parts {
-    found.push(Term { lead: if index == 0 { "=" } else { "+" }, units, words })
-  }
-
-  found
-}
-
-// The line with each ring in a pool of its own, and every figure as long as a figure can be.
-fn longest_line() -> Text {
-  units = last_year * weeks_a_year * weekly_water
-  shares =
-    List.filled_by(sites.rings(garden.plan.site).size, ring => Share { rings: [ring], units })
-  terms(units, ledger.Ledger { shares, elsewhere: units }, units)
-    .map(term => "{term.lead} {term.units.with_commas()} {term.words}".replace(" ", "\u{a0}"))
-    .join(" ")
-}
-
-view Ledger() {
-  <div class="ledger-room" data-longest={longest_line()}>
-    <p class="ledger">
-      for index, term in terms(clock.now.entered, clock.water, clock.now.left) key index {
-        if index > 0 { " " }
-        <span>"{term.lead} " <b>{term.units.with_commas()}</b> " {term.words}"</span>
-      }
-    </p>
   </div>
 }

@@ -250,7 +250,7 @@ state/notebook.stet caught by views/goal.tests
 + site.name != "" and not @notes.value.won.is_empty()
 
 the gauges show the latest year, and not the slider's
-state/clock.stet caught by views/timeline.tests
+state/clock.stet caught by views/turning_points.tests
 - baths.measure(garden.plan.site, @years[..=@year])
 + baths.measure(garden.plan.site, @years)
 
@@ -295,7 +295,7 @@ views/ledger.stet caught by views/ledger.tests
 + parts.push((left,
 
 a turning point's dot is in the wrong place
-views/timeline.stet caught by views/timeline.tests
+rules/track.stet caught by views/turning_points.tests
 - F64(year) * 100.0 / F64(last_year)
 + F64(year) * 90.0 / F64(last_year)
 
@@ -422,6 +422,11 @@ the lowest piece on a rim is named
 rules/credit.stet caught by rules/credit.tests
 - (laid.lift(cell), laid.kind == :twig)
 + (-laid.lift(cell), laid.kind == :twig)
+
+a dot's tooltip reaches past the place where a click goes to its neighbor
+rules/track.stet caught by rules/track.tests
+- else last_year) / 2.0
++ else last_year) / 1.5
 
 a press holds the piece underneath
 paint/figure.stet caught by paint/figure.tests

@@ -429,6 +429,6 @@ rules/track.stet caught by rules/track.tests
 + else last_year) / 1.5
 
 a press holds the piece underneath
-paint/figure.stet caught by paint/figure.tests
-- for laid in reverse pieces
-+ for laid in pieces
+state/grip.stet caught by state/grip.tests
+- pieces.last_where(
++ pieces.first_where(

@@ -3,9 +3,6 @@ import ../rules/grid { Field }
 import ../rules/piece { Piece }
 import ./camera { Spot }
 
-// A drawing's edge is blurred over a pixel, which on a phone is this many of the picture's units.
-const blur = 3.0
-
 pub type Shape =
   | oval(middle: Spot, wide: F64, high: F64, color: Literal)
   | line(spots: List<Spot>, thickness: F64, color: Literal)
@@ -48,15 +45,9 @@ fn pebble(top: Spot, radius: F64) -> List<Shape> {
   ]
 }
 
-// The piece that's seen at a spot, when these are drawn in order.
-pub fn piece_seen(ground: Field, pieces: [Piece], spot: Spot) -> Piece? {
-  for margin in [0.0, blur] {
-    for laid in reverse pieces {
-      if shapes_of(ground, laid).any(shape => shape.covers(spot, margin)) { return laid }
-    }
-  }
-
-  none
+// Whether a spot is on a piece's shapes, or no more than `margin` outside them.
+pub fn covers(ground: Field, laid: Piece, spot: Spot, margin: F64) -> Bool {
+  shapes_of(ground, laid).any(shape => shape.covers(spot, margin))
 }
 
 fn Shape.covers(self, spot: Spot, margin: F64) -> Bool {

@@ -2,7 +2,6 @@
 import ./grid { Field }
 import ./history { last_year }
 import ./piece { Across, Angle, Down, Kind, LayingYear, Length, Piece }
-import ./point { Point }
 import ./sites { Site }
 
 pub type Plan { pub readonly site: Site, pub readonly pieces: List<Piece> = [] }
@@ -58,16 +57,6 @@ pub fn Plan.pick_up(edit self, index: Int) {
   claim @pieces == (old @pieces).without(index)
 
   @pieces.remove(index)
-}
-
-// The position of the year's piece that's nearest to `point`, if it's near enough to take hold of.
-pub fn Plan.piece_at(self, year: Int, point: Point) -> Int? {
-  claim if result is some(index) { @pieces[index].year == year }
-
-  within_reach = @pieces_in(year)
-  nearest = try within_reach.min_by(laid => laid.distance_to(point))
-  if nearest.distance_to(point) > 0.6 { return none }
-  try @pieces.find(nearest)
 }
 
 // Whether two plans differ at most in the order that their pieces were laid.

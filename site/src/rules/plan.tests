@@ -1,3 +1,5 @@
+import ./point { Point }
+
 const place = Point { x: 12.0, y: 9.0 }
 const twig = Piece(:twig, place)
 
@@ -6,18 +8,6 @@ test "twigs and pebbles are counted apart, and one that's picked up can be laid 
   expect plan.pieces.size == 2 and plan.pieces_left(:twig) == 0 and plan.pieces_left(:pebble) == 1
   plan.pick_up(0)
   expect plan.lay(twig)
-}
-
-test "the nearest piece is the one that's taken hold of" {
-  plan = Plan(:open, [twig, Piece(:pebble, place.moved(0.0, 0.7))])
-  expect plan.piece_at(0, place.moved(0.0, 0.2)) == 0
-  expect plan.piece_at(0, place.moved(0.0, 0.5)) == 1
-  expect plan.piece_at(0, place.moved(0.0, 2.0)) is none
-}
-
-test "only a piece of the given year is taken hold of, even if another is nearer" {
-  plan = Plan(:open, [twig, Piece { ..twig, y: 940, year: 100 }])
-  expect [0, 99, 100, 101].map(year => plan.piece_at(year, place)) == [0, none, 1, none]
 }
 
 test "crossed twigs are no higher than one" {

@@ -1,13 +1,14 @@
 // The tool in the person's hand, and what they're doing with it.
 import widgets/toasts
+import ../paint/camera { Spot }
 import ../rules/cut { Cut }
-import ../rules/grid
 import ../rules/piece { Kind, LayingYear, Piece }
 import ../rules/plan { Plan }
 import ../rules/point { Point }
 import ../rules/sites { Site }
 import ./clock
 import ./garden
+import ./grip
 
 // How many meters a key moves or stretches a piece or the cut.
 pub const key_step = 0.25
@@ -84,16 +85,15 @@ pub fn take_up(kind: Kind, year: LayingYear) {
   clock.tend(year)
 }
 
-// `seen` is the year's piece that's drawn under the pointer, and `place` is the ground behind it.
-pub fn press(pointer: Int, place: Point, seen: Piece?) {
+pub fn press(pointer: Int, spot: Spot) {
   if @drag is some(held) and held.pointer != pointer { return }
   @last_touched = none
-  holding = if seen is some(laid) and laid.year == @open_year {
-    garden.plan.pieces.find(laid)
-  } else if grid.covers(place) {
-    garden.plan.piece_at(clock.year, place)
-  } else {
-    return
+  place = place_at(spot)
+  gripped = grip.of_press(garden.plan, clock.now.value, spot, place, @open_year is not none)
+  holding: Int? = match gripped {
+    :piece(index) => index
+    :ground => none
+    :off_slope => return
   }
 
   if holding is none and @tool is :lay(kind) and not check_one_is_left(kind) { return }
@@ -108,9 +108,11 @@ pub fn press(pointer: Int, place: Point, seen: Piece?) {
   }
 }
 
-pub fn move(pointer: Int, place: Point) {
-  if edit @last_drag is some(held) and held.pointer == pointer { held.to = place }
+pub fn move(pointer: Int, spot: Spot) {
+  if edit @last_drag is some(held) and held.pointer == pointer { held.to = place_at(spot) }
 }
+
+fn place_at(spot: Spot) -> Point { camera.pick(clock.now.surface, spot) }
 
 pub fn release(pointer: Int) {
   if @last_drag?.pointer != pointer { return }

@@ -1,12 +1,10 @@
 // The slope, with a second canvas over it for all that moves or can be moved.
 import browser
 import ../paint/camera { Spot }
-import ../paint/figure
 import ../paint/overlay
 import ../paint/ripples
 import ../paint/scenery
 import ../paint/strokes { Pen }
-import ../rules/point { Point }
 import ../rules/sites
 import ../state/clock
 import ../state/garden
@@ -25,8 +23,8 @@ pub view Stage() {
       tabindex="0"
       aria-label="The slope. Enter lays a piece, and the arrows move it or the cut."
       on.mount={await animate(element)}
-      on.pointerdown={if event.button == 0 { press(event) }}
-      on.pointermove={hand.move(event.id, place_of(event))}
+      on.pointerdown={if event.button == 0 { hand.press(event.id, spot_under(event)) }}
+      on.pointermove={hand.move(event.id, spot_under(event))}
       on.pointerup={hand.release(event.id)}
       on.pointercancel={hand.let_go()}
       on.keydown.enter={hand.lay_in_middle()}
@@ -42,13 +40,6 @@ pub view Stage() {
 fn spot_under(event: PointerEvent) -> Spot {
   zoom = camera.width / event.width
   Spot { x: event.x * zoom, y: event.y * zoom }
-}
-
-fn place_of(event: PointerEvent) -> Point { camera.pick(clock.now.surface, spot_under(event)) }
-
-fn press(event: PointerEvent) {
-  seen = figure.piece_seen(clock.now.surface, garden.plan.pieces_in(clock.year), spot_under(event))
-  hand.press(event.id, place_of(event), seen)
 }
 
 fn animate(canvas: HTMLCanvasElement) {

@@ -1,5 +1,6 @@
 import test_tabs { BrowserTab, TestColor, css, wait }
 import ../rules/history
+import ../rules/point { Point }
 import ../visitor {
   click_at, color_of, open_example, open_link, open_site, shows_piece, slide_to, slope, spot_of,
 }

@@ -126,9 +126,9 @@ views/layers.stet caught by views/layers.tests
 + clock.year, @canvas_width
 
 the arrow keys move the cut the wrong way
-state/hand.stet caught by views/layers.tests
-- @cut_line.moved(across, down)
-+ @cut_line.moved(-across, down)
+rules/adjustment.stet caught by views/layers.tests
+- line.moved(across, down)
++ line.moved(-across, down)
 
 the slope isn't painted again when a piece is laid
 views/backdrop.stet caught by views/stage.tests

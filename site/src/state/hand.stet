@@ -1,12 +1,13 @@
 // The tool in the person's hand, and what they're doing with it.
 import widgets/toasts
 import ../paint/camera { Spot }
+import ../rules/adjustment { Adjustment }
 import ../rules/cut { Cut }
 import ../rules/piece { Kind, LayingYear, Piece }
 import ../rules/plan { Plan }
 import ../rules/point { Point }
-import ../rules/sites { Site }
 import ./clock
+import ./cuts
 import ./garden
 import ./grip
 
@@ -30,7 +31,6 @@ type Drag {
 var chosen: Tool = :lay(:twig)
 var last_drag: Drag? = none
 var last_touched: Piece? = none
-var cuts = Map<Site, Cut>()
 
 pub live tool: Tool = if clock.is_tending { @chosen } else { :cut }
 pub live selected: Piece? = @selected_index.map(index => garden.plan.pieces[index])
@@ -38,10 +38,11 @@ pub live selected: Piece? = @selected_index.map(index => garden.plan.pieces[inde
 // The plan as it would be if the drag ended now.
 pub live preview: Plan = if @drag is some(held) { outcome(held) } else { garden.plan }
 
+// And the cut as it would be.
 pub live cut_line: Cut = if @drag is some(held) and held.tool == :cut {
   cut.between(held.from, held.to)
 } else {
-  @cuts.get(garden.plan.site) else first_cut(garden.plan.site)
+  cuts.line
 }
 
 // The year whose pieces can be changed. There's none until the page has got to it.
@@ -61,10 +62,6 @@ fn valid_drag() -> Drag? {
   } else {
     none
   }
-}
-
-fn first_cut(site: Site) -> Cut {
-  cut.through(sites.rings(site).first()?.point else Point { x: 11.5, y: 14.6 })
 }
 
 fn find_selected() -> Int? {
@@ -119,9 +116,11 @@ pub fn release(pointer: Int) {
   ended = valid_drag()
   @last_drag = none
   held = ended else return
-  if held.tool == :cut { @cuts[held.plan.site] = cut.between(held.from, held.to) }
   @last_touched = dragged_piece(held)
-  garden.adopt(outcome(held))
+  match held.tool {
+    :lay(_) => garden.adopt(outcome(held))
+    :cut => cuts.place(cut.between(held.from, held.to))
+  }
 }
 
 pub fn let_go() {
@@ -192,25 +191,17 @@ pub fn select_next() {
   @last_touched = pieces.first()
 }
 
-pub fn nudge(across: F64, down: F64) {
-  if @tool == :cut { @cuts[garden.plan.site] = @cut_line.moved(across, down) }
-  change_selected(laid => laid.moved(across, down))
+pub fn adjust(change: Adjustment) {
+  match @tool {
+    :lay(_) => adjust_selected(change)
+    :cut => cuts.place(change.of_cut(@cut_line))
+  }
 }
 
-pub fn turn(degrees: Int) {
-  if @tool == :cut { @cuts[garden.plan.site] = @cut_line.turned(degrees) }
-  if @selected?.kind == :twig { change_selected(laid => laid.turned(degrees)) }
-}
-
-pub fn stretch(meters: F64) {
-  if @tool == :cut { @cuts[garden.plan.site] = @cut_line.stretched(meters) }
-  if @selected?.kind == :twig { change_selected(laid => laid.stretched(meters)) }
-}
-
-fn change_selected(change: fn(Piece) -> Piece) {
+fn adjust_selected(change: Adjustment) {
   index = @selected_index else return
   var changed = copy garden.plan
-  changed.shift(index, change(changed.pieces[index]))
+  changed.shift(index, change.of_piece(changed.pieces[index]))
   @last_touched = changed.pieces[index]
   garden.adopt(changed)
 }

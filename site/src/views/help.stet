@@ -52,10 +52,10 @@ pub fn hear_key(event: KeyEvent) {
       hand.select_next()
       Window.focus("slope")
     }
-    :left => hand.turn(-10)
-    :right => hand.turn(10)
-    :shorter => hand.stretch(-hand.key_step)
-    :longer => hand.stretch(hand.key_step)
+    :left => hand.adjust(:turn(-10))
+    :right => hand.adjust(:turn(10))
+    :shorter => hand.adjust(:stretch(-hand.key_step))
+    :longer => hand.adjust(:stretch(hand.key_step))
     :remove => hand.remove_selected()
     :let_go => hand.let_go()
     :undo => garden.step_back()

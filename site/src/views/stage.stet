@@ -29,10 +29,10 @@ pub view Stage() {
       on.pointercancel={hand.let_go()}
       on.keydown.enter={hand.lay_in_middle()}
       on.keydown.delete={hand.remove_selected()}
-      on.keydown.left.prevent={hand.nudge(-key_step, 0.0)}
-      on.keydown.right.prevent={hand.nudge(key_step, 0.0)}
-      on.keydown.up.prevent={hand.nudge(0.0, -key_step)}
-      on.keydown.down.prevent={hand.nudge(0.0, key_step)}
+      on.keydown.left.prevent={hand.adjust(:move(-key_step, 0.0))}
+      on.keydown.right.prevent={hand.adjust(:move(key_step, 0.0))}
+      on.keydown.up.prevent={hand.adjust(:move(0.0, -key_step))}
+      on.keydown.down.prevent={hand.adjust(:move(0.0, key_step))}
     ></canvas>
   </div>
 }

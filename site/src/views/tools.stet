@@ -46,10 +46,10 @@ pub view Tools() {
         <button aria-pressed={hand.tool == :cut} on.click={hand.choose(:cut)}>"Cut"</button>
       </div>
       <div>
-        <Action label="Turn left" is_on={@can_turn} on.press={hand.turn(-10)}>
+        <Action label="Turn left" is_on={@can_turn} on.press={hand.adjust(:turn(-10))}>
           <Icon name={icons.rotate_ccw}/>
         </Action>
-        <Action label="Turn right" is_on={@can_turn} on.press={hand.turn(10)}>
+        <Action label="Turn right" is_on={@can_turn} on.press={hand.adjust(:turn(10))}>
           <Icon name={icons.rotate_cw}/>
         </Action>
         <Action label="Remove" is_on={hand.selected is not none} on.press={hand.remove_selected()}>

@@ -432,3 +432,13 @@ a press holds the piece underneath
 state/grip.stet caught by state/grip.tests
 - pieces.last_where(
 + pieces.first_where(
+
+a press takes a piece that's out of reach
+state/grip.stet caught by state/grip.tests
+- const reach = 0.6
++ const reach = 0.7
+
+a rim names the first piece that raised it, and not the last
+rules/credit.stet caught by rules/rims.tests
+- @years.last_where(
++ @years.first_where(

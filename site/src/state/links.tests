@@ -32,6 +32,10 @@ test "a link grows the same terraces in another browser, where the win earns no 
   pooled = history.grow(example(:first))[300].pooled
   expect visitor.pooled(friend) == pooled.with_commas()
   expect friend.count(css(".verdict.won")) == 1
+
+  // README.md gives this link, and says what it shows.
+  expect year(friend) == "Year 300" and friend.texts(css(".depth")) == ["170 cm"]
+  expect friend.texts(css(".caption")) == ["All this grew from 1 twig. Slide back to see how."]
   friend.reload()
   expect friend.count(css(".tick")) == 0 and tab.count(css(".tick")) == 0
 }

@@ -128,7 +128,7 @@ The brief leaves these open.
     stet test           # runs the tests, some of them in Chromium
     stet release        # writes the site to site/dist
 
-[slow/mistakes.txt](slow/mistakes.txt) lists mistakes, each with the proofs or tests that catch it. `slow/plant_mistakes.py` plants them one at a time in a copy of the project, which takes about half an hour. Given some words, as in `slow/plant_mistakes.py "advice names"`, it plants only those whose titles have them.
+[slow/mistakes.txt](slow/mistakes.txt) lists mistakes, each with the proofs or tests that catch it. `slow/plant_mistakes.py` plants them one at a time in a copy of the project, which takes about 40 minutes. Given some words, as in `slow/plant_mistakes.py "advice names"`, it plants only those whose titles have them.
 
 | In site/src | What it has |
 |-|-|
